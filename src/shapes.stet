@@ -1,0 +1,135 @@
+// Lines and arcs, and the even spacing of spots along them.
+import math { tau }
+import vectors { Vec2 }
+import ./field { Point }
+
+// One line or arc. A circle is an arc that ends where it starts.
+pub type Stroke { from: Point, to: Point, curve: Curve? }
+
+// The angles are in radians, and a positive sweep is counterclockwise on a chart.
+data Curve { center: Vec2<F64>, radius: F64, start: F64, sweep: F64 }
+
+// The spots on some strokes, in the order in which a pen would pass them.
+pub data Chain {
+  spots: List<Point>,
+  is_ring: Bool,  // The last spot is next to the first.
+  interval: F64,  // The widest gap between neighbors on one stroke.
+}
+
+pub type SpacingError = too_few(needed: Int) | off_field
+
+// Returns none if the line has no length.
+pub fn line(from: Point, to: Point) -> Stroke? {
+  if from == to { none } else { Stroke { from, to, curve: none } }
+}
+
+// Returns none if the three points are in a straight line.
+pub fn arc(from: Point, through: Point, to: Point) -> Stroke? {
+  a = through.vector() - from.vector()
+  b = to.vector() - from.vector()
+  turn = a.cross(b)  // This is exact, since the coordinates are small whole numbers.
+  if turn == 0.0 { return none }
+
+  to_center = (a * b.length_squared() - b * a.length_squared()).perpendicular() / (2.0 * turn)
+  center = from.vector() + to_center
+  start = angle(from.vector() - center)
+  var sweep = angle(to.vector() - center) - start
+  if sweep * turn < 0.0 {
+    sweep += if turn > 0.0 { tau } else { -tau }
+  }
+
+  Stroke { from, to, curve: Curve { center, radius: to_center.length(), start, sweep } }
+}
+
+// A circle starts at its front. Returns none if it has no size, or if that's off the field.
+pub fn circle(center: Point, radius: F64) -> Stroke? {
+  front = try field.snap(center.vector() - Vec2 { x: 0.0, y: radius })
+  if front.y >= center.y { return none }
+  curve = Curve {
+    center: center.vector(),
+    radius: center.distance(front),
+    start: -tau / 4.0,
+    sweep: tau,
+  }
+
+  Stroke { from: front, to: front, curve }
+}
+
+fn angle(direction: Vec2<F64>) -> F64 { direction.y.atan2(direction.x) }
+
+fn Stroke.length(self) -> F64 {
+  if @curve is some(curve) { curve.radius * curve.sweep.abs() } else { @from.distance(@to) }
+}
+
+fn Stroke.at(self, fraction: F64) -> Vec2<F64> {
+  curve = @curve else return @from.vector().mix(@to.vector(), fraction)
+  turned = curve.start + curve.sweep * fraction
+  curve.center + Vec2 { x: turned.cos(), y: turned.sin() } * curve.radius
+}
+
+fn Stroke.reversed(self) -> Stroke {
+  curve = @curve.map(c => Curve { ..c, start: c.start + c.sweep, sweep: -c.sweep })
+  Stroke { from: @to, to: @from, curve }
+}
+
+fn Stroke.gap_to(self, point: Point) -> Int {
+  min(point.squared_distance(@from), point.squared_distance(@to))
+}
+
+// Turns each stroke to start near the end of the one before, so that the rows of a block are taken
+// back and forth, and a section that runs off one row carries on beside itself.
+fn head_to_tail(strokes: [Stroke]) -> List<Stroke> {
+  var turned = List<Stroke>()
+  for stroke in strokes {
+    is_backward = if turned.last() is some(last) {
+      last.to.squared_distance(stroke.to) < last.to.squared_distance(stroke.from)
+    } else {
+      strokes.get(1) is some(next) and next.gap_to(stroke.from) < next.gap_to(stroke.to)
+    }
+
+    turned.push(if is_backward { stroke.reversed() } else { stroke })
+  }
+
+  turned
+}
+
+// Spaces `count` spots along the strokes. Each end has a spot, which strokes that meet there share,
+// so that corners are sharp. The other spots go wherever the interval is widest.
+pub fn space(drawn: [Stroke], count: Int) -> Chain {
+  require not drawn.is_empty()
+
+  strokes = head_to_tail(drawn)
+  var ends = Set<Point>()
+  for stroke in strokes { ends.extend([stroke.from, stroke.to]) }
+  if count < ends.size { fail SpacingError.too_few(ends.size) }
+
+  lengths = strokes.map(stroke => stroke.length())
+  var gaps = List.filled(strokes.size, 1)
+  for _ in ends.size..count { gaps[widest(lengths, gaps)] += 1 }
+
+  var spots = List<Point>()
+  for i, stroke in strokes {
+    if ends.swap_remove(stroke.from) { spots.push(stroke.from) }
+    for gap in 1..gaps[i] {
+      spots.push(field.snap(stroke.at(F64(gap) / F64(gaps[i]))) else fail SpacingError.off_field)
+    }
+
+    if ends.swap_remove(stroke.to) { spots.push(stroke.to) }
+  }
+
+  loosest = widest(lengths, gaps)
+  Chain {
+    spots,
+    is_ring: strokes[0].from == strokes[strokes.size - 1].to,
+    interval: lengths[loosest] / F64(gaps[loosest]),
+  }
+}
+
+fn widest(lengths: [F64], gaps: [Int]) -> Int {
+  var found = 0
+  for i in 1..lengths.size {
+    if lengths[i] / F64(gaps[i]) > lengths[found] / F64(gaps[found]) { found = i }
+  }
+
+  found
+}
