@@ -1,0 +1,119 @@
+// Turns what a director drew for one formation into spots, and says who may stand on which.
+import ./band { Band }
+import ./field { Point }
+import ./shapes { Chain, Stroke }
+
+// Something wrong with a show, and the line of its file to look at.
+pub data Mistake { line: Int, message: Text }
+
+// With no sections, a shape is for every section that no other shape names.
+pub data Shape { line: Int, strokes: List<Stroke>, sections: Set<Size> }
+
+// A plain pin names a spot on a shape, and a solo makes a spot of its own.
+pub data Pin { line: Int, marcher: Size, at: Point, is_solo: Bool }
+
+pub data Sketch { line: Int, name: Text, shapes: List<Shape> = [], pins: List<Pin> = [] }
+
+// Some marchers, in the band's order, and just as many spots for them.
+pub data Group { marchers: List<Size>, chain: Chain }
+
+pub data Formation { name: Text, groups: List<Group>, pins: List<Pin> }
+
+pub fn Formation.spots(self) -> List<Point> { @groups.flat_map(group => group.chain.spots) }
+
+pub fn lay_out(sketch: Sketch, band: Band) -> Formation {
+  check_pins_differ(sketch.pins, band)
+
+  var groups = List<Group>()
+  var waiting = List<Size>()
+  for marcher in 0..band.marchers.size {
+    if sketch.pins.first_where(pin => pin.is_solo and pin.marcher == marcher) is some(solo) {
+      chain = Chain { spots: [solo.at], is_ring: false, interval: 0.0 }
+      groups.push(Group { marchers: [marcher], chain })
+    } else {
+      waiting.push(marcher)
+    }
+  }
+
+  for shape in merge_by_sections(sketch.shapes) {
+    marchers = waiting.filter(marcher => shape.is_for(band.marchers[marcher].section))
+    waiting.retain(marcher => not shape.is_for(band.marchers[marcher].section))
+    groups.push(Group { marchers, chain: shape.space(marchers.size) })
+  }
+
+  if waiting.first() is some(marcher) {
+    section = band.sections[band.marchers[marcher].section]
+    fail Mistake { line: sketch.line, message: "this formation has no shape for {section.name}" }
+  }
+
+  formation = Formation { name: sketch.name, groups, pins: sketch.pins }
+  check_spots_differ(formation, sketch.line)
+  for pin in sketch.pins { check_pin_is_on_a_spot(pin, groups, band) }
+  formation
+}
+
+fn Shape.is_for(self, section: Size) -> Bool { @sections.is_empty() or @sections.has(section) }
+
+fn Shape.space(self, count: Int) -> Chain {
+  shapes.space(@strokes, count) catch e {
+    message: Text = match e {
+      :too_few(needed) => "the ends and corners need {needed.with_noun("marcher", "marchers")}, but these shapes get {count}"
+      :off_field => "this shape, or a later one for the same sections, leaves the field"
+    }
+
+    fail Mistake { line: @line, message }
+  }
+}
+
+// Shapes for the same sections are spaced as one. Those that name no section come last.
+fn merge_by_sections(drawn: [Shape]) -> List<Shape> {
+  var merged = List<Shape>()
+  for shape in drawn {
+    if merged.find_where(other => other.sections == shape.sections) is some(same) {
+      merged[same].strokes.extend(shape.strokes)
+    } else if merged.first_where(other => other.sections.has_any(shape.sections)) is some(other) {
+      fail Mistake {
+        line: shape.line,
+        message: "this shares a section with line {other.line}, so both must list the same sections",
+      }
+    } else {
+      merged.push(shape)
+    }
+  }
+
+  merged.sorted_by(shape => shape.sections.is_empty())
+}
+
+fn check_pins_differ(pins: [Pin], band: Band) {
+  for i, pin in pins {
+    for earlier in pins[..i] {
+      label = band.marchers[earlier.marcher].label
+      if earlier.marcher == pin.marcher or earlier.at == pin.at {
+        message = "{label} is already pinned to {earlier.at.coordinates()}, on line {earlier.line}"
+        fail Mistake { line: pin.line, message }
+      }
+    }
+  }
+}
+
+fn check_spots_differ(formation: Formation, line: Int) {
+  var seen = Set<Point>()
+  for spot in formation.spots() {
+    if not seen.add(spot) {
+      message = "this formation has two spots at {spot.coordinates()}; move a shape, or if shapes for the same sections cross there, end them there"
+      fail Mistake { line, message }
+    }
+  }
+}
+
+fn check_pin_is_on_a_spot(pin: Pin, groups: [Group], band: Band) {
+  group =
+    groups.first_where(each => each.marchers.has(pin.marcher)) else panic("a marcher has no group")
+  nearest = group.chain.spots.min_by(spot => spot.squared_distance(pin.at))
+    else panic("a group has no spots")
+  if nearest != pin.at {
+    label = band.marchers[pin.marcher].label
+    message = "{label}'s shapes have no spot at {pin.at.coordinates()}; the nearest is {nearest.coordinates()}"
+    fail Mistake { line: pin.line, message }
+  }
+}
