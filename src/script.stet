@@ -1,0 +1,230 @@
+// Reads a show from its text, which has one command on each line. README.md lists the commands.
+import printf
+import vectors { Vec2 }
+import ./band { Band, Section }
+import ./field { Point, step }
+import ./formation { Formation, Mistake, Pin, Shape, Sketch }
+import ./shapes { Stroke }
+import ./show { Clearance, Count, Cue, Settings, Show, ToFive }
+
+table Command | usage: Str                               | is_setup: Bool {
+  title       | "title Harvest Moon"                     | true
+  tempo       | "tempo 132"                              | true
+  hashes      | "hashes college, or hashes high school"  | true
+  clearance   | "clearance 1.25"                         | true
+  stride      | "stride 5 to 5"                          | true
+  section     | "section T 12 Trumpets"                  | true
+  marcher     | "marcher T1 Ada Okafor"                  | true
+  start       | "start Opening block"                    | true
+  move        | "move 16 to Big star"                    | false
+  hold        | "hold 8"                                 | false
+  line        | "line -20,8 to 0,24 to 20,8 for T M"     | false
+  arc         | "arc -20,8 through 0,24 to 20,8 for T M" | false
+  circle      | "circle 0,28 radius 12 for T M"          | false
+  pin         | "pin T1 at -20,8"                        | false
+  solo        | "solo T1 at 0,4"                         | false
+}
+
+type Tenths = Decimal(1)
+type Hundredths = Decimal(2)
+
+// Something wrong with the line that's being read.
+type Slip { message: Text }
+
+type Reader {
+  settings: Settings = Settings {},
+  band: Band = Band.new(),
+  opening: Sketch? = none,
+  cues: List<(Count, Sketch?)> = [],
+}
+
+pub fn read(text: Str) -> Show {
+  var reader = Reader {}
+  lines = text.trim_prefix("\u{feff}").lines()
+  for i, line in lines {
+    reader.read_line(i + 1, words_before_comment(line)) catch slip {
+      fail Mistake { line: i + 1, message: slip.message }
+    }
+  }
+
+  reader.finish(max(lines.size, 1))
+}
+
+// A comment is a line that begins with #, or follows a # that stands alone, so "Suite #2" is a
+// name.
+fn words_before_comment(line: Str) -> List<Text> {
+  if line.trim().starts_with("#") { return [] }
+  words = line.words().map(word => printf.replace_control_chars(word))
+  words.first_items(words.find("#") else words.size)
+}
+
+fn Reader.finish(self, last_line: Int) -> Show {
+  if @opening is not some(first) or @cues.is_empty() {
+    fail Mistake { line: last_line, message: "a show needs a start, and then a move or a hold" }
+  }
+
+  opening = formation.lay_out(first, @band)
+  var cues = List<Cue>()
+  for (beats, sketch) in @cues {
+    to: Formation? = if sketch is some(drawn) { formation.lay_out(drawn, @band) } else { none }
+    cues.push(Cue { beats, to })
+  }
+
+  Show { settings: @settings, band: @band, opening, cues }
+}
+
+fn Reader.read_line(edit self, line: Int, words: [Text]) {
+  [first, ..] = words else return
+  command = Command.from_name(first) else fail Slip {
+    message: "'{first}' isn't a command; those are {Command.all.map(each => each.name).join(", ")}",
+  }
+
+  if command.is_setup and @opening is not none {
+    fail Slip { message: "the show has already started, so it's too late for '{first}'" }
+  }
+
+  if not command.is_setup and @opening is none {
+    fail Slip { message: "'{first}' has to come after 'start'" }
+  }
+
+  match words {
+    ["title", _, ..] => @settings.title = words[1..].join(" ")
+    ["tempo", tempo] => @settings.tempo = read_count(tempo)
+    ["hashes", "college"] => @settings.hashes = :college
+    ["hashes", "high", "school"] => @settings.hashes = :high_school
+    ["clearance", steps] => @settings.limits.clearance = read_clearance(steps)
+    ["stride", strides, "to", "5"] => @settings.limits.stride = read_stride(strides)
+    ["section", letters, size, _, ..] =>
+      @add_section(letters, read_count(size), words[3..].join(" "))
+    ["marcher", label, _, ..] => @band.set_name(@marcher(label), words[2..].join(" "))
+    ["start", _, ..] => {
+      if @band.marchers.is_empty() {
+        fail Slip { message: "a show needs a section before it starts" }
+      }
+
+      @opening = Sketch { line, name: words[1..].join(" ") }
+    }
+    ["move", beats, "to", _, ..] =>
+      @cues.push((read_count(beats), Sketch { line, name: words[3..].join(" ") }))
+    ["hold", beats] => @cues.push((read_count(beats), none))
+    ["line" | "arc" | "circle", ..] => {
+      shape = @read_shape(line, command, words[1..])
+      @sketch().shapes.push(shape)
+    }
+    ["pin" | "solo", label, "at", place] => {
+      pin = Pin { line, marcher: @marcher(label), at: read_point(place), is_solo: command == :solo }
+      @sketch().pins.push(pin)
+    }
+    else => fail command.misused()
+  }
+}
+
+fn Command.misused(self) -> Slip { Slip { message: "write this as in: {@usage}" } }
+
+// The formation that's being drawn.
+fn Reader.sketch(self) -> edit Sketch fails Slip {
+  if @cues.is_empty() { return @opening else panic("the show hasn't started") }
+  @cues[@cues.size - 1].1
+    else fail Slip { message: "a hold can't be drawn on; begin a 'move' first" }
+}
+
+fn Reader.add_section(edit self, letters: Str, size: Count, name: Str) {
+  if not letters.bytes.all(byte => byte.is_letter()) {
+    fail Slip { message: "a section's label is made of the letters A to Z, and '{letters}' isn't" }
+  }
+
+  if @band.find_section(letters) is not none {
+    fail Slip { message: "there's already a section {letters}" }
+  }
+
+  @band.add_section(Section { letters, name }, size)
+}
+
+fn Reader.marcher(self, label: Str) -> Size {
+  @band.find_marcher(label) else fail Slip { message: "there's no marcher {label}" }
+}
+
+fn Reader.read_shape(self, line: Int, command: Command, words: [Text]) -> Shape {
+  end = words.find("for") else words.size
+  var sections = Set<Size>()
+  if end + 1 == words.size { fail command.misused() }
+  for i in end + 1..words.size {
+    sections.add(@band.find_section(words[i])
+      else fail Slip { message: "there's no section {words[i]}" })
+  }
+
+  strokes: List<Stroke> = match (command, words[..end]) {
+    (:circle, [center, "radius", radius]) => [read_circle(center, radius)]
+    (:line | :arc, [_, _, ..]) => read_path(command, words[..end])
+    else => fail command.misused()
+  }
+
+  Shape { line, strokes, sections }
+}
+
+// A line or an arc may go on, with any number of `to P` and `through P to P`.
+fn read_path(command: Command, words: [Text]) -> List<Stroke> {
+  var strokes = List<Stroke>(), from = read_point(words[0]), at = 1
+  while at < words.size {
+    match words[at..] {
+      ["to", end, ..] if command == :line or at > 1 => {
+        to = read_point(end)
+        strokes.push(shapes.line(from, to)
+          else fail Slip { message: "the line to {end} has no length" })
+        (from, at) = (to, at + 2)
+      }
+      ["through", middle, "to", end, ..] => {
+        to = read_point(end)
+        strokes.push(shapes.arc(from, read_point(middle), to) else fail Slip {
+          message: "the arc through {middle} needs three points that aren't in a straight line",
+        })
+
+        (from, at) = (to, at + 4)
+      }
+      else => fail command.misused()
+    }
+  }
+
+  strokes
+}
+
+fn read_circle(center: Str, radius: Str) -> Stroke {
+  shapes.circle(read_point(center), read_length(radius))
+    else fail Slip { message: "a circle needs a radius above 0 that keeps it on the field" }
+}
+
+fn read_point(word: Str) -> Point {
+  (x, some(y)) = word.cut(',') else fail Slip { message: "'{word}' isn't a point such as -12.5,20" }
+  field.snap(Vec2 { x: read_length(x), y: read_length(y) })
+    else fail Slip { message: "{word} is off the field, which runs from -96,0 to 96,84" }
+}
+
+fn read_length(word: Str) -> F64 {
+  steps = word.to_float() else fail Slip { message: "'{word}' isn't a number of steps" }
+  steps * F64(step)
+}
+
+fn read_count(word: Str) -> Count {
+  if word.to_int() is some(number) and Count.of(number) is some(count) { return count }
+  fail Slip { message: "'{word}' isn't a whole number from 1 to 65535" }
+}
+
+fn read_clearance(word: Str) -> Clearance {
+  if Hundredths.read(word) is some(steps) and Clearance.of(steps.units) is some(clearance) {
+    return clearance
+  }
+
+  fail Slip {
+    message: "'{word}' isn't a number of steps from 0.01 to 192, with up to two decimals",
+  }
+}
+
+fn read_stride(word: Str) -> ToFive {
+  if Tenths.read(word) is some(strides) and ToFive.of(strides.units) is some(stride) {
+    return stride
+  }
+
+  fail Slip {
+    message: "'{word}' isn't a number of strides from 0.1 to 6553.5, with up to one decimal",
+  }
+}

@@ -1,0 +1,88 @@
+import ./samples { at }
+import ./show { Limits }
+
+const every_command = """
+  # A comment
+  title Suite #2  # Another
+  tempo 144
+  hashes college
+  clearance 1.25
+  stride 5.5 to 5
+  section T 5 First trumpets
+  section D 4 Drums
+  marcher T2 Ada Okafor
+
+  start Flag
+    line 0,0 to 0,4 through 2,6 to 0,8 for T
+    circle 20,20 radius 4
+  hold 4
+  move 16 to Big arc
+    arc -10,20 through 0,30 to 10,20
+    pin D1 at 10.1,20
+    solo T2 at 0,4
+  """
+
+fn mistake(text: Str) -> Text {
+  _ = read(text) catch e { return "{e.line}: {e.message}" }
+  "accepted"
+}
+
+fn mistake_in_setup(line: Str) -> Text { mistake("section T 4 Trumpets\n{line}") }
+
+fn mistake_in_drawing(line: Str) -> Text {
+  mistake("section T 4 Trumpets\nstart A\n{line}\nhold 1")
+}
+
+test "reads every command" {
+  read_show = read(each(every_command, "\u{feff}" + every_command.replace("\n", "\r\n")))
+  limits = Limits { clearance: 125, stride: 55 }
+  expect read_show.settings == Settings { title: "Suite #2", tempo: 144, hashes: :college, limits }
+  expect read_show.band.sections.map(section => section.name) == ["First trumpets", "Drums"]
+  expect read_show.band.marchers[1].title() == "T2 (Ada Okafor)"
+  expect read_show.opening.spots().map(spot => spot.coordinates()).join(" ")
+    == "0,0 0,2 0,4 2,6 0,8 20,16 24,20 20,24 16,20"
+  expect read_show.cues.map(cue => (cue.beats, cue.to?.name else "hold"))
+    == [(4, "hold"), (16, "Big arc")]
+  expect read_show.cues[1].to?.pins.map(pin => (pin.marcher, pin.at))
+    == [(5, at(10, 20)), (1, at(0, 4))]
+}
+
+test "says what's wrong with the setup" {
+  expect mistake("") == "1: a show needs a start, and then a move or a hold"
+  expect mistake("start A") == "1: a show needs a section before it starts"
+  expect mistake_in_setup("tempi 3").starts_with("2: 'tempi' isn't a command; those are title, ")
+  expect mistake_in_setup("tempo") == "2: write this as in: tempo 132"
+  expect mistake_in_setup("tempo 0") == "2: '0' isn't a whole number from 1 to 65535"
+  expect mistake_in_setup("clearance -1").starts_with("2: '-1' isn't a number of steps")
+  expect mistake_in_setup("stride 0 to 5").starts_with("2: '0' isn't a number of strides")
+  expect mistake_in_setup("section T 2 Tubas") == "2: there's already a section T"
+  expect mistake_in_setup("section T1 2 Tubas").starts_with("2: a section's label is made of")
+  expect mistake_in_setup("marcher T5 Ada") == "2: there's no marcher T5"
+  expect mistake_in_setup("hold 4") == "2: 'hold' has to come after 'start'"
+}
+
+test "says what's wrong with a drawing" {
+  expect mistake_in_drawing("start B")
+    == "3: the show has already started, so it's too late for 'start'"
+  expect mistake_in_drawing(each("line 0,0", "line 0,0 to", "line 0,0 to 4,4 for"))
+    .starts_with("3: write this as in: line")
+  expect mistake_in_drawing("arc 0,0 to 4,4").starts_with("3: write this as in: arc")
+  expect mistake_in_drawing("line 0,0 to 4") == "3: '4' isn't a point such as -12.5,20"
+  expect mistake_in_drawing("line 0,0 to 4,x") == "3: 'x' isn't a number of steps"
+  expect mistake_in_drawing("line 0,0 to 4,-1").starts_with("3: 4,-1 is off the field")
+  expect mistake_in_drawing("line 0,0 to 0,0") == "3: the line to 0,0 has no length"
+  expect mistake_in_drawing("line 0,0 to 4,4 for X") == "3: there's no section X"
+  expect mistake_in_drawing("arc 0,0 through 1,1 to 2,2").contains("aren't in a straight line")
+  expect mistake_in_drawing("circle 0,4 radius 1e300").starts_with("3: a circle needs a radius")
+  expect mistake_in_drawing("hold 2\nline 0,0 to 4,4").starts_with("4: a hold can't be drawn on")
+}
+
+test "a damaged show is read or refused, and never panics" (
+  position: u16,
+  inserted: Text,
+  cut: u8,
+) {
+  from = Int(position) % every_command.size
+  to = min(from + Int(cut) % 8, every_command.size)
+  _ = mistake(every_command[..from] + inserted + every_command[to..])
+}

@@ -1,0 +1,28 @@
+// A show, as the director wrote it.
+import ./band { Band }
+import ./field { Hashes, end_line }
+import ./formation { Formation }
+
+// A number of beats, of beats a minute or of people in a section.
+pub type Count = Int where 1 <= it <= 65_535
+
+// A distance on the field, in hundredths of a step.
+pub type Clearance = Int where 1 <= it <= 2 * end_line
+
+// A stride, as the number of them in five yards. It's in tenths, so 8 to 5 is 80.
+pub type ToFive = Int where 1 <= it <= 65_535
+
+// How close two people may come, and the longest stride that anyone should take.
+pub data Limits { clearance: Clearance = 100, stride: ToFive = 50 }
+
+// A move to the next formation, or a hold if there's none.
+pub data Cue { beats: Count, to: Formation? }
+
+pub data Settings {
+  title: Text = "Drill",
+  tempo: Count = 120,
+  hashes: Hashes = :high_school,
+  limits: Limits = Limits {},
+}
+
+pub data Show { settings: Settings, band: Band, opening: Formation, cues: List<Cue> }
