@@ -1,0 +1,186 @@
+// Decides who stands where in a formation. Each section takes an unbroken run of spots, the runs
+// are put in the order that suits the sections best, and then people are matched within each run.
+import graph
+import ./band { Band }
+import ./field { Point, five_yards, step }
+import ./formation { Formation, Group, Pin }
+import ./ordering { Cost }
+
+// The members of one section within a group.
+data Party {
+  free: List<Size>,      // Those who aren't pinned.
+  origins: List<Point>,  // Where they come from.
+  pinned: List<Point>,   // Where the others must stand.
+}
+
+// A section whose members stand in several clusters.
+pub data Split { section: Size, clusters: Int }
+
+// Returns each marcher's place, given their places before, or none for the opening formation.
+pub fn place(formation: Formation, band: Band, previous: [Point]?) -> List<Point> {
+  claim result.size == band.marchers.size
+
+  // Every marcher is on a spot, and every spot has exactly one marcher.
+  claim every taken in result { formation.spots().has(taken) }
+  claim every spot in formation.spots() { result.count(taken => taken == spot) == 1 }
+
+  // Pinned marchers are where their pins say.
+  claim every pin in formation.pins { result.get(pin.marcher) == pin.at }
+
+  places = propose(formation, band, previous)
+  if places.size != band.marchers.size or not fills(places, formation.spots(), formation.pins) {
+    panic("the matching lost a marcher, a spot or a pin")
+  }
+
+  places
+}
+
+fn fills(places: [Point], spots: [Point], pins: [Pin]) -> Bool {
+  places.all(taken => spots.has(taken))
+    and spots.all(spot => places.count(taken => taken == spot) == 1)
+    and pins.all(pin => places.get(pin.marcher) == pin.at)
+}
+
+// Lists the sections that don't stand together. A soloist doesn't count.
+pub fn find_splits(formation: Formation, band: Band, places: [Point]) -> List<Split> {
+  var splits = List<Split>()
+  for group in formation.groups {
+    for section, members in group.marchers.group_by(marcher => band.marchers[marcher].section) {
+      clusters = count_clusters(members.map(marcher => places[marcher]), reach(group))
+      if clusters > 1 { splits.push(Split { section, clusters }) }
+    }
+  }
+
+  splits
+}
+
+// People this close stand together. The half step allows for spots being rounded to the grid.
+fn reach(group: Group) -> F64 { max(F64(five_yards), group.chain.interval + F64(step / 2)) }
+
+fn count_clusters(points: [Point], within: F64) -> Int {
+  var unvisited = copy points, clusters = 0
+  while unvisited.pop() is some(seed) {
+    clusters += 1
+    var frontier: List<Point> = [seed]
+    while frontier.pop() is some(point) {
+      for i in reverse 0..unvisited.size {
+        if point.distance(unvisited[i]) <= within { frontier.push(unvisited.swap_remove(i)) }
+      }
+    }
+  }
+
+  clusters
+}
+
+fn propose(formation: Formation, band: Band, previous: [Point]?) -> List<Point> {
+  origins = if previous is some(places) { copy places } else { in_band_order(formation, band) }
+  var places = copy origins
+  for pin in formation.pins { places[pin.marcher] = pin.at }
+  for group in formation.groups {
+    parties = gather_parties(group, formation.pins, band, origins)
+    spots = group.chain.spots.filter(spot => not formation.pins.any(pin => pin.at == spot))
+    var (order, start) = order_parties(parties, spots, group)
+    for party in order {
+      run = run_of(spots, start, parties[party].free.size)
+      for i, spot in assign(parties[party].origins, run) { places[parties[party].free[i]] = spot }
+      start += run.size
+    }
+  }
+
+  places
+}
+
+// The opening formation is matched as if the band had lined up along it in the order it's listed.
+fn in_band_order(formation: Formation, band: Band) -> List<Point> {
+  var places = List.filled(band.marchers.size, Point { x: 0, y: 0 })
+  for group in formation.groups {
+    for i, marcher in group.marchers { places[marcher] = group.chain.spots[i] }
+  }
+
+  places
+}
+
+// Leaves out a section whose members are all pinned.
+fn gather_parties(group: Group, pins: [Pin], band: Band, origins: [Point]) -> List<Party> {
+  var parties = List<Party>()
+  for _, members in group.marchers.group_by(marcher => band.marchers[marcher].section) {
+    free = members.filter(marcher => not pins.any(pin => pin.marcher == marcher))
+    if free.is_empty() { continue }
+    parties.push(Party {
+      free,
+      origins: free.map(marcher => origins[marcher]),
+      pinned: pins.filter(pin => members.has(pin.marcher)).map(pin => pin.at),
+    })
+  }
+
+  parties
+}
+
+// A run only wraps around on a ring.
+fn run_of(spots: [Point], start: Size, size: Size) -> List<Point> {
+  List.filled_by(size, i => spots[(start + i) % spots.size])
+}
+
+// Returns the order of the parties along the spots, and the spot at which the first one starts.
+fn order_parties(parties: [Party], spots: [Point], group: Group) -> (List<Size>, Size) {
+  sizes: List<Size> = parties.map(party => party.free.size)
+  longest = sizes.max() else return ([], 0)
+  homes = parties.map(party => party.home(spots))
+  prices = parties.map(
+    party => List.filled_by(
+      spots.size,
+      start => party.price(run_of(spots, start, party.free.size), reach(group)),
+    )
+  )
+
+  // However the runs lie on a ring, one of them starts within the longest one's length of the top.
+  rotations = if group.chain.is_ring { longest } else { 1 }
+  arrangements = List.filled_by(rotations, rotation => {
+    guess = List
+      .filled_by(parties.size, party => Size(party))
+      .sorted_by(party => (homes[party] - rotation).floor_mod(spots.size))
+    ordering.arrange(sizes, guess, (party, start) => prices[party][(rotation + start) % spots.size])
+  })
+
+  best = arrangements.find_min_by(arrangement => arrangement.cost) else panic("no order was tried")
+  (arrangements[best].order, best)
+}
+
+// The position along the spots that the party is nearest to now.
+fn Party.home(self, spots: [Point]) -> Size {
+  nearest = @origins.filter_map(origin => spots.find_min_by(spot => spot.squared_distance(origin)))
+  nearest.sorted()[nearest.size / 2]
+}
+
+fn Party.price(self, run: [Point], within: F64) -> Cost {
+  // A gap beside a pinned member costs as much as if the whole party had to walk it several times,
+  // so the party comes to its pin.
+  gaps = @pinned.sum(
+    pin => run.map(spot => spot.squared_distance(pin)).min() else panic("a run is empty")
+  )
+  Cost {
+    splits: count_clusters(run + @pinned, within) - 1,
+    effort: estimate_effort(@origins, run) + 16 * run.size * gaps,
+  }
+}
+
+// Estimates the sum of the squared trips in the best matching, which is too slow to find for every
+// run. Seen along one direction, the best matching just pairs people and spots in sorted order.
+fn estimate_effort(origins: [Point], run: [Point]) -> Int {
+  var total = 0
+  for (across, back, weight) in [(1, 0, 2), (0, 1, 2), (1, 1, 1), (1, -1, 1)] {
+    from = origins.map(point => point.x * across + point.y * back).sorted()
+    to = run.map(point => point.x * across + point.y * back).sorted()
+    for i in 0..from.size { total += weight * (from[i] - to[i]) * (from[i] - to[i]) }
+  }
+
+  total / 4
+}
+
+// Minimizes the sum of the squared trips. That shares the walking evenly, and it means that no two
+// of these people, marching straight, are ever at the same place at the same time.
+fn assign(origins: [Point], run: [Point]) -> List<Point> {
+  costs = origins.flat_map(origin => run.map(spot => u32(origin.squared_distance(spot))))
+  chosen = graph.min_cost_assignment(origins.size, run.size, costs)
+  chosen.map(spot => run[Int(spot else panic("a marcher wasn't matched"))])
+}

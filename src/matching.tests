@@ -1,0 +1,99 @@
+import ./samples { at }
+import ./script
+import ./show { Show }
+
+// A show of one move, for T1 to T3, D1 to D3, and S1 and S2.
+fn octet(start: Str, to: Str) -> Show {
+  script.read(
+    "section T 3 Trumpets\nsection D 3 Drums\nsection S 2 Sousas\nstart A\n{start}\nmove 8 to B\n{to}"
+  )
+}
+
+fn Show.last(self) -> Formation { @cues[0].to else panic("the show has no move") }
+
+fn Show.places(self) -> List<Point> { place(@last(), @band, place(@opening, @band, none)) }
+
+// Lists who stands on each spot, in the order of the spots.
+fn roll(formation: Formation, band: Band, places: [Point]) -> Text {
+  formation.spots()
+    .filter_map(spot => places.find(spot))
+    .map(marcher => band.marchers[marcher].label)
+    .join(" ")
+}
+
+fn roll_after(start: Str, to: Str) -> Text {
+  drill = octet(start, to)
+  roll(drill.last(), drill.band, drill.places())
+}
+
+const front = "line 0,10 to 14,10"
+
+test "the band opens in the order that it's listed" {
+  drill = octet(each(front, "circle 0,20 radius 6", "line 0,0 to 6,0\nline 0,2 to 6,2"), front)
+  expect roll(drill.opening, drill.band, place(drill.opening, drill.band, none))
+    == "T1 T2 T3 D1 D2 D3 S1 S2"
+}
+
+test "people take the nearest spots, whichever way a shape was drawn" {
+  expect roll_after(front, "line 0,20 to 14,20") == "T1 T2 T3 D1 D2 D3 S1 S2"
+  expect roll_after(front, "line 14,20 to 0,20") == "S2 S1 D3 D2 D1 T3 T2 T1"
+}
+
+test "a section stays together even where mixing would be shorter" {
+  rows = "line 0,2 to 12,2 for T\nline 2,4 to 14,4 for D\nline 20,4 to 22,4"
+  expect roll_after(rows, front) == "T1 T2 T3 D1 D2 D3 S1 S2"
+}
+
+test "a section may lie across the start of a ring" {
+  drill = octet(
+    "line 0,10 to 7,17 to 0,24 to -7,17 to 0,10",
+    "line 7,17 to 0,24 to -7,17 to 0,10 to 7,17",
+  )
+  expect drill.places() == place(drill.opening, drill.band, none)
+}
+
+test "a section gathers around its pinned member" {
+  expect roll_after(front, "line 0,20 to 14,20\npin S2 at 0,20") == "S2 S1 T1 T2 T3 D1 D2 D3"
+}
+
+test "sections are reordered so that none is split between two shapes" {
+  drill = octet(front, "line 0,20 to 2,20\nline 30,20 to 40,20")
+  expect roll(drill.last(), drill.band, drill.places()) == "S1 S2 T1 T2 T3 D1 D2 D3"
+  expect find_splits(drill.last(), drill.band, drill.places()) == []
+}
+
+test "a split that can't be helped is found, and a solo isn't one" {
+  pinned = octet(front, "line 0,20 to 28,20\npin S1 at 0,20\npin S2 at 28,20")
+  expect find_splits(pinned.last(), pinned.band, pinned.places())
+    == [Split { section: 2, clusters: 2 }]
+  solo = octet(front, "{front}\nsolo T2 at 60,60")
+  expect solo.places()[1] == at(60, 60)
+  expect find_splits(solo.last(), solo.band, solo.places()) == []
+}
+
+test "the check rejects a shared spot, an empty spot, a stray marcher and a broken pin" {
+  (a, b, c) = (at(0, 0), at(2, 0), at(4, 0))
+  pins = [Pin { line: 1, marcher: 0, at: b, is_solo: false }]
+  expect fills([b, a], [a, b], pins)
+  expect not fills([b, a, a], [a, b], pins)
+  expect not fills([b], [a, b], pins)
+  expect not fills([b, a, c], [a, b], pins)
+  expect not fills([a, b], [a, b], pins)
+}
+
+type Scattered { origins: [Point; 8], pinned: u8, spot: u8, is_ring: Bool }
+
+test "from anywhere, each section's unpinned members take consecutive spots" (from: Scattered) {
+  drill = octet(front, if from.is_ring { "circle 0,20 radius 6" } else { front })
+  spots = drill.last().spots()
+  pin = Pin { line: 1, marcher: from.pinned % 8, at: spots[from.spot % 8], is_solo: false }
+  places = place(Formation { ..drill.last(), pins: [pin] }, drill.band, from.origins)
+
+  var sections = spots
+    .filter(spot => spot != pin.at)
+    .filter_map(spot => places.find(spot))
+    .map(marcher => drill.band.marchers[marcher].section)
+  sections.dedup()
+  wraps = from.is_ring and sections.first() == sections.last()
+  expect sections.size == if wraps { 4 } else { 3 }
+}
