@@ -1,0 +1,160 @@
+// Finds the collisions and overlong strides in a move. Between beats, people move in straight lines
+// at steady speeds, so a collision is found even if it falls between two beats.
+import ./field { Point }
+import ./route { Leg, Route }
+import ./show { Clearance, ToFive }
+
+// Two marchers, and the beats during which they're too close.
+pub data Collision { first: Size, second: Size, beats: List<Int> }
+
+pub data LongStride { marcher: Size, leg: Leg }
+
+// One marcher's position as seen from another.
+data Gap { x: Int where -19_200 <= it <= 19_200, y: Int where -8400 <= it <= 8400 }
+
+fn gap(a: Point, b: Point) -> Gap { Gap { x: a.x - b.x, y: a.y - b.y } }
+
+// Whether a gap that changes steadily from `from` to `to` is ever less than the clearance.
+fn closes(from: Gap, to: Gap, clearance: Clearance) -> Bool {
+  limit = clearance * clearance
+  if from.x * from.x + from.y * from.y < limit or to.x * to.x + to.y * to.y < limit { return true }
+
+  // Otherwise they have to pass each other: to be closing at first, and parting at the end.
+  (dx, dy) = (to.x - from.x, to.y - from.y)
+  if from.x * dx + from.y * dy >= 0 or to.x * dx + to.y * dy <= 0 { return false }
+  cross = from.x * dy - from.y * dx
+  cross * cross < limit * (dx * dx + dy * dy)
+}
+
+// The square of the gap after `done` of a beat's `parts`, times the square of `parts`.
+spec fn squared_gap(from: Gap, to: Gap, done: Int, parts: Int) -> Int {
+  x = from.x * parts + (to.x - from.x) * done
+  y = from.y * parts + (to.y - from.y) * done
+  x * x + y * y
+}
+
+// However finely a beat is divided, there's no moment at which two people are too close unnoticed.
+proof fn no_moment_is_missed(from: Gap, to: Gap, clearance: Clearance, done: Int, parts: Int) {
+  require 0 <= done <= parts, parts > 0
+  claim if squared_gap(from, to, done, parts) < clearance * clearance * parts * parts {
+    closes(from, to, clearance)
+  }
+
+  // The squared gap is a parabola in time, with these three coefficients.
+  spec dx = to.x - from.x
+  spec dy = to.y - from.y
+  spec start = from.x * from.x + from.y * from.y
+  spec slope = from.x * dx + from.y * dy
+  spec curve = dx * dx + dy * dy
+  prove squared_gap(from, to, done, parts)
+    == start * parts * parts + 2 * slope * parts * done + curve * done * done
+  prove to.x * to.x + to.y * to.y == start + 2 * slope + curve
+  prove to.x * dx + to.y * dy == slope + curve
+  prove (from.x * dy - from.y * dx) * (from.x * dy - from.y * dx) == start * curve - slope * slope
+  parabola_dips(start, slope, curve, clearance * clearance, done, parts)
+}
+
+// A parabola that's under a limit somewhere, and at neither end, has its lowest point between the
+// ends and under the limit.
+proof fn parabola_dips(start: Int, slope: Int, curve: Int, limit: Int, done: Int, parts: Int) {
+  require 0 <= done <= parts, parts > 0, curve >= 0
+
+  spec height = start * parts * parts + 2 * slope * parts * done + curve * done * done
+  claim if height < limit * parts * parts
+      and start >= limit
+      and start + 2 * slope + curve >= limit {
+    slope < 0 and slope + curve > 0 and start * curve - slope * slope < limit * curve
+  }
+
+  prove if slope >= 0 { height >= start * parts * parts }
+  prove height - (start + 2 * slope + curve) * parts * parts
+    == (parts - done) * (-2 * slope * parts - curve * (parts + done))
+  prove if slope + curve <= 0 { -2 * slope * parts - curve * (parts + done) >= 0 }
+  prove if slope + curve <= 0 { height >= (start + 2 * slope + curve) * parts * parts }
+  prove curve * height
+    == (slope * parts + curve * done) * (slope * parts + curve * done)
+      + (start * curve - slope * slope) * parts * parts
+  prove curve * height >= (start * curve - slope * slope) * parts * parts
+}
+
+// Whether the people on two tracks are too close at any moment of the step that lands on `beat`.
+pub fn collide(a: [Point], b: [Point], beat: Int, clearance: Clearance) -> Bool {
+  closes(gap(a[beat - 1], b[beat - 1]), gap(a[beat], b[beat]), clearance)
+}
+
+fn colliding_beats(a: [Point], b: [Point], clearance: Clearance) -> List<Int> {
+  claim every beat in 1..a.size {
+    if collide(a, b, beat, clearance) { result.has(beat) }
+  }
+
+  claim every beat in result { 1 <= beat < a.size and collide(a, b, beat, clearance) }
+
+  var beats = List<Int>()
+  for beat in 1..a.size {
+    if collide(a, b, beat, clearance) { beats.push(beat) }
+  }
+
+  beats
+}
+
+pub spec fn lists(found: [Collision], first: Int, second: Int, beat: Int) -> Bool {
+  any each in found {
+    each.first == first and each.second == second and each.beats.has(beat)
+  }
+}
+
+pub fn find_collisions(tracks: [List<Point>], clearance: Clearance) -> List<Collision> {
+  require every track in tracks { track.size == tracks[0].size }
+
+  // Every collision is listed, with its people and its beat.
+  claim every first in 0..tracks.size {
+    every second in first + 1..tracks.size {
+      every beat in 1..tracks[first].size {
+        if collide(tracks[first], tracks[second], beat, clearance) {
+          lists(result, first, second, beat)
+        }
+      }
+    }
+  }
+
+  // Nothing else is.
+  claim every each in result {
+    each.first < each.second < tracks.size and each.beats.size > 0 and every beat in each.beats {
+      collide(tracks[each.first], tracks[each.second], beat, clearance)
+    }
+  }
+
+  var found = List<Collision>()
+  for first in 0..tracks.size {
+    for second in first + 1..tracks.size {
+      beats = colliding_beats(tracks[first], tracks[second], clearance)
+      if not beats.is_empty() { found.push(Collision { first, second, beats }) }
+    }
+  }
+
+  found
+}
+
+pub fn find_long_strides(routes: [Route], limit: ToFive) -> List<LongStride> {
+  // Every overlong leg is listed, and nothing else is.
+  claim every marcher in 0..routes.size {
+    every leg in routes[marcher].legs() {
+      if leg.is_overlong(limit) { result.has(LongStride { marcher, leg }) }
+    }
+  }
+
+  claim every each in result {
+    each.marcher < routes.size
+      and routes[each.marcher].legs().has(each.leg)
+      and each.leg.is_overlong(limit)
+  }
+
+  var found = List<LongStride>()
+  for marcher, route in routes {
+    for leg in route.legs() {
+      if leg.is_overlong(limit) { found.push(LongStride { marcher, leg }) }
+    }
+  }
+
+  found
+}

@@ -1,0 +1,96 @@
+// One marcher's way through one move. Beat 0 is the moment before the move's first step.
+import ./field { Point }
+import ./show { Count, ToFive }
+
+pub type Beat = Int where 0 <= it <= 65_535
+
+// A turn at a point off the straight path, which the marcher reaches on the given beat.
+pub data Bend { at: Point, beat: Beat }
+
+// The marcher marks time for `delay` beats, and then marches until the move's last beat.
+pub data Route { from: Point, to: Point, beats: Count, delay: Beat = 0, bend: Bend? = none }
+  where delay < beats,
+    if bend is some(turn) { delay < turn.beat < beats and turn.at != to } else { true }
+
+// A stretch in one direction with one stride, from just after beat `start` to beat `end`.
+pub data Leg { from: Point, to: Point, start: Beat, end: Beat } where start < end
+
+pub fn Route.legs(self) -> List<Leg> {
+  // The legs join up, from the old spot on beat 0 to the new one on the final beat.
+  claim result.size > 0 and result[0].from == @from and result[0].start == 0
+  claim result[result.size - 1].to == @to and result[result.size - 1].end == @beats
+  claim every i in 1..result.size {
+    result[i].from == result[i - 1].to and result[i].start == result[i - 1].end
+  }
+
+  var legs = List<Leg>()
+  if @delay > 0 {
+    legs.push(Leg { from: @from, to: @from, start: 0, end: @delay })
+  }
+
+  if @bend is some(bend) {
+    legs.push(Leg { from: @from, to: bend.at, start: @delay, end: bend.beat })
+    legs.push(Leg { from: bend.at, to: @to, start: bend.beat, end: @beats })
+  } else {
+    legs.push(Leg { from: @from, to: @to, start: @delay, end: @beats })
+  }
+
+  legs
+}
+
+pub fn Route.at(self, beat: Beat) -> Point {
+  require beat <= @beats
+
+  claim if beat == 0 { result == @from }
+  claim if beat == @beats { result == @to }
+
+  // Nobody arrives early and waits.
+  claim if beat == @beats - 1 and @from != @to { result != @to }
+
+  if beat <= @delay { return @from }
+  bend = @bend else return between(@from, @to, beat - @delay, @beats - @delay)
+  if beat <= bend.beat {
+    return between(@from, bend.at, beat - @delay, bend.beat - @delay)
+  }
+
+  between(bend.at, @to, beat - bend.beat, @beats - bend.beat)
+}
+
+fn between(from: Point, to: Point, done: Beat, beats: Count) -> Point {
+  Point { x: from.x + (to.x - from.x) * done / beats, y: from.y + (to.y - from.y) * done / beats }
+}
+
+// Where the marcher is on each beat.
+pub fn Route.track(self) -> List<Point> {
+  claim result.size == @beats + 1
+  claim every beat in 0..=@beats { result[beat] == @at(beat) }
+
+  List.filled_by(@beats + 1, beat => @at(beat))
+}
+
+// The distance that would be covered if each beat of this leg took the marcher five yards. It's
+// multiplied by ten, since strides are in tenths.
+fn Leg.scale(self) -> Int { 10 * field.five_yards * (@end - @start) }
+
+pub fn Leg.is_overlong(self, limit: ToFive) -> Bool {
+  @from.squared_distance(@to) * limit * limit > @scale() * @scale()
+}
+
+// The number of strides in five yards, in tenths, or none for marking time. It's rounded down, so
+// that an overlong stride never reads as if it were at the limit.
+pub fn Leg.to_five(self) -> Int? {
+  if @from == @to { return none }
+  (@scale() * @scale() / @from.squared_distance(@to)).isqrt()
+}
+
+// Such as "6.4 to 5".
+pub fn Leg.stride(self) -> Text {
+  if @to_five() is some(tenths) { stride_text(tenths) } else { "mark time" }
+}
+
+pub fn stride_text(tenths: Int) -> Text { "{F64(tenths) / 10.0} to 5" }
+
+// Such as "5-8", counting a move's first step as beat 1.
+pub fn beat_range(first: Int, last: Int) -> Text {
+  if first == last { "{first}" } else { "{first}-{last}" }
+}

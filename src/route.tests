@@ -1,0 +1,42 @@
+import ./samples { at }
+
+fn eight_beats(steps: Int) -> Leg { Leg { from: at(0, 0), to: at(steps, 0), start: 0, end: 8 } }
+
+test "a route waits, turns and arrives" {
+  route = Route {
+    from: at(0, 0),
+    to: at(4, 0),
+    beats: 5,
+    delay: 1,
+    bend: Bend { at: at(2, 1), beat: 3 },
+  }
+
+  expect route.track().map(point => point.coordinates()).join(" ") == "0,0 0,0 1,0.5 2,1 3,0.5 4,0"
+  expect route.legs().map(leg => leg.stride()) == ["mark time", "7.1 to 5", "7.1 to 5"]
+}
+
+test "a stride is given as the number of them in five yards" {
+  expect [0, 4, 8, 10].map(steps => eight_beats(steps).stride())
+    == ["mark time", "16 to 5", "8 to 5", "6.4 to 5"]
+}
+
+test "a stride at the limit isn't overlong" {
+  expect not eight_beats(10).is_overlong(64)
+  expect eight_beats(10).is_overlong(65)
+  expect not eight_beats(0).is_overlong(65_535)
+}
+
+test "a stride is overlong just when it reads as fewer to five than the limit" (
+  leg: Leg,
+  limit: ToFive,
+) {
+  expect leg.is_overlong(limit) == (leg.to_five() is some(tenths) and tenths < limit)
+}
+
+test "even strides along the legs keep a marcher on the track" (route: Route, pick: u16) {
+  for leg in route.legs() {
+    done = Int(pick) % (leg.end - leg.start + 1)
+    paced = leg.from.vector().mix(leg.to.vector(), F64(done) / F64(leg.end - leg.start))
+    expect (route.at(leg.start + done).vector() - paced).length() < 1.5
+  }
+}
