@@ -10,7 +10,7 @@ pub data Collision { first: Size, second: Size, beats: List<Int> }
 pub data LongStride { marcher: Size, leg: Leg }
 
 // One marcher's position as seen from another.
-data Gap { x: Int where -19_200 <= it <= 19_200, y: Int where -8400 <= it <= 8400 }
+pub data Gap { x: Int where -19_200 <= it <= 19_200, y: Int where -8400 <= it <= 8400 }
 
 fn gap(a: Point, b: Point) -> Gap { Gap { x: a.x - b.x, y: a.y - b.y } }
 
@@ -34,7 +34,7 @@ spec fn squared_gap(from: Gap, to: Gap, done: Int, parts: Int) -> Int {
 }
 
 // However finely a beat is divided, there's no moment at which two people are too close unnoticed.
-proof fn no_moment_is_missed(from: Gap, to: Gap, clearance: Clearance, done: Int, parts: Int) {
+pub proof fn no_moment_is_missed(from: Gap, to: Gap, clearance: Clearance, done: Int, parts: Int) {
   require 0 <= done <= parts, parts > 0
   claim if squared_gap(from, to, done, parts) < clearance * clearance * parts * parts {
     closes(from, to, clearance)

@@ -1,0 +1,65 @@
+// The director's report: each set, and whatever is still wrong with it.
+import ./band { Band }
+import ./drill { Drill, Move }
+import ./matching { Split }
+import ./route
+
+pub fn write(planned: Drill) -> Text {
+  marchers = planned.band.marchers.size.with_noun("marcher", "marchers")
+  var out = "{planned.settings.title}: {marchers}, {planned.moves.size + 1} sets, {count_beats(planned.beats())}\n\n"
+  out.add("Set 1, {planned.opening.name}\n")
+  out.add(split_lines(planned.opening.splits, planned.band))
+  for i, move in planned.moves {
+    out.add("Set {drill.set_number(i)}, {move.name}: {count_beats(move.beats)}\n")
+    out.add(hazard_lines(move, planned.band))
+    out.add(split_lines(move.splits, planned.band))
+  }
+
+  collisions = planned.moves.sum(move => move.collisions.size).with_noun("collision", "collisions")
+  strides = planned.moves
+    .sum(move => move.long_strides.size)
+    .with_noun("overlong stride", "overlong strides")
+  out + "\n{collisions} and {strides} remain.\n"
+}
+
+fn count_beats(beats: Int) -> Text { beats.with_noun("beat", "beats") }
+
+fn hazard_lines(move: Move, band: Band) -> Text {
+  var out = ""
+  for collision in move.collisions {
+    (first, second) = (band.marchers[collision.first], band.marchers[collision.second])
+    out.add("  Collision: {first.title()} and {second.title()} on {name_beats(collision.beats)}\n")
+  }
+
+  for long in move.long_strides {
+    beats = name_beats(List.filled_by(long.leg.end - long.leg.start, i => long.leg.start + 1 + i))
+    out.add(
+      "  Overlong stride: {band.marchers[long.marcher].title()} on {beats}, at {long.leg.stride()}\n"
+    )
+  }
+
+  out
+}
+
+fn split_lines(splits: [Split], band: Band) -> Text {
+  splits
+    .map(
+      split => "  Split section: {band.sections[split.section].name}, in {split.clusters} groups\n"
+    )
+    .join("")
+}
+
+// Such as "beats 2, 5-7". The beats are in order.
+pub fn name_beats(beats: [Int]) -> Text {
+  var ranges = List<Text>(), first = 0
+  for i, beat in beats {
+    if beats.get(i + 1) == beat + 1 { continue }
+    ranges.push(route.beat_range(beats[first], beat))
+    first = i + 1
+  }
+
+  "{if beats.size == 1 { "beat" } else { "beats" }} {ranges.join(", ")}"
+}
+
+expect name_beats([3]) == "beat 3"
+expect name_beats([2, 5, 6, 7, 9, 10]) == "beats 2, 5-7, 9-10"
