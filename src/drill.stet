@@ -5,6 +5,7 @@ import ./hazards { Collision, LongStride }
 import ./matching { Split }
 import ./route { Route }
 import ./show { Count, Cue, Limits, Settings, Show }
+import ./untangle
 
 // A move, and the set that it leads to. There's a route for each marcher.
 pub data Move {
@@ -46,7 +47,8 @@ fn plan_move(from: [Point], cue: Cue, band: Band, limits: Limits) -> Move {
   require from.size == band.marchers.size
 
   to = if cue.to is some(formation) { matching.place(formation, band, from) } else { copy from }
-  routes = List.filled_by(from.size, i => Route { from: from[i], to: to[i], beats: cue.beats })
+  straight = List.filled_by(from.size, i => Route { from: from[i], to: to[i], beats: cue.beats })
+  routes = untangle.untangle(straight, limits)
   Move {
     name: cue.to?.name else "Hold",
     beats: cue.beats,

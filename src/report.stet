@@ -10,7 +10,9 @@ pub fn write(planned: Drill) -> Text {
   out.add("Set 1, {planned.opening.name}\n")
   out.add(split_lines(planned.opening.splits, planned.band))
   for i, move in planned.moves {
-    out.add("Set {drill.set_number(i)}, {move.name}: {count_beats(move.beats)}\n")
+    out.add(
+      "Set {drill.set_number(i)}, {move.name}: {count_beats(move.beats)}{count_detours(move)}\n"
+    )
     out.add(hazard_lines(move, planned.band))
     out.add(split_lines(move.splits, planned.band))
   }
@@ -23,6 +25,12 @@ pub fn write(planned: Drill) -> Text {
 }
 
 fn count_beats(beats: Int) -> Text { beats.with_noun("beat", "beats") }
+
+fn count_detours(move: Move) -> Text {
+  bent = move.routes.count(route => route.bend is not none)
+  delayed = move.routes.count(route => route.delay > 0)
+  if bent + delayed == 0 { "" } else { ", {bent} bent and {delayed} delayed" }
+}
 
 fn hazard_lines(move: Move, band: Band) -> Text {
   var out = ""

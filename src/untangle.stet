@@ -1,0 +1,209 @@
+// Bends and delays routes so that people miss each other.
+//
+// One marcher at a time takes the simplest route that hits the fewest people. When nobody can do
+// better alone, the collisions that are left are made to count for more, so that their people will
+// trade them for new ones, which others may be able to dodge.
+import ./field { Point, step }
+import ./hazards
+import ./route { Beat, Bend, Route }
+import ./show { Clearance, Limits, ToFive }
+
+// How far a bend may swing out from the straight path, in steps.
+const swings = [1, 2, 3, 4, 5, 6, 8, 10, 12]
+const delays: List<Beat> = [0, 1, 2, 3, 4, 6, 8, 12, 16]
+
+// The search gives up once it has rerouted this many people without losing a tenth of the
+// collisions. So it tries hard on the last few, and doesn't linger over a hopeless jam.
+const patience = 600
+
+// Every route keeps its ends and its length in beats, and any that's changed can be marched.
+pub fn untangle(straight: [Route], limits: Limits) -> List<Route> {
+  claim result.size == straight.size
+  claim every i, route in result { is_fair_change(straight[i], route, limits.stride) }
+
+  proposed = search(straight, limits)
+  List.filled_by(straight.size, i => {
+    if not is_fair_change(straight[i], proposed[i], limits.stride) { panic("a detour is unfair") }
+    proposed[i]
+  })
+}
+
+pub fn is_fair_change(straight: Route, route: Route, limit: ToFive) -> Bool {
+  route.from == straight.from
+    and route.to == straight.to
+    and route.beats == straight.beats
+    and (route == straight or not route.legs().any(leg => leg.is_overlong(limit)))
+}
+
+// A route, its position on each beat, and a bound on how far it goes along either axis in a beat.
+data Walk { route: Route, track: List<Point>, pace: Int }
+
+fn Walk.new(route: Route) -> Walk {
+  track = route.track()
+  var pace = 1
+  for beat in 1..track.size {
+    pace = max(pace, axis_distance(track[beat - 1], track[beat]))
+  }
+
+  Walk { route, track, pace }
+}
+
+fn axis_distance(a: Point, b: Point) -> Int { max((a.x - b.x).abs(), (a.y - b.y).abs()) }
+
+// This is the search's inner loop, so it skips the beats that two people need to reach each other.
+fn Walk.hits(self, other: Walk, clearance: Clearance) -> Bool {
+  var beat = 0
+  while beat < @route.beats {
+    safe_beats = (axis_distance(@track[beat], other.track[beat]) - clearance) / (@pace + other.pace)
+    if safe_beats <= 0 and hazards.collide(@track, other.track, beat + 1, clearance) { return true }
+    beat += max(safe_beats, 1)
+  }
+
+  false
+}
+
+fn Walk.nearest_pass(self, other: Walk) -> Int {
+  var nearest = Int.max_value()
+  for beat, point in @track {
+    nearest = min(nearest, axis_distance(point, other.track[beat]))
+  }
+
+  nearest
+}
+
+// `grudges` counts the rounds after which a pair were still stuck in a collision.
+type Traffic { walks: List<Walk>, limits: Limits, grudges: Map<(Int, Int), Int> = Map() }
+
+fn Traffic.grudge(self, a: Int, b: Int) -> Int { @grudges.get((min(a, b), max(a, b))) else 0 }
+
+fn search(straight: [Route], limits: Limits) -> List<Route> {
+  var traffic = Traffic { walks: straight.map(route => Walk(route)), limits }
+  var pairs = traffic.colliding_pairs()
+  var best = copy traffic.walks, fewest = pairs.size
+  var milestone = fewest, tries = 0
+  while fewest > 0 and tries < patience {
+    tries += traffic.reroute_each(pairs)
+    pairs = traffic.colliding_pairs()
+    for pair in pairs { traffic.grudges.increment(pair) }
+    if pairs.size < fewest { (best, fewest) = (copy traffic.walks, pairs.size) }
+    if 10 * fewest <= 9 * milestone { (milestone, tries) = (fewest, 0) }
+  }
+
+  // Some detours were only needed to dodge a route that has changed since.
+  traffic = Traffic { walks: best, limits }
+  for marcher, route in straight {
+    if traffic.walks[marcher].route != route { traffic.reroute(marcher) }
+  }
+
+  traffic.walks.map(walk => walk.route)
+}
+
+// Reroutes the people in these collisions, each at most once. Returns how many it tried.
+fn Traffic.reroute_each(edit self, pairs: [(Int, Int)]) -> Int {
+  var tried = Set<Int>()
+  for (first, second) in pairs {
+    // The two take turns to give way first, or one would make all the trades.
+    is_firsts_turn = @grudge(first, second) % 2 == 0
+    for marcher in if is_firsts_turn { [first, second] } else { [second, first] } {
+      still_collide = @walks[first].hits(@walks[second], @limits.clearance)
+      if still_collide and tried.add(marcher) { @reroute(marcher) }
+    }
+  }
+
+  tried.size
+}
+
+fn Traffic.colliding_pairs(self) -> List<(Int, Int)> {
+  var pairs = List<(Int, Int)>()
+  for first, walk in @walks {
+    for second in first + 1..@walks.size {
+      if walk.hits(@walks[second], @limits.clearance) { pairs.push((first, second)) }
+    }
+  }
+
+  pairs
+}
+
+// Someone to keep clear of, and how much it counts to hit them.
+data Obstacle { marcher: Size, weight: Int }
+
+// Gives the marcher the simplest of the routes that get into the least trouble.
+fn Traffic.reroute(edit self, marcher: Size) {
+  obstacles = @obstacles(marcher)
+  var bar = @trouble(@walks[marcher], obstacles, Int.max_value()) + 1
+  for route in alternatives(@walks[marcher].route, @limits.stride) {
+    walk = Walk(route)
+    trouble = @trouble(walk, obstacles, bar)
+    if trouble < bar { (@walks[marcher], bar) = (walk, trouble) }
+    if bar == 0 { return }
+  }
+}
+
+// Everyone else, with those who pass nearest first, so that a bad route is found out early.
+fn Traffic.obstacles(self, marcher: Size) -> List<Obstacle> {
+  var others = List<Obstacle>()
+  for other in 0..@walks.size {
+    if other != marcher {
+      others.push(Obstacle { marcher: other, weight: 1 + @grudge(marcher, other) })
+    }
+  }
+
+  others.sorted_by(other => @walks[marcher].nearest_pass(@walks[other.marcher]))
+}
+
+// Adds up the collisions that someone would have on this walk, stopping once they reach `bar`.
+fn Traffic.trouble(self, walk: Walk, obstacles: [Obstacle], bar: Int) -> Int {
+  var total = 0
+  for obstacle in obstacles {
+    if walk.hits(@walks[obstacle.marcher], @limits.clearance) { total += obstacle.weight }
+    if total >= bar { break }
+  }
+
+  total
+}
+
+// The routes that can be marched between the same ends, simplest first. There's no other route for
+// someone who stays on their spot.
+fn alternatives(route: Route, limit: ToFive) -> List<Route> {
+  if route.from == route.to { return [] }
+  var routes = List<Route>()
+  for delay in delays {
+    if delay >= route.beats { break }
+    direct = Route { ..route, delay, bend: none }
+    routes.push(direct)
+    routes.append(bends(direct).map(bend => Route { ..direct, bend }))
+  }
+
+  routes.retain(each => not each.legs().any(leg => leg.is_overlong(limit)))
+  routes.sorted_by(each => awkwardness(each))
+}
+
+// Turns to either side of a direct route, at several points along it.
+fn bends(direct: Route) -> List<Bend> {
+  path = direct.to.vector() - direct.from.vector()
+  sideways = path.perpendicular().normalize_or_zero() * F64(step)
+  marching = direct.beats - direct.delay
+  var found = List<Bend>()
+  for done in Set.of([4, 2, 6, 1, 7].map(eighths => marching * eighths / 8)) {
+    if done == 0 { continue }
+    beat = direct.delay + done
+    for swing in swings {
+      for side in [1, -1] {
+        if field.snap(direct.at(beat).vector() + sideways * F64(side * swing)) is some(at)
+            and at != direct.to {
+          found.push(Bend { at, beat })
+        }
+      }
+    }
+  }
+
+  found
+}
+
+// A delay is easier to learn than a bend, and a small one of either is harder to see from the
+// stands.
+fn awkwardness(route: Route) -> Int {
+  bend = route.bend else return route.delay * step
+  swing = bend.at.squared_distance(Route { ..route, bend: none }.at(bend.beat)).isqrt()
+  route.delay * step + 2 * step + swing
+}

@@ -1,0 +1,59 @@
+import ./samples { at }
+
+fn straight_routes(ends: [(Point, Point)], beats: Int) -> List<Route> {
+  ends.map(((from, to)) => Route { from, to, beats })
+}
+
+fn count_collisions(routes: [Route]) -> Int {
+  hazards.find_collisions(routes.map(route => route.track()), 100).size
+}
+
+test "of two people who cross, one waits" {
+  straight = straight_routes([(at(0, 4), at(8, 4)), (at(4, 0), at(4, 8))], 16)
+  routes = untangle(straight, Limits {})
+  expect count_collisions(routes) == 0
+  expect routes[1] == straight[1]
+}
+
+test "two people who meet head on go around each other, even on the sideline" {
+  y = each(0, 40, 84)
+  routes = untangle(straight_routes([(at(0, y), at(8, y)), (at(8, y), at(0, y))], 8), Limits {})
+  expect count_collisions(routes) == 0
+  expect routes.count(route => route.bend is not none) == 1
+}
+
+test "someone who stays put is walked around" {
+  straight = straight_routes([(at(4, 10), at(4, 10)), (at(0, 10), at(8, 10))], 8)
+  routes = untangle(straight, Limits {})
+  expect count_collisions(routes) == 0
+  expect routes[0] == straight[0]
+}
+
+test "a collision is left if dodging it would take an overlong stride" {
+  straight = straight_routes([(at(0, 10), at(8, 10)), (at(8, 10), at(0, 10))], 8)
+  expect untangle(straight, Limits { stride: 80 }) == straight
+}
+
+test "a line of twenty can turn end for end" {
+  straight = straight_routes(List.filled_by(20, i => (at(2 * i, 40), at(38 - 2 * i, 40))), 32)
+  expect count_collisions(straight) == 190
+  expect count_collisions(untangle(straight, Limits {})) == 0
+}
+
+type Corner = Int where 0 <= it <= 8
+type Crowd = List<(Corner, Corner, Corner, Corner)> where it.size <= 6
+type FewBeats = Int where 1 <= it <= 10
+
+test "dodging adds no collision and no overlong stride" (crowd: Crowd, beats: FewBeats) {
+  straight = straight_routes(crowd.map(((a, b, c, d)) => (at(a, b), at(c, d))), beats)
+  routes = untangle(straight, Limits {})
+  expect count_collisions(routes) < count_collisions(straight) or routes == straight
+  expect hazards.find_long_strides(routes, 50) == hazards.find_long_strides(straight, 50)
+}
+
+test "skipping beats misses no collision" (crowd: Crowd, beats: FewBeats, pick: u8) {
+  straight = straight_routes(crowd.map(((a, b, c, d)) => (at(a, b), at(c, d))), 3 * beats)
+  routes = straight.map(route => alternatives(route, 10).get(pick) else route)
+  traffic = Traffic { walks: routes.map(route => Walk(route)), limits: Limits {} }
+  expect traffic.colliding_pairs().size == count_collisions(routes)
+}
