@@ -1,13 +1,13 @@
 // Turns what a director drew for one formation into spots, and says who may stand on which.
 import ./band { Band }
 import ./field { Point }
-import ./shapes { Chain, Stroke }
+import ./shapes { Chain, Figure }
 
 // Something wrong with a show, and the line of its file to look at.
 pub data Mistake { line: Int, message: Text }
 
 // With no sections, a shape is for every section that no other shape names.
-pub data Shape { line: Int, strokes: List<Stroke>, sections: Set<Size> }
+pub data Shape { line: Int, figures: List<Figure>, sections: Set<Size> }
 
 // A plain pin names a spot on a shape, and a solo makes a spot of its own.
 pub data Pin { line: Int, marcher: Size, at: Point, is_solo: Bool }
@@ -55,7 +55,7 @@ pub fn lay_out(sketch: Sketch, band: Band) -> Formation {
 fn Shape.is_for(self, section: Size) -> Bool { @sections.is_empty() or @sections.has(section) }
 
 fn Shape.space(self, count: Int) -> Chain {
-  shapes.space(@strokes, count) catch e {
+  shapes.space(@figures, count) catch e {
     message: Text = match e {
       :too_few(needed) => "the ends and corners need {needed.with_noun("marcher", "marchers")}, but these shapes get {count}"
       :off_field => "this shape, or a later one for the same sections, leaves the field"
@@ -70,7 +70,7 @@ fn merge_by_sections(drawn: [Shape]) -> List<Shape> {
   var merged = List<Shape>()
   for shape in drawn {
     if merged.find_where(other => other.sections == shape.sections) is some(same) {
-      merged[same].strokes.extend(shape.strokes)
+      merged[same].figures.extend(shape.figures)
     } else if merged.first_where(other => other.sections.has_any(shape.sections)) is some(other) {
       fail Mistake {
         line: shape.line,

@@ -12,7 +12,7 @@ fn quintet() -> Band {
 // A shape across the field, from 0,y to 8,y. It's written on line y.
 fn row(y: Int, sections: [Size] = []) -> Shape {
   stroke = shapes.line(at(0, y), at(8, y)) else panic("the row has no length")
-  Shape { line: y, strokes: [stroke], sections: Set.of(sections) }
+  Shape { line: y, figures: [[stroke]], sections: Set.of(sections) }
 }
 
 fn pin(marcher: Size, place: Point, is_solo: Bool = false) -> Pin {

@@ -159,7 +159,7 @@ fn Reader.read_shape(self, line: Int, command: Command, words: [Text]) -> Shape 
     else => fail command.misused()
   }
 
-  Shape { line, strokes, sections }
+  Shape { line, figures: [strokes], sections }
 }
 
 // A line or an arc may go on, with any number of `to P` and `through P to P`.

@@ -6,6 +6,9 @@ import ./field { Point }
 // One line or arc. A circle is an arc that ends where it starts.
 pub type Stroke { from: Point, to: Point, curve: Curve? }
 
+// Strokes that are drawn without lifting the pen.
+pub type Figure = List<Stroke> where it.size > 0
+
 // The angles are in radians, and a positive sweep is counterclockwise on a chart.
 data Curve { center: Vec2<F64>, radius: F64, start: F64, sweep: F64 }
 
@@ -72,30 +75,35 @@ fn Stroke.reversed(self) -> Stroke {
   Stroke { from: @to, to: @from, curve }
 }
 
-fn Stroke.gap_to(self, point: Point) -> Int {
-  min(point.squared_distance(@from), point.squared_distance(@to))
+fn end_of(figure: Figure) -> Point { figure[figure.size - 1].to }
+
+fn gap_to(figure: Figure, point: Point) -> Int {
+  min(point.squared_distance(figure[0].from), point.squared_distance(end_of(figure)))
 }
 
-// Turns each stroke to start near the end of the one before, so that the rows of a block are taken
+// Turns each figure to start near the end of the one before, so that the rows of a block are taken
 // back and forth, and a section that runs off one row carries on beside itself.
-fn head_to_tail(strokes: [Stroke]) -> List<Stroke> {
-  var turned = List<Stroke>()
-  for stroke in strokes {
-    is_backward = if turned.last() is some(last) {
-      last.to.squared_distance(stroke.to) < last.to.squared_distance(stroke.from)
+fn head_to_tail(figures: [Figure]) -> List<Stroke> {
+  var strokes = List<Stroke>()
+  for figure in figures {
+    (start, end) = (figure[0].from, end_of(figure))
+    is_backward = if strokes.last() is some(last) {
+      last.to.squared_distance(end) < last.to.squared_distance(start)
     } else {
-      strokes.get(1) is some(next) and next.gap_to(stroke.from) < next.gap_to(stroke.to)
+      figures.get(1) is some(next) and gap_to(next, start) < gap_to(next, end)
     }
 
-    turned.push(if is_backward { stroke.reversed() } else { stroke })
+    strokes.extend(
+      if is_backward { figure.reversed().map(stroke => stroke.reversed()) } else { figure }
+    )
   }
 
-  turned
+  strokes
 }
 
-// Spaces `count` spots along the strokes. Each end has a spot, which strokes that meet there share,
+// Spaces `count` spots along the figures. Each end has a spot, which strokes that meet there share,
 // so that corners are sharp. The other spots go wherever the interval is widest.
-pub fn space(drawn: [Stroke], count: Int) -> Chain {
+pub fn space(drawn: [Figure], count: Int) -> Chain {
   require not drawn.is_empty()
 
   strokes = head_to_tail(drawn)

@@ -1,6 +1,6 @@
 import ./samples { at }
 
-fn drawn(stroke: Stroke?) -> Stroke { stroke else panic("the test drew a bad stroke") }
+fn drawn(stroke: Stroke?) -> Figure { [stroke else panic("the test drew a bad stroke")] }
 
 fn spots(strokes: [Stroke?], count: Int) -> Text {
   space(strokes.map(stroke => drawn(stroke)), count).spots.map(spot => spot.coordinates()).join(" ")
@@ -31,6 +31,12 @@ test "rows are taken back and forth" {
   expect spots([line(at(0, 0), at(4, 0)), line(at(0, 2), at(4, 2))], 6) == "0,0 2,0 4,0 4,2 2,2 0,2"
 }
 
+test "a row of several strokes is turned as a whole" {
+  rows: List<Figure> =
+    [0, 2].map(y => Figure(drawn(line(at(0, y), at(2, y))) + drawn(line(at(2, y), at(4, y)))))
+  expect space(rows, 6).spots == [at(0, 0), at(2, 0), at(4, 0), at(4, 2), at(2, 2), at(0, 2)]
+}
+
 test "what can't be spaced is refused" {
   expect line(at(1, 1), at(1, 1)) is none
   expect arc(at(0, 0), at(1, 1), at(5, 5)) is none
@@ -40,9 +46,10 @@ test "what can't be spaced is refused" {
 }
 
 test "there are as many spots as were asked for" (first: Point, rest: List<Point>, extra: u8) {
-  strokes = rest.filter_map(point => line(first, point)) + [drawn(circle(at(0, 40), 900.0))]
+  lines = rest.filter(point => point != first).map(point => drawn(line(first, point)))
+  figures: List<Figure> = lines + [drawn(circle(at(0, 40), 900.0))]
   count = rest.size + 2 + Int(extra)
-  expect space(strokes, count).spots.size == count
+  expect space(figures, count).spots.size == count
 }
 
 test "an arc, either way round, starts and ends at its ends" (a: Point, b: Point, c: Point) {
