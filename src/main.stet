@@ -1,20 +1,43 @@
-// The command: it reads a show, plans it, and prints the report.
+// The command: it reads a show, plans it, prints the report and saves the files.
 import cli
 import io
 import system
-import ./drill
+import ./cards
+import ./drill { Drill }
 import ./report
 import ./script
 
 // Plans a marching band's show, and lists any collisions and overlong strides that remain.
 data Options {
   show: cli.File,  // the band and its formations
+  out: cli.File?,  // the folder to save the files in; without it, only the report is printed
 }
 
-Options is cli.Cli { show as "SHOW" }
+Options is cli.Cli { show as "SHOW", out as "-o --out FOLDER" }
 
 // The ways that a run can fail. Each one holds the message for the user.
 type Failure = bad_input(Text) | write_failed(Text)
+
+table Output | file: Str {
+  report     | "report.txt"
+  cards      | "cards.txt"
+}
+
+fn Output.contents(self, planned: Drill) -> Text {
+  match self {
+    :report => report.write(planned)
+    :cards => cards.write(planned)
+  }
+}
+
+fn save(planned: Drill, folder: Path, show: Path) {
+  io.make_folders(folder)
+  if Output.all.any(output => io.is_same_file(show, "{folder}/{output.file}")) {
+    fail Failure.bad_input("saving in that folder would overwrite the show")
+  }
+
+  for output in Output.all { io.save("{folder}/{output.file}", output.contents(planned)) }
+}
 
 // Returns whether the drill is free of collisions and overlong strides.
 fn run(options: Options) -> Bool {
@@ -24,6 +47,12 @@ fn run(options: Options) -> Bool {
   }
 
   planned = drill.plan(show)
+  if options.out is some(folder) {
+    save(planned, folder.path(), options.show.path()) catch io.Error(e) {
+      fail Failure.write_failed("{e.unquoted()}")
+    }
+  }
+
   io.with_stdout(add => add(report.write(planned))) catch e {
     fail Failure.write_failed("the report is incomplete: {e.text()}")
   }

@@ -1,5 +1,5 @@
 // These tests run the real main on a simulated machine.
-import server/scenarios { CommandResult, run_command }
+import server/scenarios { CommandResult, read_file, run_command, write_file }
 
 const clean = """
   title Forward
@@ -89,4 +89,29 @@ test "a show that can't be read exits with 2" with scenarios {
       stderr: "drill: wrong:1: 'fast' isn't a whole number from 1 to 65535\n",
     }
   })
+}
+
+test "the files are saved, even if problems remain" with scenarios {
+  with_tool(() => {
+    result = run_command("troubled -o plans/new")
+    expect result.exit_code == 1
+    expect read_file("plans/new/report.txt") == result.stdout
+    expect read_file("plans/new/cards.txt")?.contains("T1 (Ada), Trumpets") == true
+  })
+}
+
+test "the show is never overwritten" with scenarios {
+  with_tool(() => {
+    write_file("cards.txt", clean)
+    expect run_command("cards.txt -o .") == CommandResult {
+      exit_code: 2,
+      stderr: "drill: saving in that folder would overwrite the show\n",
+    }
+
+    expect read_file("cards.txt") == clean
+  })
+}
+
+test "a folder that can't be made exits with 3" with scenarios {
+  with_tool(() => { expect run_command("clean -o wrong").exit_code == 3 })
 }
