@@ -2,6 +2,7 @@
 import cli
 import io
 import system
+import ./animation
 import ./cards
 import ./drill { Drill }
 import ./report
@@ -21,12 +22,14 @@ type Failure = bad_input(Text) | write_failed(Text)
 table Output | file: Str {
   report     | "report.txt"
   cards      | "cards.txt"
+  animation  | "drill.svg"
 }
 
 fn Output.contents(self, planned: Drill) -> Text {
   match self {
     :report => report.write(planned)
     :cards => cards.write(planned)
+    :animation => animation.write(planned)
   }
 }
 

@@ -7,7 +7,7 @@ pub const width = 1280
 
 // Where the viewer sits, in hundredths of a step.
 const distance = 110.0 * F64(step)
-const elevation = 135.0 * F64(step)
+const elevation = 110.0 * F64(step)
 
 // In pixels from the top of the picture.
 const back_sideline = 190.0
@@ -16,9 +16,10 @@ const apron = 40.0
 // The viewer looks straight across the field, so people stay upright in the picture.
 pub type Camera { focal_length: F64 }
 
-// Zooms in as far as it can while keeping these places, and both 30 yard lines, in view.
+// Zooms in as far as it can while keeping these places, and the front of both 15 yard lines, in
+// view.
 pub fn Camera.framing(places: [Point]) -> Camera {
-  var widest = F64(5 * five_yards) / distance
+  var widest = F64(7 * five_yards) / distance
   for place in places {
     widest = max(widest, F64(place.x.abs() + 5 * step) / (distance + F64(place.y)))
   }
