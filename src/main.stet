@@ -5,6 +5,7 @@ import system
 import ./animation
 import ./cards
 import ./drill { Drill }
+import ./printable
 import ./report
 import ./script
 
@@ -22,6 +23,7 @@ type Failure = bad_input(Text) | write_failed(Text)
 table Output | file: Str {
   report     | "report.txt"
   cards      | "cards.txt"
+  printable  | "cards.html"
   animation  | "drill.svg"
 }
 
@@ -29,6 +31,7 @@ fn Output.contents(self, planned: Drill) -> Text {
   match self {
     :report => report.write(planned)
     :cards => cards.write(planned)
+    :printable => printable.write(planned)
     :animation => animation.write(planned)
   }
 }
