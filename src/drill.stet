@@ -28,13 +28,37 @@ pub fn Drill.beats(self) -> Int { @moves.sum(move => move.beats) }
 
 pub fn Move.places(self) -> List<Point> { @routes.map(route => route.to) }
 
+// Everyone sets off from these places, and has just the move's beats to reach the next set.
+spec fn sets_off(move: Move, from: [Point], beats: Int) -> Bool {
+  move.beats == beats and move.routes.size == from.size and every i in 0..from.size {
+    move.routes[i].from == from[i] and move.routes[i].beats == beats
+  }
+}
+
+spec fn places_before(opening: Opening, moves: [Move], move: Int) -> [Point] {
+  if move == 0 { opening.places } else { moves[move - 1].routes.map(route => route.to) }
+}
+
 pub fn plan(show: Show) -> Drill {
+  // Each move starts where the last one ended, and takes the beats that the director gave it.
+  claim result.moves.size == show.cues.size
+    and result.opening.places.size == show.band.marchers.size
+  claim every i in 0..show.cues.size {
+    sets_off(result.moves[i], places_before(result.opening, result.moves, i), show.cues[i].beats)
+  }
+
   var places = matching.place(show.opening, show.band, none)
   splits = matching.find_splits(show.opening, show.band, places)
   opening = Opening { name: show.opening.name, places, splits }
 
   var moves = List<Move>()
-  for cue in show.cues {
+  for done, cue in show.cues {
+    invariant moves.size == done and places.size == show.band.marchers.size
+    invariant places == places_before(opening, moves, done)
+    invariant every i in 0..done {
+      sets_off(moves[i], places_before(opening, moves, i), show.cues[i].beats)
+    }
+
     move = plan_move(places, cue, show.band, show.settings.limits)
     places = move.places()
     moves.push(move)
@@ -45,6 +69,17 @@ pub fn plan(show: Show) -> Drill {
 
 fn plan_move(from: [Point], cue: Cue, band: Band, limits: Limits) -> Move {
   require from.size == band.marchers.size
+
+  claim sets_off(result, from, cue.beats)
+
+  // The routes lead to the places that were matched, or nowhere in a hold.
+  claim result.places()
+    == if cue.to is some(formation) { matching.place(formation, band, from) } else { from }
+
+  // The hazards are those of the routes that will be marched.
+  claim result.collisions
+    == hazards.find_collisions(result.routes.map(route => route.track()), limits.clearance)
+  claim result.long_strides == hazards.find_long_strides(result.routes, limits.stride)
 
   to = if cue.to is some(formation) { matching.place(formation, band, from) } else { copy from }
   straight = List.filled_by(from.size, i => Route { from: from[i], to: to[i], beats: cue.beats })
