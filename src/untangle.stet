@@ -78,12 +78,12 @@ fn Traffic.grudge(self, a: Int, b: Int) -> Int { @grudges.get((min(a, b), max(a,
 
 fn search(straight: [Route], limits: Limits) -> List<Route> {
   var traffic = Traffic { walks: straight.map(route => Walk(route)), limits }
-  var pairs = traffic.colliding_pairs()
+  var pairs = traffic.avoidable_pairs()
   var best = copy traffic.walks, fewest = pairs.size
   var milestone = fewest, tries = 0
   while fewest > 0 and tries < patience {
     tries += traffic.reroute_each(pairs)
-    pairs = traffic.colliding_pairs()
+    pairs = traffic.avoidable_pairs()
     for pair in pairs { traffic.grudges.increment(pair) }
     if pairs.size < fewest { (best, fewest) = (copy traffic.walks, pairs.size) }
     if 10 * fewest <= 9 * milestone { (milestone, tries) = (fewest, 0) }
@@ -111,6 +111,14 @@ fn Traffic.reroute_each(edit self, pairs: [(Int, Int)]) -> Int {
   }
 
   tried.size
+}
+
+// No route can help two people whose spots are too close.
+fn Traffic.avoidable_pairs(self) -> List<(Int, Int)> {
+  @colliding_pairs().filter(((first, second)) => {
+    (a, b) = (@walks[first].route, @walks[second].route)
+    min(a.from.squared_distance(b.from), a.to.squared_distance(b.to)) >= @limits.clearance.pow(2)
+  })
 }
 
 fn Traffic.colliding_pairs(self) -> List<(Int, Int)> {

@@ -34,6 +34,11 @@ test "a collision is left if dodging it would take an overlong stride" {
   expect untangle(straight, Limits { stride: 80 }) == straight
 }
 
+test "no time is spent on spots that are too close, however long the move" {
+  straight = straight_routes([(at(0, 10), at(50, 10)), (at(1, 10), at(51, 10))], 65_535)
+  expect untangle(straight, Limits { clearance: 200 }) == straight
+}
+
 test "a line of twenty can turn end for end" {
   straight = straight_routes(List.filled_by(20, i => (at(2 * i, 40), at(38 - 2 * i, 40))), 32)
   expect count_collisions(straight) == 190
