@@ -8,6 +8,8 @@
   stride that comes out overlong is listed, for the director to settle.
 - **How deep is the field?** It's the usual drill grid of 84 steps, though a real field is 85 1/3.
   Positions are measured from the nearest sideline or hash, so the difference doesn't add up.
+- **May a pin be anywhere?** A `pin` has to name a spot exactly, and isn't moved to the nearest one,
+  since the director would then not get the place they asked for.
 
 ## Rules that must always hold
 1. Every spot of a formation has exactly one marcher, and every marcher has a spot.
@@ -17,3 +19,23 @@
 5. A section stands together, and the director is told when it doesn't.
 6. Dodging a collision never gives anyone an overlong stride, and never adds to the collisions.
 7. A marcher who follows their card goes where the plan and the animation say.
+
+## Other rules
+- Points, spots and turns are rounded to the nearest quarter step.
+- A formation with two spots at one place is refused. Spots that are only too close are a collision.
+- Shapes that share a section have to list the same sections, and are spaced as one.
+- Numbers of beats, tempos and section sizes run from 1 to 65,535.
+- The opening takes the sections and marchers in the order they're listed, unless a pin or a split
+  calls for another.
+- Each formation is matched from the one before, with no look ahead.
+- A section stands together if hops of five yards, or of its shapes' interval if that's wider, link
+  all its members. Soloists don't count. A split section doesn't change the exit code.
+- A path has at most one delay, of up to 16 beats, and one turn, up to 12 steps aside and on the field.
+- Pinned marchers' paths can be bent or delayed. Those of marchers who stay on their spot, or whose
+  straight path is already overlong, can't.
+- Beats count from 1 in each move. A collision on the very count is listed for that beat and the next.
+- A stride is rounded down to a tenth, so 4.99 to 5 reads as 4.9 to 5.
+- The animation loops, and rests for four beats on the first and last sets. Colors repeat after twelve
+  sections.
+- Files are saved even if problems remain. They replace those of an earlier run one at a time, and
+  never replace the show.
