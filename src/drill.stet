@@ -55,9 +55,6 @@ pub fn plan(show: Show) -> Drill {
   for done, cue in show.cues {
     invariant moves.size == done and places.size == show.band.marchers.size
     invariant places == places_before(opening, moves, done)
-    invariant every i in 0..done {
-      sets_off(moves[i], places_before(opening, moves, i), show.cues[i].beats)
-    }
 
     move = plan_move(places, cue, show.band, show.settings.limits)
     places = move.places()

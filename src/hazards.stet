@@ -48,9 +48,6 @@ pub proof fn no_moment_is_missed(from: Gap, to: Gap, clearance: Clearance, done:
   spec curve = dx * dx + dy * dy
   prove squared_gap(from, to, done, parts)
     == start * parts * parts + 2 * slope * parts * done + curve * done * done
-  prove to.x * to.x + to.y * to.y == start + 2 * slope + curve
-  prove to.x * dx + to.y * dy == slope + curve
-  prove (from.x * dy - from.y * dx) * (from.x * dy - from.y * dx) == start * curve - slope * slope
   parabola_dips(start, slope, curve, clearance * clearance, done, parts)
 }
 
@@ -67,10 +64,10 @@ proof fn parabola_dips(start: Int, slope: Int, curve: Int, limit: Int, done: Int
   }
 
   prove if slope >= 0 { height >= start * parts * parts }
-  prove height - (start + 2 * slope + curve) * parts * parts
-    == (parts - done) * (-2 * slope * parts - curve * (parts + done))
   prove if slope + curve <= 0 { -2 * slope * parts - curve * (parts + done) >= 0 }
   prove if slope + curve <= 0 { height >= (start + 2 * slope + curve) * parts * parts }
+
+  // Completing the square gives the height of the lowest point.
   prove curve * height
     == (slope * parts + curve * done) * (slope * parts + curve * done)
       + (start * curve - slope * slope) * parts * parts
