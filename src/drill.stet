@@ -47,6 +47,14 @@ pub fn plan(show: Show) -> Drill {
     sets_off(result.moves[i], places_before(result.opening, result.moves, i), show.cues[i].beats)
   }
 
+  // Each move's hazards are found from its final routes, by the show's own limits.
+  claim every move in result.moves {
+    move.collisions == hazards.find_collisions(
+      move.routes.map(route => route.track()),
+      show.settings.limits.clearance,
+    ) and move.long_strides == hazards.find_long_strides(move.routes, show.settings.limits.stride)
+  }
+
   var places = matching.place(show.opening, show.band, none)
   splits = matching.find_splits(show.opening, show.band, places)
   opening = Opening { name: show.opening.name, places, splits }

@@ -76,6 +76,14 @@ proof fn parabola_dips(start: Int, slope: Int, curve: Int, limit: Int, done: Int
 
 // Whether the people on two tracks are too close at any moment of the step that lands on `beat`.
 pub fn collide(a: [Point], b: [Point], beat: Int, clearance: Clearance) -> Bool {
+  require 1 <= beat < a.size, beat < b.size
+
+  claim result == closes(
+    Gap { x: a[beat - 1].x - b[beat - 1].x, y: a[beat - 1].y - b[beat - 1].y },
+    Gap { x: a[beat].x - b[beat].x, y: a[beat].y - b[beat].y },
+    clearance,
+  )
+
   closes(gap(a[beat - 1], b[beat - 1]), gap(a[beat], b[beat]), clearance)
 }
 
@@ -117,7 +125,8 @@ pub fn find_collisions(tracks: [List<Point>], clearance: Clearance) -> List<Coll
   // Nothing else is.
   claim every each in result {
     each.first < each.second < tracks.size and each.beats.size > 0 and every beat in each.beats {
-      collide(tracks[each.first], tracks[each.second], beat, clearance)
+      1 <= beat < tracks[each.first].size
+        and collide(tracks[each.first], tracks[each.second], beat, clearance)
     }
   }
 
