@@ -9,13 +9,14 @@ import subprocess
 import xml.dom.minidom
 
 LANDMARKS = {"front sideline": 0, "front hash": 28, "back hash": 56, "back sideline": 84}
+TITLE = '</title><script> & "Co"'  # Names like this mustn't break the picture.
 BEATS = [64, 64, 24]  # The last move is too short, so that there's trouble to report.
 # The program rounds each marcher's position on each beat to 0.01 of a step along both axes.
 ROUNDING = 0.03
 
 
 def write_show():
-    lines = [f"section {letter} 30 Section {letter}" for letter in "ABCDEFGHIJ"]
+    lines = [f"title {TITLE}", *(f"section {letter} 30 <b>{letter} & O'Neil" for letter in "ABCDEFGHIJ")]
     block = [f"line -49,{y} to 49,{y}" for y in range(20, 56, 6)]
     lines += ["start Block", *block]
     lines += [f"move {BEATS[0]} to Rings", *(f"circle 0,42 radius {r}" for r in (38, 31, 24, 17))]
@@ -75,7 +76,7 @@ def nearest(start, end):
 write_show()
 run = subprocess.run([os.environ["PROGRAM"], "show", "-o", "out"], capture_output=True, text=True)
 assert run.returncode == 1, run.stderr
-xml.dom.minidom.parse("out/drill.svg")
+assert xml.dom.minidom.parse("out/drill.svg").getElementsByTagName("title")[0].firstChild.data == TITLE
 
 listed_collisions, listed_strides = set(), set()
 for move, text in enumerate(re.split(r"^Set ", run.stdout, flags=re.M)[2:]):
