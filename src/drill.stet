@@ -100,5 +100,8 @@ fn plan_move(from: [Point], cue: Cue, band: Band, limits: Limits) -> Move {
 }
 
 pub fn Drill.is_clean(self) -> Bool {
+  // One hazard of either kind, in any move, is enough to spoil a drill. Nothing else does.
+  claim result == every move in @moves { move.collisions.size + move.long_strides.size == 0 }
+
   @moves.all(move => move.collisions.is_empty() and move.long_strides.is_empty())
 }

@@ -72,6 +72,20 @@ test "what remains is listed with its people and beats, and exits with 1" with s
   })
 }
 
+test "a collision alone, or an overlong stride alone, exits with 1" with scenarios {
+  (trouble, remaining) = each(
+    ("move 8 to Huddle\nline 0,10 to 0.75,10", "1 collision and 0 overlong strides"),
+    ("move 4 to Dash\nline 0,10 to 16,10", "0 collisions and 1 overlong stride"),
+  )
+  before = each("", "hold 4")
+  with_tool(() => {
+    write_file("show", "section T 2 Tubas\nstart A\nline 0,10 to 9,10\n{before}\n{trouble}")
+    result = run_command("show")
+    expect result.exit_code == 1
+    expect result.stdout.ends_with("\n{remaining} remain.\n")
+  })
+}
+
 test "a split section is listed, but isn't a failure" with scenarios {
   with_tool(() => {
     result = run_command("divided")
