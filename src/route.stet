@@ -72,15 +72,63 @@ pub fn Route.track(self) -> List<Point> {
 // multiplied by ten, since strides are in tenths.
 fn Leg.scale(self) -> Int { 10 * field.five_yards * (@end - @start) }
 
+// Whether `tenths` tenths of this leg's strides would carry someone past five yards, which is 800
+// hundredths of a step. A stride is the leg's length over its beats, and both sides are squared.
+// This shares no helper or constant with the code that it judges.
+pub spec fn passes_five_yards(leg: Leg, tenths: Int) -> Bool {
+  across = leg.to.x - leg.from.x
+  back = leg.to.y - leg.from.y
+  beats = leg.end - leg.start
+  (across * across + back * back) * tenths * tenths > 800 * 800 * (10 * beats) * (10 * beats)
+}
+
 pub fn Leg.is_overlong(self, limit: ToFive) -> Bool {
+  claim result == passes_five_yards(self, limit)
+  claim never panics
+
   @from.squared_distance(@to) * limit * limit > @scale() * @scale()
 }
 
 // The number of strides in five yards, in tenths, or none for marking time. It's rounded down, so
 // that an overlong stride never reads as if it were at the limit.
 pub fn Leg.to_five(self) -> Int? {
+  claim (result is none) == (@from == @to)
+
+  // That many strides fit in five yards, and a tenth of a stride more wouldn't.
+  claim if result is some(tenths) {
+    tenths >= 0 and not passes_five_yards(self, tenths) and passes_five_yards(self, tenths + 1)
+  }
+
+  claim never panics
+
   if @from == @to { return none }
   (@scale() * @scale() / @from.squared_distance(@to)).isqrt()
+}
+
+// Nobody is given a stride that reads as beyond the limit without a warning, or the other way
+// round.
+pub proof fn warning_matches_stride(leg: Leg, limit: ToFive) {
+  claim leg.is_overlong(limit) == (leg.to_five() is some(tenths) and tenths < limit)
+
+  if leg.to_five() is some(tenths) {
+    more_strides_go_further(leg, limit, tenths)
+    more_strides_go_further(leg, tenths + 1, limit)
+  }
+}
+
+proof fn more_strides_go_further(leg: Leg, few: Int, many: Int) {
+  claim if 0 <= few <= many and passes_five_yards(leg, few) { passes_five_yards(leg, many) }
+
+  spec across = leg.to.x - leg.from.x
+  spec back = leg.to.y - leg.from.y
+  if 0 <= few <= many { squares_keep_order(across * across + back * back, few, many) }
+}
+
+proof fn squares_keep_order(factor: Int, small: Int, large: Int) {
+  require factor >= 0, 0 <= small <= large
+  claim factor * small * small <= factor * large * large
+
+  prove factor * small <= factor * large
 }
 
 // Such as "6.4 to 5".

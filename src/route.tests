@@ -20,6 +20,19 @@ test "a stride is given as the number of them in five yards" {
     == ["mark time", "16 to 5", "8 to 5", "6.4 to 5"]
 }
 
+test "a stride is measured along the diagonal, over just its own beats" {
+  leg = Leg { from: at(-3, 14), to: at(3, 6), start: 4, end: 12 }
+  expect leg.stride() == "6.4 to 5"
+  expect not leg.is_overlong(64) and leg.is_overlong(65)
+}
+
+test "the longest and the shortest strides can be measured" {
+  leap = Leg { from: at(-96, 0), to: at(96, 84), start: 0, end: 1 }
+  expect leap.stride() == "0 to 5" and leap.is_overlong(each(1, 65_535))
+  creep = Leg { from: at(0, 0), to: Point { x: 25, y: 0 }, start: 0, end: 65_535 }
+  expect creep.stride() == "2097120 to 5" and not creep.is_overlong(65_535)
+}
+
 test "a stride at the limit isn't overlong" {
   expect not eight_beats(10).is_overlong(64)
   expect eight_beats(10).is_overlong(65)
