@@ -51,6 +51,25 @@ pub proof fn no_moment_is_missed(from: Gap, to: Gap, clearance: Clearance, done:
   parabola_dips(start, slope, curve, clearance * clearance, done, parts)
 }
 
+// Nor is there a false alarm: a gap that closes is too small at the start of the beat, at its end,
+// or at the moment of passing.
+pub proof fn no_alarm_is_false(from: Gap, to: Gap, clearance: Clearance) {
+  spec dx = to.x - from.x
+  spec dy = to.y - from.y
+  spec done = -(from.x * dx + from.y * dy)
+  spec parts = dx * dx + dy * dy
+  spec limit = clearance * clearance
+  claim if closes(from, to, clearance) {
+    squared_gap(from, to, 0, 1) < limit
+      or squared_gap(from, to, 1, 1) < limit
+      or (0 < done < parts and squared_gap(from, to, done, parts) < limit * parts * parts)
+  }
+
+  spec cross = from.x * dy - from.y * dx
+  prove squared_gap(from, to, done, parts) == cross * cross * parts
+  scaling_keeps_order(cross * cross, limit * parts, parts)
+}
+
 // A parabola that's under a limit somewhere, and at neither end, has its lowest point between the
 // ends and under the limit.
 proof fn parabola_dips(start: Int, slope: Int, curve: Int, limit: Int, done: Int, parts: Int) {

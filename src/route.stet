@@ -57,7 +57,30 @@ pub fn Route.at(self, beat: Beat) -> Point {
 }
 
 fn between(from: Point, to: Point, done: Beat, beats: Count) -> Point {
+  claim ((result.x - from.x) * beats - (to.x - from.x) * done).abs() < beats
+  claim ((result.y - from.y) * beats - (to.y - from.y) * done).abs() < beats
+
   Point { x: from.x + (to.x - from.x) * done / beats, y: from.y + (to.y - from.y) * done / beats }
+}
+
+// Whether `place` is where even strides along the leg lead by that beat, to within a hundredth of a
+// step along each axis.
+pub spec fn is_paced(leg: Leg, beat: Int, place: Point) -> Bool {
+  beats = leg.end - leg.start
+  done = beat - leg.start
+  ((place.x - leg.from.x) * beats - (leg.to.x - leg.from.x) * done).abs() < beats
+    and ((place.y - leg.from.y) * beats - (leg.to.y - leg.from.y) * done).abs() < beats
+}
+
+// Cards are written from the legs, while collisions and the animation are worked out from `at`.
+pub proof fn legs_follow_the_track(route: Route, leg: Leg, beat: Beat) {
+  require route.legs().has(leg), leg.start <= beat <= leg.end
+  claim beat <= route.beats and is_paced(leg, beat, route.at(beat))
+
+  prove if beat == leg.start { route.at(beat) == leg.from }
+  prove if beat > leg.start {
+    route.at(beat) == between(leg.from, leg.to, beat - leg.start, leg.end - leg.start)
+  }
 }
 
 // Where the marcher is on each beat.
