@@ -19,14 +19,46 @@ pub data Group { marchers: List<Size>, chain: Chain }
 
 pub data Formation { name: Text, groups: List<Group>, pins: List<Pin> }
 
-pub fn Formation.spots(self) -> List<Point> { @groups.flat_map(group => group.chain.spots) }
+pub spec fn spots_of(groups: [Group]) -> [Point] { groups.flat_map(group => group.chain.spots) }
+
+pub fn Formation.spots(self) -> List<Point> {
+  claim result == spots_of(@groups)
+
+  @groups.flat_map(group => group.chain.spots)
+}
+
+// There's a spot for everyone, no two spots are at one place, and all the pins can be kept at once.
+pub spec fn Formation.can_seat(self, marchers: Int) -> Bool {
+  spots_of(@groups).size == marchers
+    and spots_of(@groups).all_distinct(spot => spot)
+    and every pin in @pins { pin.marcher < marchers and spots_of(@groups).has(pin.at) }
+    and pins_differ(@pins)
+}
+
+pub spec fn pins_differ(pins: [Pin]) -> Bool {
+  every i in 0..pins.size {
+    every j in 0..i {
+      pins[j].marcher != pins[i].marcher and pins[j].at != pins[i].at
+    }
+  }
+}
 
 pub fn lay_out(sketch: Sketch, band: Band) -> Formation {
+  claim if succeeds {
+    result.can_seat(band.marchers.size) and result.pins == sketch.pins
+  }
+
   check_pins_differ(sketch.pins, band)
 
   var groups = List<Group>()
   var waiting = List<Size>()
   for marcher in 0..band.marchers.size {
+    invariant spots_of(groups).size + waiting.size == marcher
+    invariant every each in waiting { each < marcher }
+    invariant every group in groups {
+      every each in group.marchers { each < marcher }
+    }
+
     if sketch.pins.first_where(pin => pin.is_solo and pin.marcher == marcher) is some(solo) {
       chain = Chain { spots: [solo.at], is_ring: false, interval: 0.0 }
       groups.push(Group { marchers: [marcher], chain })
@@ -36,8 +68,16 @@ pub fn lay_out(sketch: Sketch, band: Band) -> Formation {
   }
 
   for shape in merge_by_sections(sketch.shapes) {
+    invariant spots_of(groups).size + waiting.size == band.marchers.size
+    invariant every each in waiting { each < band.marchers.size }
+    invariant every group in groups {
+      every each in group.marchers { each < band.marchers.size }
+    }
+
+    spec waited = waiting.size
     marchers = waiting.filter(marcher => shape.is_for(band.marchers[marcher].section))
     waiting.retain(marcher => not shape.is_for(band.marchers[marcher].section))
+    prove marchers.size + waiting.size == waited
     groups.push(Group { marchers, chain: shape.space(marchers.size) })
   }
 
@@ -48,13 +88,26 @@ pub fn lay_out(sketch: Sketch, band: Band) -> Formation {
 
   formation = Formation { name: sketch.name, groups, pins: sketch.pins }
   check_spots_differ(formation, sketch.line)
-  for pin in sketch.pins { check_pin_is_on_a_spot(pin, groups, band) }
+  prove every group in groups {
+    every spot in group.chain.spots { spots_of(groups).has(spot) }
+  }
+
+  for i, pin in sketch.pins {
+    invariant every j in 0..i {
+      sketch.pins[j].marcher < band.marchers.size and spots_of(groups).has(sketch.pins[j].at)
+    }
+
+    check_pin_is_on_a_spot(pin, groups, band)
+  }
+
   formation
 }
 
 fn Shape.is_for(self, section: Size) -> Bool { @sections.is_empty() or @sections.has(section) }
 
 fn Shape.space(self, count: Int) -> Chain {
+  claim if succeeds { result.spots.size == count }
+
   shapes.space(@figures, count) catch e {
     message: Text = match e {
       :too_few(needed) => "the ends and corners need {needed.with_noun("marcher", "marchers")}, but these shapes get {count}"
@@ -85,6 +138,8 @@ fn merge_by_sections(drawn: [Shape]) -> List<Shape> {
 }
 
 fn check_pins_differ(pins: [Pin], band: Band) {
+  claim succeeds == pins_differ(pins)
+
   for i, pin in pins {
     for earlier in pins[..i] {
       label = band.marchers[earlier.marcher].label
@@ -97,6 +152,8 @@ fn check_pins_differ(pins: [Pin], band: Band) {
 }
 
 fn check_spots_differ(formation: Formation, line: Int) {
+  claim succeeds == spots_of(formation.groups).all_distinct(spot => spot)
+
   var seen = Set<Point>()
   for spot in formation.spots() {
     if not seen.add(spot) {
@@ -107,6 +164,12 @@ fn check_spots_differ(formation: Formation, line: Int) {
 }
 
 fn check_pin_is_on_a_spot(pin: Pin, groups: [Group], band: Band) {
+  claim if succeeds {
+    any group in groups {
+      group.marchers.has(pin.marcher) and group.chain.spots.has(pin.at)
+    }
+  }
+
   group =
     groups.first_where(each => each.marchers.has(pin.marcher)) else panic("a marcher has no group")
   nearest = group.chain.spots.min_by(spot => spot.squared_distance(pin.at))

@@ -39,6 +39,8 @@ type Reader {
 }
 
 pub fn read(text: Str) -> Show {
+  claim if succeeds { result.can_seat_band() }
+
   var reader = Reader {}
   lines = text.trim_prefix("\u{feff}").lines()
   for i, line in lines {
@@ -59,6 +61,8 @@ fn words_before_comment(line: Str) -> List<Text> {
 }
 
 fn Reader.finish(self, last_line: Int) -> Show {
+  claim if succeeds { result.can_seat_band() }
+
   if @opening is not some(first) or @cues.is_empty() {
     fail Mistake { line: last_line, message: "a show needs a start, and then a move or a hold" }
   }

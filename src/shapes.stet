@@ -106,19 +106,41 @@ fn head_to_tail(figures: [Figure]) -> List<Stroke> {
 pub fn space(drawn: [Figure], count: Int) -> Chain {
   require not drawn.is_empty()
 
+  claim if succeeds { result.spots.size == count }
+
   strokes = head_to_tail(drawn)
   var ends = Set<Point>()
-  for stroke in strokes { ends.extend([stroke.from, stroke.to]) }
+  for stroke in strokes {
+    invariant every end in ends {
+      any each in 0..strokes.size { strokes[each].from == end or strokes[each].to == end }
+    }
+
+    ends.extend([stroke.from, stroke.to])
+  }
+
   if count < ends.size { fail SpacingError.too_few(ends.size) }
 
   lengths = strokes.map(stroke => stroke.length())
   var gaps = List.filled(strokes.size, 1)
-  for _ in ends.size..count { gaps[widest(lengths, gaps)] += 1 }
+  for placed in ends.size..count {
+    invariant gaps.size == strokes.size and every gap in gaps { gap >= 1 }
+    invariant ends.size + gaps.sum() - gaps.size == placed
+
+    gaps[widest(lengths, gaps)] += 1
+  }
 
   var spots = List<Point>()
   for i, stroke in strokes {
+    invariant spots.size + ends.size + gaps[i..].sum() - (gaps.size - i) == count
+    invariant every end in ends {
+      any later in i..strokes.size { strokes[later].from == end or strokes[later].to == end }
+    }
+
     if ends.swap_remove(stroke.from) { spots.push(stroke.from) }
+    spec before = spots.size
     for gap in 1..gaps[i] {
+      invariant spots.size == before + gap - 1
+
       spots.push(field.snap(stroke.at(F64(gap) / F64(gaps[i]))) else fail SpacingError.off_field)
     }
 
