@@ -40,6 +40,8 @@ spec fn places_before(opening: Opening, moves: [Move], move: Int) -> [Point] {
 }
 
 pub fn plan(show: Show) -> Drill {
+  proved require show.can_seat_band()
+
   // Each move starts where the last one ended, and takes the beats that the director gave it.
   claim result.moves.size == show.cues.size
     and result.opening.places.size == show.band.marchers.size
@@ -74,6 +76,7 @@ pub fn plan(show: Show) -> Drill {
 
 fn plan_move(from: [Point], cue: Cue, band: Band, limits: Limits) -> Move {
   require from.size == band.marchers.size
+  proved require if cue.to is some(formation) { formation.can_seat(band.marchers.size) }
 
   claim sets_off(result, from, cue.beats)
 

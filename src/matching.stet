@@ -3,7 +3,7 @@
 import graph
 import ./band { Band }
 import ./field { Point, five_yards, step }
-import ./formation { Formation, Group, Pin }
+import ./formation { Formation, Group, Pin, spots_of }
 import ./ordering { Cost }
 
 // The members of one section within a group.
@@ -16,29 +16,66 @@ data Party {
 // A section whose members stand in several clusters.
 pub data Split { section: Size, clusters: Int }
 
+// Every marcher is on a spot, and every spot has exactly one marcher.
+pub spec fn fills_spots(places: [Point], spots: [Point]) -> Bool {
+  every taken in places { spots.has(taken) }
+    and every spot in spots { places.count(taken => taken == spot) == 1 }
+}
+
+// Pinned marchers are where their pins say.
+pub spec fn keeps_pins(places: [Point], pins: [Pin]) -> Bool {
+  every pin in pins { places.get(pin.marcher) == pin.at }
+}
+
 // Returns each marcher's place, given their places before, or none for the opening formation.
+//
+// Everyone begins on some spot and then only trades with others, so no choice that the search
+// makes can leave a spot empty or shared.
 pub fn place(formation: Formation, band: Band, previous: [Point]?) -> List<Point> {
+  proved require formation.can_seat(band.marchers.size)
+
   claim result.size == band.marchers.size
+  claim fills_spots(result, spots_of(formation.groups))
+  claim keeps_pins(result, formation.pins)
 
-  // Every marcher is on a spot, and every spot has exactly one marcher.
-  claim every taken in result { formation.spots().has(taken) }
-  claim every spot in formation.spots() { result.count(taken => taken == spot) == 1 }
+  origins = if previous is some(before) { copy before } else { in_band_order(formation, band) }
+  var places = formation.spots()
+  for group in formation.groups {
+    invariant is_permutation(places, spots_of(formation.groups))
 
-  // Pinned marchers are where their pins say.
-  claim every pin in formation.pins { result.get(pin.marcher) == pin.at }
+    for (marcher, spot) in match_unpinned(group, formation.pins, band, origins) {
+      invariant is_permutation(places, spots_of(formation.groups))
 
-  places = propose(formation, band, previous)
-  if places.size != band.marchers.size or not fills(places, formation.spots(), formation.pins) {
-    panic("the matching lost a marcher, a spot or a pin")
+      trade(edit places, marcher, spot)
+    }
   }
 
+  for done, pin in formation.pins {
+    invariant is_permutation(places, spots_of(formation.groups))
+    invariant every i in 0..done { places[formation.pins[i].marcher] == formation.pins[i].at }
+
+    trade(edit places, pin.marcher, pin.at)
+  }
+
+  proof each_spot_is_taken_once(places, spots_of(formation.groups))
   places
 }
 
-fn fills(places: [Point], spots: [Point], pins: [Pin]) -> Bool {
-  places.all(taken => spots.has(taken))
-    and spots.all(spot => places.count(taken => taken == spot) == 1)
-    and pins.all(pin => places.get(pin.marcher) == pin.at)
+// Puts the marcher on the spot, and gives their old one to whoever was there.
+fn trade(edit places: [Point], marcher: Size, spot: Point) {
+  proved require places.has(spot)
+
+  claim is_permutation(places, old places) and places[marcher] == spot
+  claim every other in 0..places.size {
+    other == marcher or (old places)[other] == spot or places[other] == (old places)[other]
+  }
+
+  places.swap(marcher, places.find(spot) else never)
+}
+
+proof fn each_spot_is_taken_once(places: [Point], spots: [Point]) {
+  require is_permutation(places, spots), spots.all_distinct(spot => spot)
+  claim fills_spots(places, spots)
 }
 
 // Lists the sections that don't stand together. A soloist doesn't count.
@@ -72,22 +109,24 @@ fn count_clusters(points: [Point], within: F64) -> Int {
   clusters
 }
 
-fn propose(formation: Formation, band: Band, previous: [Point]?) -> List<Point> {
-  origins = if previous is some(places) { copy places } else { in_band_order(formation, band) }
-  var places = copy origins
-  for pin in formation.pins { places[pin.marcher] = pin.at }
-  for group in formation.groups {
-    parties = gather_parties(group, formation.pins, band, origins)
-    spots = group.chain.spots.filter(spot => not formation.pins.any(pin => pin.at == spot))
-    var (order, start) = order_parties(parties, spots, group)
-    for party in order {
-      run = run_of(spots, start, parties[party].free.size)
-      for i, spot in assign(parties[party].origins, run) { places[parties[party].free[i]] = spot }
-      start += run.size
+// Chooses a spot for each of the group's marchers who isn't pinned.
+fn match_unpinned(group: Group, pins: [Pin], band: Band, origins: [Point]) -> List<(Size, Point)> {
+  claim every choice in result { group.chain.spots.has(choice.1) }
+
+  parties = gather_parties(group, pins, band, origins)
+  spots = group.chain.spots.filter(spot => not pins.any(pin => pin.at == spot))
+  var (order, start) = order_parties(parties, spots, group)
+  var choices = List<(Size, Point)>()
+  for party in order {
+    run = run_of(spots, start, parties[party].free.size)
+    for i, spot in assign(parties[party].origins, run) {
+      choices.push((parties[party].free[i], spot))
     }
+
+    start += run.size
   }
 
-  places
+  choices
 }
 
 // The opening formation is matched as if the band had lined up along it in the order it's listed.
@@ -118,6 +157,8 @@ fn gather_parties(group: Group, pins: [Pin], band: Band, origins: [Point]) -> Li
 
 // A run only wraps around on a ring.
 fn run_of(spots: [Point], start: Size, size: Size) -> List<Point> {
+  claim every spot in result { spots.has(spot) }
+
   List.filled_by(size, i => spots[(start + i) % spots.size])
 }
 
@@ -180,6 +221,8 @@ fn estimate_effort(origins: [Point], run: [Point]) -> Int {
 // Minimizes the sum of the squared trips. That shares the walking evenly, and it means that no two
 // of these people, marching straight, are ever at the same place at the same time.
 fn assign(origins: [Point], run: [Point]) -> List<Point> {
+  claim every spot in result { run.has(spot) }
+
   costs = origins.flat_map(origin => run.map(spot => u32(origin.squared_distance(spot))))
   chosen = graph.min_cost_assignment(origins.size, run.size, costs)
   chosen.map(spot => run[Int(spot else panic("a marcher wasn't matched"))])

@@ -1,4 +1,4 @@
-import ./samples { at }
+import ./samples { Design, at }
 import ./script
 import ./show { Show }
 
@@ -71,6 +71,12 @@ test "a split that can't be helped is found, and a solo isn't one" {
   expect find_splits(solo.last(), solo.band, solo.places()) == []
 }
 
+fn fills(places: [Point], spots: [Point], pins: [Pin]) -> Bool {
+  places.all(taken => spots.has(taken))
+    and spots.all(spot => places.count(taken => taken == spot) == 1)
+    and pins.all(pin => places.get(pin.marcher) == pin.at)
+}
+
 test "the check rejects a shared spot, an empty spot, a stray marcher and a broken pin" {
   (a, b, c) = (at(0, 0), at(2, 0), at(4, 0))
   pins = [Pin { line: 1, marcher: 0, at: b, is_solo: false }]
@@ -88,6 +94,7 @@ test "from anywhere, each section's unpinned members take consecutive spots" (fr
   spots = drill.last().spots()
   pin = Pin { line: 1, marcher: from.pinned % 8, at: spots[from.spot % 8], is_solo: false }
   places = place(Formation { ..drill.last(), pins: [pin] }, drill.band, from.origins)
+  expect fills(places, spots, [pin])
 
   var sections = spots
     .filter(spot => spot != pin.at)
@@ -96,4 +103,23 @@ test "from anywhere, each section's unpinned members take consecutive spots" (fr
   sections.dedup()
   wraps = from.is_ring and sections.first() == sections.last()
   expect sections.size == if wraps { 4 } else { 3 }
+}
+
+// Trading would fill the spots even if the search chose badly, so its choices are checked here.
+test "in any show, everyone ends up on their own shapes, where the search chose" (design: Design) {
+  drill = script.read(design.text())
+  var before = in_band_order(drill.opening, drill.band)
+  for formation in [drill.opening] + drill.cues.filter_map(cue => cue.to) {
+    places = place(formation, drill.band, before)
+    expect fills(places, formation.spots(), formation.pins)
+    for group in formation.groups {
+      expect fills(group.marchers.map(marcher => places[marcher]), group.chain.spots, [])
+      unpinned =
+        group.marchers.filter(marcher => not formation.pins.any(pin => pin.marcher == marcher))
+      expect match_unpinned(group, formation.pins, drill.band, before).sorted_by(choice => choice.0)
+        == unpinned.map(marcher => (marcher, places[marcher]))
+    }
+
+    before = places
+  }
 }

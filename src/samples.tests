@@ -1,7 +1,89 @@
 // Helpers for the tests of several modules.
-import ./field { Point, step }
+import ./field { Hashes, Point, step }
+import ./script
 
 // The point at whole steps from the 50 and from the front sideline.
 pub fn at(x: Int, y: Int) -> Point { Point { x: x * step, y: y * step } }
 
 pub const harvest: Str = embed "../examples/harvest.drill"
+
+// What the tests generate to get a small show. Every design makes one that's accepted.
+pub data Design {
+  sections: [SectionSize; 3],
+  hashes: Hashes,
+  tempo: Int where 40 <= it <= 240,
+  clearance: Int where 25 <= it <= 150,
+  stride: Int where 30 <= it <= 90,
+  center: Int where -70 <= it <= 70,
+  opening: Picture,
+  first: Cue,
+  later: List<Cue> where it.size <= 2,
+}
+
+pub type SectionSize = Int where 2 <= it <= 4
+pub data Cue { beats: Int where 1 <= it <= 12, to: Picture? }
+pub type Layout = line | arc | ring | two_rows | drums_apart
+
+// Each pin is two numbers, which pick a marcher and one of their spots.
+pub data Picture {
+  layout: Layout,
+  x: Int where -8 <= it <= 8,
+  y: Int where 20 <= it <= 36,
+  radius: Int where 2 <= it <= 18,
+  has_solo: Bool,
+  pins: List<(u8, u8)> where it.size <= 3,
+}
+
+pub fn Design.cues(self) -> List<Cue> { [@first] + @later }
+
+pub fn Design.text(self) -> Text {
+  setup = """
+    hashes {if @hashes == :college { "college" } else { "high school" }}
+    tempo {@tempo}
+    clearance {F64(@clearance) / 100.0}
+    stride {F64(@stride) / 10.0} to 5
+    section T {@sections[0]} Trumpets
+    section D {@sections[1]} Drums
+    section S {@sections[2]} Sousas
+
+    """
+  var text = "{setup}start Opening\n{@opening.text(@center, setup)}"
+  for i, cue in @cues() {
+    text.add(match cue.to {
+      some(picture) => "move {cue.beats} to Picture {i}\n{picture.text(@center, setup)}"
+      none => "hold {cue.beats}\n"
+    })
+  }
+
+  text
+}
+
+fn Picture.text(self, center: Int, setup: Str) -> Text {
+  (x, y) = (center + @x, @y)
+  (left, right, top) = (x - @radius, x + @radius, y + @radius)
+  var text: Text = match @layout {
+    :line => "line {left},{y} to {right},{y}\n"
+    :arc => "arc {left},{y} through {x},{top} to {right},{y}\n"
+    :ring => "circle {x},{y} radius {@radius}\n"
+    :two_rows => "line {left},{y} to {right},{y}\nline {left},{top} to {right},{top}\n"
+    :drums_apart =>
+      "circle {x},{y} radius {@radius} for D\nline {left},{top + 2} to {right},{top + 2}\n"
+  }
+
+  if @has_solo { text.add("solo T2 at {x},1\n") }
+
+  // A pin has to name a spot exactly, so the picture is laid out to find them.
+  show = script.read("{setup}start Draft\n{text}hold 1")
+  var pinned = Set.of(show.opening.pins.map(pin => pin.marcher)), taken = Set<Point>()
+  for (who, which) in @pins {
+    marcher = Size(Int(who) % show.band.marchers.size)
+    group =
+      show.opening.groups.first_where(each => each.marchers.has(marcher)) else panic("no group")
+    spot = group.chain.spots[Int(which) % group.chain.spots.size]
+    if pinned.add(marcher) and taken.add(spot) {
+      text.add("pin {show.band.marchers[marcher].label} at {spot.coordinates()}\n")
+    }
+  }
+
+  text
+}
