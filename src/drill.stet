@@ -1,6 +1,7 @@
 // Plans a whole show: where everyone stands in each set, how they get there, and what goes wrong.
 import ./band { Band }
 import ./field { Point }
+import ./formation { Formation, spots_of }
 import ./hazards { Collision, LongStride }
 import ./matching { Split }
 import ./route { Route }
@@ -39,6 +40,20 @@ spec fn places_before(opening: Opening, moves: [Move], move: Int) -> [Point] {
   if move == 0 { opening.places } else { moves[move - 1].routes.map(route => route.to) }
 }
 
+// Every spot has exactly one marcher, everyone has a spot, and pinned marchers have theirs.
+spec fn stands_in(places: [Point], formation: Formation) -> Bool {
+  matching.fills_spots(places, spots_of(formation.groups))
+    and matching.keeps_pins(places, formation.pins)
+}
+
+// A move ends in its formation, and in a hold everyone stays put.
+spec fn obeys(move: Move, cue: Cue) -> Bool {
+  match cue.to {
+    some(formation) => stands_in(move.routes.map(route => route.to), formation)
+    none => every route in move.routes { route.to == route.from }
+  }
+}
+
 pub fn plan(show: Show) -> Drill {
   proved require show.can_seat_band()
 
@@ -48,6 +63,23 @@ pub fn plan(show: Show) -> Drill {
   claim every i in 0..show.cues.size {
     sets_off(result.moves[i], places_before(result.opening, result.moves, i), show.cues[i].beats)
   }
+
+  // The opening, and the end of each move, fill their formations and keep their pins.
+  claim stands_in(result.opening.places, show.opening)
+  claim every i in 0..show.cues.size { obeys(result.moves[i], show.cues[i]) }
+
+  // Splits are found from the places where people end up.
+  claim result.opening.splits
+    == matching.find_splits(show.opening, show.band, result.opening.places)
+  claim every i in 0..show.cues.size {
+    if show.cues[i].to is some(formation) {
+      result.moves[i].splits
+        == matching.find_splits(formation, show.band, result.moves[i].routes.map(route => route.to))
+    }
+  }
+
+  // The cards and the animation are made for the show's own field and band.
+  claim result.settings == show.settings and result.band == show.band
 
   // Each move's hazards are found from its final routes, by the show's own limits.
   claim every move in result.moves {
@@ -83,6 +115,11 @@ fn plan_move(from: [Point], cue: Cue, band: Band, limits: Limits) -> Move {
   // The routes lead to the places that were matched, or nowhere in a hold.
   claim result.places()
     == if cue.to is some(formation) { matching.place(formation, band, from) } else { from }
+
+  claim obeys(result, cue)
+  claim if cue.to is some(formation) {
+    result.splits == matching.find_splits(formation, band, result.routes.map(route => route.to))
+  }
 
   // The hazards are those of the routes that will be marched.
   claim result.collisions
