@@ -28,8 +28,9 @@
 - The opening takes the sections and marchers in the order they're listed, unless a pin or a split
   calls for another.
 - Each formation is matched from the one before, with no look ahead.
-- A section stands together if hops of five yards, or of its shapes' interval if that's wider, link
-  all its members. Soloists don't count. A split section doesn't change the exit code.
+- A section stands together if hops of five yards link all its members. If it's longer, a hop is its
+  shapes' interval plus half a step, which allows for rounding. Soloists don't count. A split
+  section doesn't change the exit code, and isn't listed again for a hold.
 - A path has at most one delay, of up to 16 beats, and one turn, up to 12 steps aside and on the field.
 - Pinned marchers' paths can be bent or delayed. Those of marchers who stay on their spot, or whose
   straight path is already overlong, can't.

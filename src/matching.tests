@@ -1,3 +1,4 @@
+import random
 import ./samples { Design, at }
 import ./script
 import ./show { Show }
@@ -69,6 +70,82 @@ test "a split that can't be helped is found, and a solo isn't one" {
   solo = octet(front, "{front}\nsolo T2 at 60,60")
   expect solo.places()[1] == at(60, 60)
   expect find_splits(solo.last(), solo.band, solo.places()) == []
+}
+
+// The clusters of four tubas, who stand in two pairs.
+fn tuba_clusters(first: Str, second: Str) -> Int {
+  drill = script.read("section T 4 Tubas\nstart A\nline {first}\nline {second}\nhold 1")
+  splits = find_splits(drill.opening, drill.band, place(drill.opening, drill.band, none))
+  splits.first()?.clusters else 1
+}
+
+// Five yards is eight steps, in any direction.
+test tuba_clusters {
+  "0,0 to 2,0", "10,0 to 12,0"        => 1
+  "0,0 to 2,0", "10.25,0 to 12,0"     => 2
+  "0,0 to 2,0", "0,8 to 2,8"          => 1
+  "0,0 to 2,0", "0,8.25 to 2,8.25"    => 2
+  "0,0 to 2,0", "7.5,5.75 to 9,5.75"  => 1
+  "0,0 to 2,0", "7.75,5.75 to 9,5.75" => 2
+}
+
+test "on shapes that are spaced wider than five yards, a hop is their interval and half a step" {
+  expect tuba_clusters("0,0 to 12,0", "24.5,0 to 26,0") == 1
+  expect tuba_clusters("0,0 to 12,0", "24.75,0 to 26,0") == 2
+  expect tuba_clusters("0,0 to 2,0", "14.5,0 to 26.5,0") == 1
+}
+
+// Gives everyone the lowest number of anyone they can hop to, until that must have spread.
+fn slow_clusters(points: [Point], hop: F64) -> Int {
+  var numbers = List.filled_by(points.size, i => i)
+  for _ in points {
+    for i, a in points {
+      for j, b in points {
+        if F64(a.x - b.x).hypot(F64(a.y - b.y)) <= hop { numbers[i] = min(numbers[i], numbers[j]) }
+      }
+    }
+  }
+
+  Set.of(numbers).size
+}
+
+test "however people are shuffled, the splits are those that a slow count finds" (
+  design: Design,
+  seed: u16,
+) {
+  drill = script.read(design.text())
+  var rng = random.new(seed), places = drill.opening.spots()
+  rng.shuffle(edit places)
+
+  var expected = List<Split>()
+  for section in 0..drill.band.sections.size {
+    members = List.filled_by(places.size, i => Size(i)).filter(marcher => {
+      drill.band.marchers[marcher].section == section
+        and not drill.opening.pins.any(pin => pin.is_solo and pin.marcher == marcher)
+    })
+
+    group =
+      drill.opening.groups.first_where(each => each.marchers.has(members[0])) else panic("no group")
+    clusters = slow_clusters(
+      members.map(marcher => places[marcher]),
+      max(800.0, group.chain.interval + 50.0),
+    )
+    if clusters > 1 { expected.push(Split { section, clusters }) }
+  }
+
+  expect find_splits(drill.opening, drill.band, places).sorted_by(split => split.section)
+    == expected
+}
+
+test "on one unbroken shape with no pins, no section is split" (
+  design: Design,
+  origins: [Point; 12],
+) {
+  if design.opening.layout is :two_rows { return }
+  drill = script.read(design.text())
+  formation = Formation { ..drill.opening, pins: drill.opening.pins.filter(pin => pin.is_solo) }
+  places = place(formation, drill.band, origins[..drill.band.marchers.size])
+  expect find_splits(formation, drill.band, places) == []
 }
 
 fn fills(places: [Point], spots: [Point], pins: [Pin]) -> Bool {

@@ -37,6 +37,12 @@ test "a row of several strokes is turned as a whole" {
   expect space(rows, 6).spots == [at(0, 0), at(2, 0), at(4, 0), at(4, 2), at(2, 2), at(0, 2)]
 }
 
+test "a chain's interval is the widest gap along any of its strokes" {
+  rows = [line(at(0, 0), at(4, 0)), line(at(0, 30), at(10, 30))].map(stroke => drawn(stroke))
+  expect [4, 5, 6, 7, 8].map(count => space(rows, count).interval.round())
+    == [1000.0, 500.0, 400.0, 333.0, 250.0]
+}
+
 test "what can't be spaced is refused" {
   expect line(at(1, 1), at(1, 1)) is none
   expect arc(at(0, 0), at(1, 1), at(5, 5)) is none
