@@ -1,0 +1,102 @@
+import ./samples { Design }
+import ./script
+
+// Reads "beat 3" or "beats 2, 5-7" as a list of beats.
+fn read_beats(words: Str) -> List<Int> {
+  var beats = List<Int>()
+  for range in words.trim_prefix("beats ").trim_prefix("beat ").split_text(", ") {
+    ends = range.split('-').map(end => end.to_int() else panic("no beat"))
+    for beat in ends[0]..=ends[ends.size - 1] { beats.push(beat) }
+  }
+
+  beats
+}
+
+// The problems under each set's heading, with any beats spelled out.
+fn read_problems(report: Str) -> List<List<Text>> {
+  var sets = List<List<Text>>()
+  for line in report.lines() {
+    if line.starts_with("Set {sets.size + 1}, ") { sets.push([]) }
+    problem = line.strip_prefix("  ") else continue
+    sets[sets.size - 1].push(spell_out(problem))
+  }
+
+  sets
+}
+
+fn spell_out(problem: Str) -> Text {
+  (who, some(rest)) = problem.cut_text(" on ") else return problem
+  (beats, stride) = rest.cut_text(", at ")
+  "{who} {read_beats(beats)}{stride else ""}"
+}
+
+fn expected_splits(splits: [Split]) -> List<Text> {
+  names = ["Trumpets", "Drums", "Sousas"]
+  splits.map(split => "Split section: {names[split.section]}, in {split.clusters} groups")
+}
+
+test "every problem of any show is listed under its own set, and nothing else is" (design: Design) {
+  planned = drill.plan(script.read(design.text()))
+  labels = planned.band.marchers.map(marcher => marcher.label)
+  var expected: List<List<Text>> = [expected_splits(planned.opening.splits)]
+  for move in planned.moves {
+    collisions: List<Text> = move.collisions.map(
+      each => "Collision: {labels[each.first]} and {labels[each.second]} {each.beats}"
+    )
+    strides: List<Text> = move.long_strides.map(long => {
+      beats = List
+        .filled_by(move.beats + 1, beat => beat)
+        .filter(beat => long.leg.start < beat <= long.leg.end)
+      "Overlong stride: {labels[long.marcher]} {beats}{long.leg.stride()}"
+    })
+
+    expected.push(collisions + strides + expected_splits(move.splits))
+  }
+
+  report = write(planned)
+  expect read_problems(report) == expected
+
+  totals = report.lines().last()?.words().filter_map(word => word.to_int())
+  expect totals == [report.count("  Collision: "), report.count("  Overlong stride: ")]
+}
+
+test "each set lists its own splits, and counts its detours" {
+  show = """
+    section T 4 Tubas
+    section D 3 Drums
+    start Rows
+      line 0,10 to 6,10 for T
+      line 0,40 to 4,40
+    move 32 to Pairs
+      line -10,10 to -8,10 for T
+      line 8,10 to 10,10 for T
+      line 0,40 to 4,40
+      pin D1 at 4,40
+      pin D3 at 0,40
+    hold 2
+    move 32 to Scatter
+      line -12,10 to 12,10 for T
+      line -12,40 to 12,40
+      solo T1 at 0,0
+    move 32 to Mingle
+      line -18,25 to 18,25
+      pin D1 at -18,25
+      pin D2 at 0,25
+      pin D3 at 18,25
+    """
+  expect write(drill.plan(script.read(show))) == """
+    Drill: 7 marchers, 5 sets, 98 beats
+
+    Set 1, Rows
+    Set 2, Pairs: 32 beats, 2 bent and 0 delayed
+      Split section: Tubas, in 2 groups
+    Set 3, Hold: 2 beats
+    Set 4, Scatter: 32 beats
+    Set 5, Mingle: 32 beats, 0 bent and 2 delayed
+      Split section: Tubas, in 2 groups
+      Split section: Drums, in 3 groups
+
+    0 collisions and 0 overlong strides remain.
+
+    """
+}
