@@ -1,4 +1,4 @@
-import ./samples
+import ./samples { Design }
 import ./script
 
 // Reads "2.5 inside" or "on" as hundredths of a step, counting the `negative` direction down.
@@ -52,6 +52,110 @@ test "following a card puts each marcher where the plan has them, on every row's
 
     expect move == planned.moves.size - 1
   }
+}
+
+test "a card measures from the hashes that the show names" {
+  (hashes, front, back) = each(
+    ("college", "on the front hash", "on the back hash"),
+    ("high school", "4 behind the front hash", "4 in front of the back hash"),
+  )
+  show =
+    "hashes {hashes}\nsection T 1 Tuba\nstart A\nsolo T1 at 0,32\nmove 20 to B\nsolo T1 at 0,52"
+  expect rows(drill.plan(script.read(show)), 0).map(row => row.back) == [front, back]
+}
+
+fn first_and_last(range: Str) -> (Int, Int) {
+  ends = range.split('-').map(end => end.to_int() else panic("no beat"))
+  (ends[0], ends[ends.size - 1])
+}
+
+// Where a marcher is on each beat of each move, if they take even strides from each row to the
+// next.
+fn march(card: [Row], hashes: Hashes) -> List<List<(F64, F64)>> {
+  var (x, y) = pace_out(card[0], hashes)
+  var moves = List<List<(F64, F64)>>()
+  for row in card[1..] {
+    if row.set != "" { moves.push([(F64(x), F64(y))]) }
+    (first, last) = first_and_last(row.beats)
+    (to_x, to_y) = pace_out(row, hashes)
+    for beat in first..=last {
+      done = F64(beat - first + 1) / F64(last - first + 1)
+      moves[moves.size - 1].push((F64(x) + F64(to_x - x) * done, F64(y) + F64(to_y - y) * done))
+    }
+
+    (x, y) = (to_x, to_y)
+  }
+
+  moves
+}
+
+test "in any show, following a card keeps its marcher on their track" (design: Design) {
+  planned = drill.plan(script.read(design.text()))
+  for marcher in 0..planned.band.marchers.size {
+    marched = march(rows(planned, marcher), design.hashes)
+    expect marched.map(places => places.size - 1) == design.cues().map(cue => Int(cue.beats))
+    for i, move in planned.moves {
+      for beat, place in move.routes[marcher].track() {
+        (x, y) = marched[i][beat]
+        expect (x - F64(place.x)).abs() < 1.0 and (y - F64(place.y)).abs() < 1.0
+      }
+    }
+  }
+}
+
+// The warnings on a card, with a collision given once for each beat, as in "set 2, beat 3: T1".
+fn warnings(card: [Row]) -> List<Text> {
+  var found = List<Text>(), set = 1
+  for row in card[1..] {
+    if row.set != "" { set += 1 }
+    for note in row.note.split_text("; ") {
+      if note == "OVERLONG STRIDE" { found.push("set {set}, beats {row.beats}: overlong") }
+      (other, some(ranges)) =
+        (note.strip_prefix("COLLISION with ") else "").cut_text(" on ") else continue
+      for range in ranges.trim_prefix("beats ").trim_prefix("beat ").split_text(", ") {
+        (first, last) = first_and_last(range)
+        for beat in first..=last { found.push("set {set}, beat {beat}: {other}") }
+      }
+    }
+  }
+
+  found
+}
+
+test "in any show, a card warns of its marcher's hazards, and nobody else's" (design: Design) {
+  planned = drill.plan(script.read(design.text()))
+  labels = planned.band.marchers.map(marcher => marcher.label)
+  var expected = List.filled(labels.size, List<Text>())
+  for i, move in planned.moves {
+    for long in move.long_strides {
+      beats = route.beat_range(long.leg.start + 1, long.leg.end)
+      expected[long.marcher].push("set {i + 2}, beats {beats}: overlong")
+    }
+
+    for collision in move.collisions {
+      for beat in collision.beats {
+        expected[collision.first].push("set {i + 2}, beat {beat}: {labels[collision.second]}")
+        expected[collision.second].push("set {i + 2}, beat {beat}: {labels[collision.first]}")
+      }
+    }
+  }
+
+  for marcher in 0..labels.size {
+    expect warnings(rows(planned, marcher)).sorted() == expected[marcher].sorted()
+  }
+}
+
+test "a collision that spans a turn is shared out between the two rows" {
+  planned = drill.plan(script.read("section T 2 Tubas\nstart A\nline 0,0 to 4,0\nhold 8"))
+  bent = route.Route {
+    ..planned.moves[0].routes[0],
+    bend: route.Bend { at: samples.at(2, 2), beat: 4 },
+  }
+
+  collisions = [hazards.Collision { first: 0, second: 1, beats: [4, 5, 6] }]
+  move = Move { ..planned.moves[0], collisions }
+  expect bent.legs().map(leg => notes(planned, move, 0, leg).join("; "))
+    == ["turn here; COLLISION with T2 on beat 4", "COLLISION with T2 on beats 5-6"]
 }
 
 test "a card gives the turns and the warnings" {

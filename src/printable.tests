@@ -1,3 +1,4 @@
+import ./samples { Design }
 import ./script
 
 const show = """
@@ -21,4 +22,46 @@ test "each marcher has a card, with their own rows and chart" {
   expect second.contains("<h1>T2 (&lt;Ada&gt;) <small>")
   expect second.contains("<td>On the 50</td>")
   expect second.contains(">2</text>")
+}
+
+// Each piece of the text that lies between `before` and the next `after`.
+fn pieces(text: Str, before: Str, after: Str) -> List<Text> {
+  text.split_text(before).list()[1..].map(rest => rest.cut_text(after).0)
+}
+
+test "in any show, the page has each card's rows, and a chart of its turns and sets" (
+  design: Design,
+) {
+  planned = drill.plan(script.read(design.text()))
+  page = write(planned)
+  (front, back) = if design.hashes == :college { (5200, 3200) } else { (5600, 2800) }
+  expect page.contains("\"M-8000,{front}H8000M-8000,{back}H8000\"")
+
+  printed = pieces(page, "<section>", "</section>")
+  expect printed.size == planned.band.marchers.size
+  for marcher, card in printed {
+    expect pieces(card, "<h1>", " <small>") == [planned.band.marchers[marcher].label]
+    expect pieces(card, "<td>", "</td>")
+      == ([cards.headings] + cards.rows(planned, marcher)).flat_map(row => row.cells())
+
+    start = planned.opening.places[marcher]
+    var path: List<Point> = [start], stops: List<Text> = ["1 at {start.x},{8400 - start.y}"]
+    for i, move in planned.moves {
+      route = move.routes[marcher]
+      if route.from == route.to { continue }
+      if route.delay > 0 { path.push(route.from) }
+      if route.bend is some(bend) { path.push(bend.at) }
+      path.push(route.to)
+      stops.push("{i + 2} at {route.to.x},{8400 - route.to.y}")
+    }
+
+    expect pieces(card, "points=\"", "\"")
+      == [path.map(point => "{point.x},{8400 - point.y}").join(" ")]
+    drawn = pieces(card, "translate(", "</text>").flat_map(stop => {
+      sets = stop.cut_last('>').1 else panic("no label")
+      sets.split(',').map(set => "{set} at {stop.cut(')').0}")
+    })
+
+    expect drawn.sorted() == stops
+  }
 }
