@@ -1,4 +1,4 @@
-import ./samples
+import ./samples { Design, pieces }
 import ./script
 
 fn film_of(show: Str) -> Text { write(drill.plan(script.read(show))) }
@@ -33,6 +33,141 @@ test "everyone who moves has a key frame on every beat, where the plan has them"
   }
 
   expect key_frames(write(planned), "type='translate'").sorted() == expected.sorted()
+}
+
+// What a scene shows of one marcher. `timings` says when each of their animations plays.
+data Figure {
+  label: Text,
+  color: Text,
+  pixel: Text,
+  path: List<Text>,
+  rings: List<Text>,
+  timings: List<Text>,
+}
+
+data Scene { caption: Text, display: Text, figures: List<Figure> }
+
+// Reads the scenes back from the picture. Each has its `<set>` just before its caption.
+fn read_scenes(svg: Str) -> List<Scene> {
+  parts = svg.split_text(">Set ").list()
+  List.filled_by(parts.size - 1, i => Scene {
+    caption: parts[i + 1].cut('<').0,
+    display: pieces(parts[i], "<set attributeName='display' ", "/>").last() else panic("no timing"),
+    figures: pieces(parts[i + 1], "<g transform=\"translate(", "</g>")
+      .map(figure => read_figure(figure))
+      .sorted_by(figure => figure.label[..]),
+  })
+}
+
+fn read_figure(figure: Str) -> Figure {
+  Figure {
+    label: pieces(figure, "<title>", "<")[0],
+    color: pieces(figure, "#marcher\" fill=\"", "\"")[0],
+    pixel: figure.cut(')').0,
+    path: key_frames(figure, "type='translate'"),
+    rings: key_frames(figure, "calcMode='discrete'"),
+    timings: Set.of(pieces(figure, " begin=", "/>")).keys(),
+  }
+}
+
+fn timing(first: Int, beats: Int, tempo: Int) -> Text {
+  (from, to) = (60_000 * first / tempo, 60_000 * (first + beats) / tempo)
+  "'film.begin+{from}ms' dur='{to - from}ms'"
+}
+
+fn standing(planned: Drill, marcher: Size, place: Point) -> Figure {
+  who = planned.band.marchers[marcher]
+  pixel = frame(planned).pixel(place.x, place.y)
+  Figure { label: who.label, color: palette[who.section], pixel, path: [], rings: [], timings: [] }
+}
+
+fn ring_on(move: Move, marcher: Size, beat: Int) -> Text {
+  if move.collisions.any(each => [each.first, each.second].has(marcher) and each.beats.has(beat)) {
+    "red"
+  } else if move.long_strides.any(
+    long => long.marcher == marcher and long.leg.start < beat <= long.leg.end
+  ) {
+    "orange"
+  } else {
+    "none"
+  }
+}
+
+fn marching(planned: Drill, move: Move, marcher: Size, when: Str) -> Figure {
+  (route, camera) = (move.routes[marcher], frame(planned))
+  var figure = standing(planned, marcher, route.from)
+  if route.from != route.to {
+    places = List.filled_by(move.beats + 1, beat => route.at(beat))
+    figure.path = [places.map(place => camera.pixel(place.x, place.y)).join(";")]
+    figure.timings = [when]
+  }
+
+  rings = List.filled_by(move.beats, i => ring_on(move, marcher, i + 1))
+  if rings.any(ring => ring != "none") {
+    figure.rings = [rings.join(";")]
+    figure.timings = [when]
+  }
+
+  figure
+}
+
+fn everyone(planned: Drill, figure: fn(Size) -> Figure) -> List<Figure> {
+  List
+    .filled_by(planned.band.marchers.size, marcher => figure(marcher))
+    .sorted_by(each => each.label[..])
+}
+
+test "any film opens on the first set, marches each move on its beats, and rests on the last set" (
+  design: Design,
+) {
+  planned = drill.plan(script.read(design.text()))
+  scenes = read_scenes(write(planned))
+  expect scenes.size == planned.moves.size + 2
+
+  // The opening is on show except while the rest of the film plays.
+  expect scenes[0] == Scene {
+    caption: "1 · Opening",
+    display: "to='none' begin={timing(4, planned.beats() + 4, design.tempo)}",
+    figures: everyone(
+      planned,
+      marcher => standing(planned, marcher, planned.opening.places[marcher]),
+    ),
+  }
+
+  var start = 4
+  for i, move in planned.moves {
+    when = timing(start, move.beats, design.tempo)
+    expect scenes[i + 1] == Scene {
+      caption: "{i + 2} · {move.name}",
+      display: "to='inline' begin={when}",
+      figures: everyone(planned, marcher => marching(planned, move, marcher, when)),
+    }
+
+    start += move.beats
+  }
+
+  last = planned.moves[planned.moves.size - 1]
+  expect scenes[scenes.size - 1] == Scene {
+    caption: "{planned.moves.size + 1} · {last.name}",
+    display: "to='inline' begin={timing(start, 4, design.tempo)}",
+    figures: everyone(planned, marcher => standing(planned, marcher, last.routes[marcher].to)),
+  }
+}
+
+test "the film ends where the last move does" {
+  planned = drill.plan(
+    script.read("section T 1 Tuba\nstart A\nsolo T1 at 0,0\nmove 8 to B\nsolo T1 at 8,4")
+  )
+  expect read_scenes(write(planned)).last()?.figures[0].pixel == frame(planned).pixel(800, 400)
+}
+
+test "the counter shows each beat of a move while it's stepped" {
+  svg = film_of(crash)
+  for (second, count) in [(4, "1 of 3"), (6, "3 of 3"), (7, "1 of 2"), (8, "2 of 2")] {
+    expect pieces(svg, "begin='film.begin+{second}000ms' dur='1000ms'/>", "</text>")
+        .map(text => text.cut('>').1 else "")
+      == ["beat {count}"]
+  }
 }
 
 test "the scenes follow each other at the tempo" {

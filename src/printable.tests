@@ -1,4 +1,4 @@
-import ./samples { Design }
+import ./samples { Design, pieces }
 import ./script
 
 const show = """
@@ -22,11 +22,6 @@ test "each marcher has a card, with their own rows and chart" {
   expect second.contains("<h1>T2 (&lt;Ada&gt;) <small>")
   expect second.contains("<td>On the 50</td>")
   expect second.contains(">2</text>")
-}
-
-// Each piece of the text that lies between `before` and the next `after`.
-fn pieces(text: Str, before: Str, after: Str) -> List<Text> {
-  text.split_text(before).list()[1..].map(rest => rest.cut_text(after).0)
 }
 
 test "in any show, the page has each card's rows, and a chart of its turns and sets" (

@@ -7,6 +7,11 @@ pub fn at(x: Int, y: Int) -> Point { Point { x: x * step, y: y * step } }
 
 pub const harvest: Str = embed "../examples/harvest.drill"
 
+// Each piece of the text that lies between `before` and the next `after`.
+pub fn pieces(text: Str, before: Str, after: Str) -> List<Text> {
+  text.split_text(before).list()[1..].map(rest => rest.cut_text(after).0)
+}
+
 // What the tests generate to get a small show. Every design makes one that's accepted.
 pub data Design {
   sections: [SectionSize; 3],
