@@ -54,6 +54,10 @@ spec fn obeys(move: Move, cue: Cue) -> Bool {
   }
 }
 
+spec fn is_direct_or_marchable(route: Route, limits: Limits) -> Bool {
+  (route.delay == 0 and route.bend is none) or not route.has_overlong_leg(limits.stride)
+}
+
 pub fn plan(show: Show) -> Drill {
   proved require show.can_seat_band()
 
@@ -76,6 +80,11 @@ pub fn plan(show: Show) -> Drill {
       result.moves[i].splits
         == matching.find_splits(formation, show.band, result.moves[i].routes.map(route => route.to))
     }
+  }
+
+  // Only a straight path can have an overlong stride, so none comes from dodging.
+  claim every move in result.moves {
+    every route in move.routes { is_direct_or_marchable(route, show.settings.limits) }
   }
 
   // The cards and the animation are made for the show's own field and band.
@@ -117,6 +126,7 @@ fn plan_move(from: [Point], cue: Cue, band: Band, limits: Limits) -> Move {
     == if cue.to is some(formation) { matching.place(formation, band, from) } else { from }
 
   claim obeys(result, cue)
+  claim every route in result.routes { is_direct_or_marchable(route, limits) }
   claim if cue.to is some(formation) {
     result.splits == matching.find_splits(formation, band, result.routes.map(route => route.to))
   }

@@ -112,6 +112,12 @@ pub fn Leg.is_overlong(self, limit: ToFive) -> Bool {
   @from.squared_distance(@to) * limit * limit > @scale() * @scale()
 }
 
+pub fn Route.has_overlong_leg(self, limit: ToFive) -> Bool {
+  claim result == any leg in @legs() { passes_five_yards(leg, limit) }
+
+  @legs().any(leg => leg.is_overlong(limit))
+}
+
 // The number of strides in five yards, in tenths, or none for marking time. It's rounded down, so
 // that an overlong stride never reads as if it were at the limit.
 pub fn Leg.to_five(self) -> Int? {

@@ -16,29 +16,25 @@ const delays: List<Beat> = [0, 1, 2, 3, 4, 6, 8, 12, 16]
 // collisions. So it tries hard on the last few, and doesn't linger over a hopeless jam.
 const patience = 600
 
-// Every route keeps its ends and its length in beats, and any that's changed can be marched.
-pub fn untangle(straight: [Route], limits: Limits) -> List<Route> {
-  claim result.size == straight.size
-  claim every i, route in result { is_fair_change(straight[i], route, limits.stride) }
-
-  proposed = search(straight, limits)
-  List.filled_by(straight.size, i => {
-    if not is_fair_change(straight[i], proposed[i], limits.stride) { panic("a detour is unfair") }
-    proposed[i]
-  })
+// A route may only be changed for one with the same ends and beats, which can be marched.
+pub spec fn is_fair_change(before: Route, route: Route, limit: ToFive) -> Bool {
+  route.from == before.from
+    and route.to == before.to
+    and route.beats == before.beats
+    and (route == before or not route.has_overlong_leg(limit))
 }
 
-pub fn is_fair_change(straight: Route, route: Route, limit: ToFive) -> Bool {
-  route.from == straight.from
-    and route.to == straight.to
-    and route.beats == straight.beats
-    and (route == straight or not route.legs().any(leg => leg.is_overlong(limit)))
+spec fn are_fair_changes(before: [Route], walks: [Walk], limit: ToFive) -> Bool {
+  walks.size == before.size
+    and every i in 0..walks.size { is_fair_change(before[i], walks[i].route, limit) }
 }
 
 // A route, its position on each beat, and a bound on how far it goes along either axis in a beat.
 data Walk { route: Route, track: List<Point>, pace: Int }
 
 fn Walk.new(route: Route) -> Walk {
+  claim result.route == route
+
   track = route.track()
   var pace = 1
   for beat in 1..track.size {
@@ -76,12 +72,18 @@ type Traffic { walks: List<Walk>, limits: Limits, grudges: Map<(Int, Int), Int> 
 
 fn Traffic.grudge(self, a: Int, b: Int) -> Int { @grudges.get((min(a, b), max(a, b))) else 0 }
 
-fn search(straight: [Route], limits: Limits) -> List<Route> {
+pub fn untangle(straight: [Route], limits: Limits) -> List<Route> {
+  claim result.size == straight.size
+  claim every i, route in result { is_fair_change(straight[i], route, limits.stride) }
+
   var traffic = Traffic { walks: straight.map(route => Walk(route)), limits }
   var pairs = traffic.avoidable_pairs()
   var best = copy traffic.walks, fewest = pairs.size
   var milestone = fewest, tries = 0
   while fewest > 0 and tries < patience {
+    invariant traffic.limits == limits and are_fair_changes(straight, traffic.walks, limits.stride)
+    invariant are_fair_changes(straight, best, limits.stride)
+
     tries += traffic.reroute_each(pairs)
     pairs = traffic.avoidable_pairs()
     for pair in pairs { traffic.grudges.increment(pair) }
@@ -92,6 +94,8 @@ fn search(straight: [Route], limits: Limits) -> List<Route> {
   // Some detours were only needed to dodge a route that has changed since.
   traffic = Traffic { walks: best, limits }
   for marcher, route in straight {
+    invariant traffic.limits == limits and are_fair_changes(straight, traffic.walks, limits.stride)
+
     if traffic.walks[marcher].route != route { traffic.reroute(marcher) }
   }
 
@@ -100,6 +104,9 @@ fn search(straight: [Route], limits: Limits) -> List<Route> {
 
 // Reroutes the people in these collisions, each at most once. Returns how many it tried.
 fn Traffic.reroute_each(edit self, pairs: [(Int, Int)]) -> Int {
+  claim @limits == old @limits
+  claim are_fair_changes((old @walks).map(walk => walk.route), @walks, @limits.stride)
+
   var tried = Set<Int>()
   for (first, second) in pairs {
     // The two take turns to give way first, or one would make all the trades.
@@ -137,6 +144,9 @@ data Obstacle { marcher: Size, weight: Int }
 
 // Gives the marcher the simplest of the routes that get into the least trouble.
 fn Traffic.reroute(edit self, marcher: Size) {
+  claim @limits == old @limits
+  claim are_fair_changes((old @walks).map(walk => walk.route), @walks, @limits.stride)
+
   obstacles = @obstacles(marcher)
   var bar = @trouble(@walks[marcher], obstacles, Int.max_value()) + 1
   for route in alternatives(@walks[marcher].route, @limits.stride) {
@@ -173,6 +183,13 @@ fn Traffic.trouble(self, walk: Walk, obstacles: [Obstacle], bar: Int) -> Int {
 // The routes that can be marched between the same ends, simplest first. There's no other route for
 // someone who stays on their spot.
 fn alternatives(route: Route, limit: ToFive) -> List<Route> {
+  claim every each in result {
+    each.from == route.from
+      and each.to == route.to
+      and each.beats == route.beats
+      and not each.has_overlong_leg(limit)
+  }
+
   if route.from == route.to { return [] }
   var routes = List<Route>()
   for delay in delays {
@@ -182,7 +199,7 @@ fn alternatives(route: Route, limit: ToFive) -> List<Route> {
     routes.append(bends(direct).map(bend => Route { ..direct, bend }))
   }
 
-  routes.retain(each => not each.legs().any(leg => leg.is_overlong(limit)))
+  routes.retain(each => not each.has_overlong_leg(limit))
   routes.sorted_by(each => awkwardness(each))
 }
 

@@ -4,8 +4,8 @@ fn straight_routes(ends: [(Point, Point)], beats: Int) -> List<Route> {
   ends.map(((from, to)) => Route { from, to, beats })
 }
 
-fn count_collisions(routes: [Route]) -> Int {
-  hazards.find_collisions(routes.map(route => route.track()), 100).size
+fn count_collisions(routes: [Route], clearance: Clearance = 100) -> Int {
+  hazards.find_collisions(routes.map(route => route.track()), clearance).size
 }
 
 test "of two people who cross, one waits" {
@@ -54,6 +54,28 @@ test "dodging adds no collision and no overlong stride" (crowd: Crowd, beats: Fe
   routes = untangle(straight, Limits {})
   expect count_collisions(routes) < count_collisions(straight) or routes == straight
   expect hazards.find_long_strides(routes, 50) == hazards.find_long_strides(straight, 50)
+}
+
+type Room = Int where 25 <= it <= 300
+type Stride = Int where 20 <= it <= 100
+
+test "dodging keeps to the show's own limits" (
+  crowd: Crowd,
+  beats: FewBeats,
+  clearance: Room,
+  stride: Stride,
+) {
+  straight = straight_routes(crowd.map(((a, b, c, d)) => (at(a, b), at(c, d))), beats)
+  routes = untangle(straight, Limits { clearance, stride })
+  expect count_collisions(routes, clearance) < count_collisions(straight, clearance)
+    or routes == straight
+  expect hazards.find_long_strides(routes, stride) == hazards.find_long_strides(straight, stride)
+}
+
+test "a wider clearance makes people pass further apart" {
+  straight = straight_routes([(at(0, 10), at(16, 10)), (at(16, 12), at(0, 12))], 16)
+  expect untangle(straight, Limits {}) == straight
+  expect count_collisions(untangle(straight, Limits { clearance: 300 }), 300) == 0
 }
 
 test "skipping beats misses no collision" (crowd: Crowd, beats: FewBeats, pick: u8) {
