@@ -1,5 +1,7 @@
 // Finds the collisions and overlong strides in a move. Between beats, people move in straight lines
 // at steady speeds, so a collision is found even if it falls between two beats.
+part proofs/hazards
+
 import ./field { Point }
 import ./route { Leg, Route }
 import ./show { Clearance, ToFive }
@@ -103,7 +105,19 @@ pub fn collide(a: [Point], b: [Point], beat: Int, clearance: Clearance) -> Bool 
     clearance,
   )
 
+  claim result == is_close_on(a, b, beat, clearance)
+
   closes(gap(a[beat - 1], b[beat - 1]), gap(a[beat], b[beat]), clearance)
+}
+
+pub spec fn is_close_on(a: [Point], b: [Point], beat: Int, clearance: Clearance) -> Bool {
+  1 <= beat < min(a.size, b.size)
+    and closes(gap(a[beat - 1], b[beat - 1]), gap(a[beat], b[beat]), clearance)
+}
+
+// Whether the people on two tracks collide on any beat.
+pub spec fn meet(a: [Point], b: [Point], clearance: Clearance) -> Bool {
+  any beat in 1..a.size { is_close_on(a, b, beat, clearance) }
 }
 
 fn colliding_beats(a: [Point], b: [Point], clearance: Clearance) -> List<Int> {

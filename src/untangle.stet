@@ -3,6 +3,8 @@
 // One marcher at a time takes the simplest route that hits the fewest people. When nobody can do
 // better alone, the collisions that are left are made to count for more, so that their people will
 // trade them for new ones, which others may be able to dodge.
+part proofs/untangle
+
 import ./field { Point, step }
 import ./hazards
 import ./route { Beat, Bend, Route }
@@ -30,7 +32,14 @@ spec fn are_fair_changes(before: [Route], walks: [Walk], limit: ToFive) -> Bool 
 }
 
 // A route, its position on each beat, and a bound on how far it goes along either axis in a beat.
-data Walk { route: Route, track: List<Point>, pace: Int }
+type Walk { route: Route, track: List<Point>, pace: Int }
+  claim @track.size == @route.beats + 1
+    and every beat in 0..=@route.beats { @track[beat] == @route.at(beat) }
+  claim @pace >= 1 and keeps_pace(@track, @pace)
+
+spec fn keeps_pace(track: [Point], pace: Int) -> Bool {
+  every beat in 1..track.size { axis_distance(track[beat - 1], track[beat]) <= pace }
+}
 
 fn Walk.new(route: Route) -> Walk {
   claim result.route == route
@@ -48,10 +57,19 @@ fn axis_distance(a: Point, b: Point) -> Int { max((a.x - b.x).abs(), (a.y - b.y)
 
 // This is the search's inner loop, so it skips the beats that two people need to reach each other.
 fn Walk.hits(self, other: Walk, clearance: Clearance) -> Bool {
+  claim if @route.beats == other.route.beats {
+    result == hazards.meet(@track, other.track, clearance)
+  }
+
   var beat = 0
   while beat < @route.beats {
+    invariant beat >= 0 and every done in 1..=beat {
+      not hazards.is_close_on(@track, other.track, done, clearance)
+    }
+
     safe_beats = (axis_distance(@track[beat], other.track[beat]) - clearance) / (@pace + other.pace)
     if safe_beats <= 0 and hazards.collide(@track, other.track, beat + 1, clearance) { return true }
+    proof skipping_is_safe(self, other, beat, safe_beats, clearance)
     beat += max(safe_beats, 1)
   }
 
