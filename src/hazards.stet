@@ -127,6 +127,8 @@ fn colliding_beats(a: [Point], b: [Point], clearance: Clearance) -> List<Int> {
 
   claim every beat in result { 1 <= beat < a.size and collide(a, b, beat, clearance) }
 
+  claim if a.size == b.size { result.is_empty() == not meet(a, b, clearance) }
+
   var beats = List<Int>()
   for beat in 1..a.size {
     if collide(a, b, beat, clearance) { beats.push(beat) }
@@ -139,6 +141,25 @@ pub spec fn lists(found: [Collision], first: Int, second: Int, beat: Int) -> Boo
   any each in found {
     each.first == first and each.second == second and each.beats.has(beat)
   }
+}
+
+// How many of the tracks in `from..to` someone on this track collides with.
+pub spec fn count_met(
+  track: [Point],
+  tracks: [[Point]],
+  from: Int,
+  to: Int,
+  clearance: Clearance,
+) -> Int {
+  if from >= to or to <= 0 or to > tracks.size { return 0 }
+  count_met(track, tracks, from, to - 1, clearance) + Int(meet(track, tracks[to - 1], clearance))
+}
+
+// How many pairs collide, of those whose first member comes before `end`.
+pub spec fn count_pairs(tracks: [[Point]], end: Int, clearance: Clearance) -> Int {
+  if end <= 0 or end > tracks.size { return 0 }
+  count_pairs(tracks, end - 1, clearance)
+    + count_met(tracks[end - 1], tracks, end, tracks.size, clearance)
 }
 
 pub fn find_collisions(tracks: [List<Point>], clearance: Clearance) -> List<Collision> {
@@ -163,9 +184,18 @@ pub fn find_collisions(tracks: [List<Point>], clearance: Clearance) -> List<Coll
     }
   }
 
+  // Each pair is listed once.
+  claim result.size == count_pairs(tracks, tracks.size, clearance)
+
   var found = List<Collision>()
   for first in 0..tracks.size {
+    invariant found.size == count_pairs(tracks, first, clearance)
+
     for second in first + 1..tracks.size {
+      invariant found.size
+        == count_pairs(tracks, first, clearance)
+          + count_met(tracks[first], tracks, first + 1, second, clearance)
+
       beats = colliding_beats(tracks[first], tracks[second], clearance)
       if not beats.is_empty() { found.push(Collision { first, second, beats }) }
     }

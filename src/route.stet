@@ -44,6 +44,8 @@ pub fn Route.at(self, beat: Beat) -> Point {
   claim if beat == 0 { result == @from }
   claim if beat == @beats { result == @to }
 
+  claim never panics
+
   // Nobody arrives early and waits.
   claim if beat == @beats - 1 and @from != @to { result != @to }
 
@@ -57,6 +59,9 @@ pub fn Route.at(self, beat: Beat) -> Point {
 }
 
 fn between(from: Point, to: Point, done: Beat, beats: Count) -> Point {
+  require done <= beats
+
+  claim never panics
   claim ((result.x - from.x) * beats - (to.x - from.x) * done).abs() < beats
   claim ((result.y - from.y) * beats - (to.y - from.y) * done).abs() < beats
 
@@ -83,8 +88,17 @@ pub proof fn legs_follow_the_track(route: Route, leg: Leg, beat: Beat) {
   }
 }
 
+pub spec fn track_of(route: Route) -> [Point] {
+  claim result.size == route.beats + 1
+  claim every beat in 0..=route.beats { result[beat] == route.at(beat) }
+
+  range_list(0, route.beats + 1)
+    .map(beat => if 0 <= beat <= route.beats { route.at(beat) } else { route.to })
+}
+
 // Where the marcher is on each beat.
 pub fn Route.track(self) -> List<Point> {
+  claim result == track_of(self)
   claim result.size == @beats + 1
   claim every beat in 0..=@beats { result[beat] == @at(beat) }
 

@@ -67,3 +67,103 @@ proof fn squares_grow(small: Int, large: Int) {
   claim large * large >= 0
   claim if 0 <= small <= large.abs() { small * small <= large * large }
 }
+
+// Spots that are too close make a collision, whatever the paths between them.
+pub proof fn close_ends_meet(a: [Point], b: [Point], clearance: Clearance) {
+  require a.size == b.size, a.size >= 2
+
+  spec last = a.size - 1
+  claim if min(a[0].squared_distance(b[0]), a[last].squared_distance(b[last]))
+      < clearance * clearance {
+    meet(a, b, clearance)
+  }
+
+  prove if a[0].squared_distance(b[0]) < clearance * clearance { is_close_on(a, b, 1, clearance) }
+  prove if a[last].squared_distance(b[last]) < clearance * clearance {
+    is_close_on(a, b, last, clearance)
+  }
+}
+
+proof fn meeting_is_mutual(a: [Point], b: [Point], clearance: Clearance) {
+  require a.size == b.size
+  claim meet(a, b, clearance) == meet(b, a, clearance)
+
+  prove every beat in 1..a.size {
+    is_close_on(a, b, beat, clearance) == is_close_on(b, a, beat, clearance)
+  } by {
+    closing_is_mutual(gap(a[beat - 1], b[beat - 1]), gap(a[beat], b[beat]), clearance)
+  }
+}
+
+proof fn closing_is_mutual(from: Gap, to: Gap, clearance: Clearance) {
+  claim closes(from, to, clearance)
+    == closes(Gap { x: -from.x, y: -from.y }, Gap { x: -to.x, y: -to.y }, clearance)
+}
+
+// How many of the others this marcher would collide with, on the given track.
+pub spec fn count_rivals(
+  track: [Point],
+  tracks: [[Point]],
+  marcher: Int,
+  clearance: Clearance,
+) -> Int {
+  count_met(track, tracks, 0, marcher, clearance)
+    + count_met(track, tracks, marcher + 1, tracks.size, clearance)
+}
+
+// Changing one track changes the total by just that marcher's collisions.
+pub proof fn one_track_changes(
+  tracks: [[Point]],
+  marcher: Int,
+  track: [Point],
+  end: Int,
+  clearance: Clearance,
+) {
+  require 0 <= marcher < tracks.size,
+    0 <= end <= tracks.size,
+    every each in tracks { each.size == track.size }
+  claim count_pairs(tracks.with_item_at(marcher, track), end, clearance)
+      - count_pairs(tracks, end, clearance)
+    == if end <= marcher {
+      count_met(track, tracks, 0, end, clearance)
+        - count_met(tracks[marcher], tracks, 0, end, clearance)
+    } else {
+      count_rivals(track, tracks, marcher, clearance)
+        - count_rivals(tracks[marcher], tracks, marcher, clearance)
+    }
+
+  decreases end
+
+  if end > 0 {
+    spec own = tracks.with_item_at(marcher, track)[end - 1]
+    one_track_changes(tracks, marcher, track, end - 1, clearance)
+    one_rival_changes(own, tracks, marcher, track, end, tracks.size, clearance)
+    meeting_is_mutual(own, track, clearance)
+    meeting_is_mutual(own, tracks[marcher], clearance)
+  }
+}
+
+proof fn one_rival_changes(
+  own: [Point],
+  tracks: [[Point]],
+  marcher: Int,
+  track: [Point],
+  from: Int,
+  to: Int,
+  clearance: Clearance,
+) {
+  require 0 <= marcher < tracks.size, 0 <= to <= tracks.size
+  claim count_met(own, tracks.with_item_at(marcher, track), from, to, clearance)
+      - count_met(own, tracks, from, to, clearance)
+    == if from <= marcher < to {
+      Int(meet(own, track, clearance)) - Int(meet(own, tracks[marcher], clearance))
+    } else {
+      0
+    }
+
+  decreases to
+
+  if to > 0 {
+    one_rival_changes(own, tracks, marcher, track, from, to - 1, clearance)
+  }
+}
