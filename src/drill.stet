@@ -4,7 +4,7 @@ import ./field { Point }
 import ./formation { Formation, spots_of }
 import ./hazards { Collision, LongStride }
 import ./matching { Split }
-import ./route { Route }
+import ./route { Route, track_of }
 import ./show { Count, Cue, Limits, Settings, Show }
 import ./untangle
 
@@ -58,6 +58,13 @@ spec fn is_direct_or_marchable(route: Route, limits: Limits) -> Bool {
   (route.delay == 0 and route.bend is none) or not route.has_overlong_leg(limits.stride)
 }
 
+spec fn collisions_if_straight(move: Move, limits: Limits) -> Int {
+  untangle.collisions_on(
+    move.routes.map(route => Route { ..route, delay: 0, bend: none }),
+    limits.clearance,
+  )
+}
+
 pub fn plan(show: Show) -> Drill {
   proved require show.can_seat_band()
 
@@ -85,6 +92,11 @@ pub fn plan(show: Show) -> Drill {
   // Only a straight path can have an overlong stride, so none comes from dodging.
   claim every move in result.moves {
     every route in move.routes { is_direct_or_marchable(route, show.settings.limits) }
+  }
+
+  // Nor are there more collisions than if everyone had marched straight.
+  claim every move in result.moves {
+    move.collisions.size <= collisions_if_straight(move, show.settings.limits)
   }
 
   // The cards and the animation are made for the show's own field and band.
@@ -126,6 +138,7 @@ fn plan_move(from: [Point], cue: Cue, band: Band, limits: Limits) -> Move {
     == if cue.to is some(formation) { matching.place(formation, band, from) } else { from }
 
   claim obeys(result, cue)
+  claim result.collisions.size <= collisions_if_straight(result, limits)
   claim every route in result.routes { is_direct_or_marchable(route, limits) }
   claim if cue.to is some(formation) {
     result.splits == matching.find_splits(formation, band, result.routes.map(route => route.to))
@@ -139,6 +152,8 @@ fn plan_move(from: [Point], cue: Cue, band: Band, limits: Limits) -> Move {
   to = if cue.to is some(formation) { matching.place(formation, band, from) } else { copy from }
   straight = List.filled_by(from.size, i => Route { from: from[i], to: to[i], beats: cue.beats })
   routes = untangle.untangle(straight, limits)
+  prove routes.map(route => Route { ..route, delay: 0, bend: none }) == straight
+  prove routes.map(route => route.track()) == routes.map(route => track_of(route))
   Move {
     name: cue.to?.name else "Hold",
     beats: cue.beats,

@@ -7,7 +7,7 @@ part proofs/untangle
 
 import ./field { Point, step }
 import ./hazards
-import ./route { Beat, Bend, Route }
+import ./route { Beat, Bend, Route, track_of }
 import ./show { Clearance, Limits, ToFive }
 
 // How far a bend may swing out from the straight path, in steps.
@@ -26,16 +26,17 @@ pub spec fn is_fair_change(before: Route, route: Route, limit: ToFive) -> Bool {
     and (route == before or not route.has_overlong_leg(limit))
 }
 
-spec fn are_fair_changes(before: [Route], walks: [Walk], limit: ToFive) -> Bool {
-  walks.size == before.size
-    and every i in 0..walks.size { is_fair_change(before[i], walks[i].route, limit) }
+spec fn are_fair_changes(before: [Route], routes: [Route], limit: ToFive) -> Bool {
+  routes.size == before.size
+    and every i in 0..routes.size { is_fair_change(before[i], routes[i], limit) }
 }
 
 // A route, its position on each beat, and a bound on how far it goes along either axis in a beat.
 type Walk { route: Route, track: List<Point>, pace: Int }
-  claim @track.size == @route.beats + 1
-    and every beat in 0..=@route.beats { @track[beat] == @route.at(beat) }
+  claim @track == track_of(@route)
   claim @pace >= 1 and keeps_pace(@track, @pace)
+
+spec fn routes_of(walks: [Walk]) -> [Route] { walks.map(walk => walk.route) }
 
 spec fn keeps_pace(track: [Point], pace: Int) -> Bool {
   every beat in 1..track.size { axis_distance(track[beat - 1], track[beat]) <= pace }
@@ -90,19 +91,40 @@ type Traffic { walks: List<Walk>, limits: Limits, grudges: Map<(Int, Int), Int> 
 
 fn Traffic.grudge(self, a: Int, b: Int) -> Int { @grudges.get((min(a, b), max(a, b))) else 0 }
 
+// How many pairs of people collide on these routes.
+pub spec fn collisions_on(routes: [Route], clearance: Clearance) -> Int {
+  hazards.count_pairs(routes.map(route => track_of(route)), routes.size, clearance)
+}
+
+pub spec fn have_same_beats(routes: [Route]) -> Bool {
+  every route in routes { route.beats == routes[0].beats }
+}
+
 pub fn untangle(straight: [Route], limits: Limits) -> List<Route> {
+  proved require have_same_beats(straight)
+
+  // Dodging never adds to the collisions.
+  claim collisions_on(result, limits.clearance) <= collisions_on(straight, limits.clearance)
+
   claim result.size == straight.size
   claim every i, route in result { is_fair_change(straight[i], route, limits.stride) }
 
   var traffic = Traffic { walks: straight.map(route => Walk(route)), limits }
+  prove routes_of(traffic.walks) == straight
   var pairs = traffic.avoidable_pairs()
+  spec cramped = count_cramped(straight, straight.size, limits.clearance)
   var best = copy traffic.walks, fewest = pairs.size
   var milestone = fewest, tries = 0
   while fewest > 0 and tries < patience {
-    invariant traffic.limits == limits and are_fair_changes(straight, traffic.walks, limits.stride)
-    invariant are_fair_changes(straight, best, limits.stride)
+    invariant traffic.limits == limits
+      and are_fair_changes(straight, routes_of(traffic.walks), limits.stride)
+    invariant are_fair_changes(straight, routes_of(best), limits.stride)
+    invariant fewest + cramped
+      == collisions_on(routes_of(best), limits.clearance)
+      <= collisions_on(straight, limits.clearance)
 
     tries += traffic.reroute_each(pairs)
+    proof cramped_pairs_stay(straight, routes_of(traffic.walks), straight.size, limits)
     pairs = traffic.avoidable_pairs()
     for pair in pairs { traffic.grudges.increment(pair) }
     if pairs.size < fewest { (best, fewest) = (copy traffic.walks, pairs.size) }
@@ -112,7 +134,11 @@ pub fn untangle(straight: [Route], limits: Limits) -> List<Route> {
   // Some detours were only needed to dodge a route that has changed since.
   traffic = Traffic { walks: best, limits }
   for marcher, route in straight {
-    invariant traffic.limits == limits and are_fair_changes(straight, traffic.walks, limits.stride)
+    invariant traffic.limits == limits
+      and are_fair_changes(straight, routes_of(traffic.walks), limits.stride)
+    invariant traffic.grudges.is_empty()
+    invariant collisions_on(routes_of(traffic.walks), limits.clearance)
+      <= collisions_on(straight, limits.clearance)
 
     if traffic.walks[marcher].route != route { traffic.reroute(marcher) }
   }
@@ -123,7 +149,7 @@ pub fn untangle(straight: [Route], limits: Limits) -> List<Route> {
 // Reroutes the people in these collisions, each at most once. Returns how many it tried.
 fn Traffic.reroute_each(edit self, pairs: [(Int, Int)]) -> Int {
   claim @limits == old @limits
-  claim are_fair_changes((old @walks).map(walk => walk.route), @walks, @limits.stride)
+  claim are_fair_changes(routes_of(old @walks), routes_of(@walks), @limits.stride)
 
   var tried = Set<Int>()
   for (first, second) in pairs {
@@ -139,17 +165,54 @@ fn Traffic.reroute_each(edit self, pairs: [(Int, Int)]) -> Int {
 }
 
 // No route can help two people whose spots are too close.
+fn is_cramped(a: Route, b: Route, clearance: Clearance) -> Bool {
+  min(a.from.squared_distance(b.from), a.to.squared_distance(b.to)) < clearance * clearance
+}
+
 fn Traffic.avoidable_pairs(self) -> List<(Int, Int)> {
-  @colliding_pairs().filter(((first, second)) => {
-    (a, b) = (@walks[first].route, @walks[second].route)
-    min(a.from.squared_distance(b.from), a.to.squared_distance(b.to)) >= @limits.clearance.pow(2)
-  })
+  claim if have_same_beats(routes_of(@walks)) {
+    result.size
+      == collisions_on(routes_of(@walks), @limits.clearance)
+        - count_cramped(routes_of(@walks), @walks.size, @limits.clearance)
+  }
+
+  pairs = @colliding_pairs()
+  avoidable = pairs.filter(
+    pair => not is_cramped(@walks[pair.0].route, @walks[pair.1].route, @limits.clearance)
+  )
+  proof filter_is(pairs, pair => is_avoidable(routes_of(@walks), pair, @limits.clearance))
+  prove avoidable.size
+    == pairs.count(pair => is_avoidable(routes_of(@walks), pair, @limits.clearance))
+  avoidable
 }
 
 fn Traffic.colliding_pairs(self) -> List<(Int, Int)> {
+  spec routes = routes_of(@walks)
+  spec tracks = routes.map(route => track_of(route))
+  spec clearance = @limits.clearance
+  claim every pair in result { 0 <= pair.0 < pair.1 < @walks.size }
+  claim if have_same_beats(routes) {
+    result.count(pair => is_avoidable(routes, pair, clearance))
+      == collisions_on(routes, clearance) - count_cramped(routes, routes.size, clearance)
+  }
+
   var pairs = List<(Int, Int)>()
   for first, walk in @walks {
+    invariant if have_same_beats(routes) {
+      pairs.count(pair => is_avoidable(routes, pair, clearance))
+        == hazards.count_pairs(tracks, first, clearance) - count_cramped(routes, first, clearance)
+    }
+
+    spec before = pairs.count(pair => is_avoidable(routes, pair, clearance))
     for second in first + 1..@walks.size {
+      invariant if have_same_beats(routes) {
+        pairs.count(pair => is_avoidable(routes, pair, clearance))
+          == before
+            + hazards.count_met(tracks[first], tracks, first + 1, second, clearance)
+            - count_cramped_with(routes, first, second, clearance)
+      }
+
+      proof cramped_people_meet(walk.route, @walks[second].route, clearance)
       if walk.hits(@walks[second], @limits.clearance) { pairs.push((first, second)) }
     }
   }
@@ -163,13 +226,32 @@ data Obstacle { marcher: Size, weight: Int }
 // Gives the marcher the simplest of the routes that get into the least trouble.
 fn Traffic.reroute(edit self, marcher: Size) {
   claim @limits == old @limits
-  claim are_fair_changes((old @walks).map(walk => walk.route), @walks, @limits.stride)
+  claim are_fair_changes(routes_of(old @walks), routes_of(@walks), @limits.stride)
+
+  claim @grudges.size == (old @grudges).size
+
+  // With no grudges, trouble is just the number of collisions.
+  spec is_plain = (old @grudges).is_empty() and have_same_beats(routes_of(old @walks))
+  spec collisions = collisions_on(routes_of(old @walks), (old @limits).clearance)
+  claim if is_plain {
+    collisions_on(routes_of(@walks), @limits.clearance) <= collisions
+  }
 
   obstacles = @obstacles(marcher)
   var bar = @trouble(@walks[marcher], obstacles, Int.max_value()) + 1
   for route in alternatives(@walks[marcher].route, @limits.stride) {
+    invariant are_fair_changes(routes_of(old @walks), routes_of(@walks), @limits.stride)
+    invariant if is_plain {
+      collisions_on(routes_of(@walks), @limits.clearance) <= collisions
+        and bar <= trouble_on(@walks[marcher].track, @walks, obstacles, @limits.clearance) + 1
+    }
+
     walk = Walk(route)
     trouble = @trouble(walk, obstacles, bar)
+    proof if is_plain {
+      trading_walks(@walks, marcher, walk, obstacles, @limits.clearance)
+    }
+
     if trouble < bar { (@walks[marcher], bar) = (walk, trouble) }
     if bar == 0 { return }
   }
@@ -177,8 +259,14 @@ fn Traffic.reroute(edit self, marcher: Size) {
 
 // Everyone else, with those who pass nearest first, so that a bad route is found out early.
 fn Traffic.obstacles(self, marcher: Size) -> List<Obstacle> {
+  claim if @grudges.is_empty() { are_all_others(result, marcher, @walks.size) }
+
   var others = List<Obstacle>()
   for other in 0..@walks.size {
+    invariant if @grudges.is_empty() {
+      others.map(each => (Int(each.marcher), each.weight)) == others_once(marcher, other)
+    }
+
     if other != marcher {
       others.push(Obstacle { marcher: other, weight: 1 + @grudge(marcher, other) })
     }
@@ -189,8 +277,17 @@ fn Traffic.obstacles(self, marcher: Size) -> List<Obstacle> {
 
 // Adds up the collisions that someone would have on this walk, stopping once they reach `bar`.
 fn Traffic.trouble(self, walk: Walk, obstacles: [Obstacle], bar: Int) -> Int {
+  spec is_comparable = every other in @walks { other.route.beats == walk.route.beats }
+  claim if is_comparable and result < bar {
+    result == trouble_on(walk.track, @walks, obstacles, @limits.clearance)
+  }
+
   var total = 0
-  for obstacle in obstacles {
+  for done, obstacle in obstacles {
+    invariant if is_comparable {
+      total == trouble_on(walk.track, @walks, obstacles[..done], @limits.clearance)
+    }
+
     if walk.hits(@walks[obstacle.marcher], @limits.clearance) { total += obstacle.weight }
     if total >= bar { break }
   }

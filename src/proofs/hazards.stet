@@ -143,7 +143,7 @@ pub proof fn one_track_changes(
   }
 }
 
-proof fn one_rival_changes(
+pub proof fn one_rival_changes(
   own: [Point],
   tracks: [[Point]],
   marcher: Int,

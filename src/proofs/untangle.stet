@@ -27,3 +27,173 @@ proof fn skipping_is_safe(a: Walk, b: Walk, beat: Int, skipped: Int, clearance: 
     }
   }
 }
+
+spec fn is_avoidable(routes: [Route], pair: (Int, Int), clearance: Clearance) -> Bool {
+  0 <= pair.0 < pair.1 < routes.size and not is_cramped(routes[pair.0], routes[pair.1], clearance)
+}
+
+// How many of those after `first` and before `end` have a spot that's too close to first's.
+spec fn count_cramped_with(routes: [Route], first: Int, end: Int, clearance: Clearance) -> Int {
+  if first < 0 or end <= first + 1 or end > routes.size { return 0 }
+  count_cramped_with(routes, first, end - 1, clearance)
+    + Int(is_cramped(routes[first], routes[end - 1], clearance))
+}
+
+// How many pairs are cramped, of those whose first member comes before `end`.
+spec fn count_cramped(routes: [Route], end: Int, clearance: Clearance) -> Int {
+  if end <= 0 { return 0 }
+  count_cramped(routes, end - 1, clearance)
+    + count_cramped_with(routes, end - 1, routes.size, clearance)
+}
+
+proof fn cramped_people_meet(a: Route, b: Route, clearance: Clearance) {
+  claim if a.beats == b.beats and is_cramped(a, b, clearance) {
+    hazards.meet(track_of(a), track_of(b), clearance)
+  }
+
+  if a.beats == b.beats { hazards.close_ends_meet(track_of(a), track_of(b), clearance) }
+}
+
+// The search leaves cramped pairs out of its count, which is fair since no detour changes them.
+proof fn cramped_pairs_stay(before: [Route], routes: [Route], end: Int, limits: Limits) {
+  require are_fair_changes(before, routes, limits.stride)
+  claim count_cramped(routes, end, limits.clearance) == count_cramped(before, end, limits.clearance)
+  decreases end
+
+  if end > 0 {
+    cramped_pairs_stay(before, routes, end - 1, limits)
+    cramped_neighbors_stay(before, routes, end - 1, routes.size, limits)
+  }
+}
+
+proof fn cramped_neighbors_stay(
+  before: [Route],
+  routes: [Route],
+  first: Int,
+  end: Int,
+  limits: Limits,
+) {
+  require are_fair_changes(before, routes, limits.stride)
+  claim count_cramped_with(routes, first, end, limits.clearance)
+    == count_cramped_with(before, first, end, limits.clearance)
+  decreases end
+
+  if end > 0 {
+    cramped_neighbors_stay(before, routes, first, end - 1, limits)
+  }
+}
+
+// Everyone below `end` but the marcher, each with a weight of 1.
+spec fn others_once(marcher: Int, end: Int) -> [(Int, Int)] {
+  if end <= 0 { return [] }
+  if end - 1 == marcher {
+    others_once(marcher, end - 1)
+  } else {
+    others_once(marcher, end - 1) + [(end - 1, 1)]
+  }
+}
+
+spec fn are_all_others(obstacles: [Obstacle], marcher: Int, band_size: Int) -> Bool {
+  is_permutation(
+    obstacles.map(each => (Int(each.marcher), each.weight)),
+    others_once(marcher, band_size),
+  )
+}
+
+spec fn penalty(track: [Point], walks: [Walk], other: (Int, Int), clearance: Clearance) -> Int {
+  if 0 <= other.0 < walks.size and hazards.meet(track, walks[other.0].track, clearance) {
+    other.1
+  } else {
+    0
+  }
+}
+
+spec fn trouble_on(
+  track: [Point],
+  walks: [Walk],
+  obstacles: [Obstacle],
+  clearance: Clearance,
+) -> Int {
+  obstacles
+    .map(each => (Int(each.marcher), each.weight))
+    .sum(other => penalty(track, walks, other, clearance))
+}
+
+proof fn penalties_count_rivals(
+  track: [Point],
+  walks: [Walk],
+  marcher: Int,
+  end: Int,
+  clearance: Clearance,
+) {
+  require 0 <= end <= walks.size, marcher >= 0
+
+  spec tracks = routes_of(walks).map(route => track_of(route))
+  claim others_once(marcher, end).sum(other => penalty(track, walks, other, clearance))
+    == hazards.count_met(track, tracks, 0, min(marcher, end), clearance)
+      + hazards.count_met(track, tracks, marcher + 1, end, clearance)
+
+  decreases end
+
+  if end > 0 {
+    penalties_count_rivals(track, walks, marcher, end - 1, clearance)
+  }
+}
+
+proof fn trouble_counts_rivals(
+  track: [Point],
+  walks: [Walk],
+  marcher: Int,
+  obstacles: [Obstacle],
+  clearance: Clearance,
+) {
+  require 0 <= marcher < walks.size, are_all_others(obstacles, marcher, walks.size)
+  claim trouble_on(track, walks, obstacles, clearance) == hazards.count_rivals(
+    track,
+    routes_of(walks).map(route => track_of(route)),
+    marcher,
+    clearance,
+  )
+
+  penalties_count_rivals(track, walks, marcher, walks.size, clearance)
+  permutation_sum(
+    obstacles.map(each => (Int(each.marcher), each.weight)),
+    others_once(marcher, walks.size),
+    other => penalty(track, walks, other, clearance),
+  )
+}
+
+// A new walk changes the collisions by just as much as it changes its marcher's trouble.
+proof fn trading_walks(
+  walks: [Walk],
+  marcher: Int,
+  walk: Walk,
+  obstacles: [Obstacle],
+  clearance: Clearance,
+) {
+  require 0 <= marcher < walks.size, are_all_others(obstacles, marcher, walks.size)
+  require every other in walks { other.route.beats == walk.route.beats }
+
+  spec after = walks.with_item_at(marcher, walk)
+  spec trouble = trouble_on(walk.track, walks, obstacles, clearance)
+  claim collisions_on(routes_of(after), clearance) - collisions_on(routes_of(walks), clearance)
+    == trouble - trouble_on(walks[marcher].track, walks, obstacles, clearance)
+  claim trouble_on(walk.track, after, obstacles, clearance) == trouble
+
+  spec tracks = routes_of(walks).map(route => track_of(route))
+  prove routes_of(after).map(route => track_of(route)) == tracks.with_item_at(marcher, walk.track)
+  hazards.one_track_changes(tracks, marcher, walk.track, walks.size, clearance)
+  hazards.one_rival_changes(walk.track, tracks, marcher, walk.track, 0, marcher, clearance)
+  hazards.one_rival_changes(
+    walk.track,
+    tracks,
+    marcher,
+    walk.track,
+    marcher + 1,
+    walks.size,
+    clearance,
+  )
+  trouble_counts_rivals(walk.track, walks, marcher, obstacles, clearance)
+  trouble_counts_rivals(walk.track, after, marcher, obstacles, clearance)
+  trouble_counts_rivals(walks[marcher].track, walks, marcher, obstacles, clearance)
+}
