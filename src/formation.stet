@@ -53,11 +53,9 @@ pub fn lay_out(sketch: Sketch, band: Band) -> Formation {
   var groups = List<Group>()
   var waiting = List<Size>()
   for marcher in 0..band.marchers.size {
+    // Everyone so far has a spot, or is waiting for one.
     invariant spots_of(groups).size + waiting.size == marcher
     invariant every each in waiting { each < marcher }
-    invariant every group in groups {
-      every each in group.marchers { each < marcher }
-    }
 
     if sketch.pins.first_where(pin => pin.is_solo and pin.marcher == marcher) is some(solo) {
       chain = Chain { spots: [solo.at], is_ring: false, interval: 0.0 }
@@ -69,7 +67,6 @@ pub fn lay_out(sketch: Sketch, band: Band) -> Formation {
 
   for shape in merge_by_sections(sketch.shapes) {
     invariant spots_of(groups).size + waiting.size == band.marchers.size
-    invariant every each in waiting { each < band.marchers.size }
     invariant every group in groups {
       every each in group.marchers { each < band.marchers.size }
     }
@@ -88,9 +85,6 @@ pub fn lay_out(sketch: Sketch, band: Band) -> Formation {
 
   formation = Formation { name: sketch.name, groups, pins: sketch.pins }
   check_spots_differ(formation, sketch.line)
-  prove every group in groups {
-    every spot in group.chain.spots { spots_of(groups).has(spot) }
-  }
 
   for i, pin in sketch.pins {
     invariant every j in 0..i {

@@ -48,6 +48,8 @@ pub proof fn no_moment_is_missed(from: Gap, to: Gap, clearance: Clearance, done:
   spec start = from.x * from.x + from.y * from.y
   spec slope = from.x * dx + from.y * dy
   spec curve = dx * dx + dy * dy
+
+  // Multiplying it out gives that parabola.
   prove squared_gap(from, to, done, parts)
     == start * parts * parts + 2 * slope * parts * done + curve * done * done
   parabola_dips(start, slope, curve, clearance * clearance, done, parts)
@@ -68,6 +70,8 @@ pub proof fn no_alarm_is_false(from: Gap, to: Gap, clearance: Clearance) {
   }
 
   spec cross = from.x * dy - from.y * dx
+
+  // At the moment of passing, the gap is the distance that `closes` tests.
   prove squared_gap(from, to, done, parts) == cross * cross * parts
   scaling_keeps_order(cross * cross, limit * parts, parts)
 }
@@ -189,8 +193,6 @@ pub fn find_collisions(tracks: [List<Point>], clearance: Clearance) -> List<Coll
 
   var found = List<Collision>()
   for first in 0..tracks.size {
-    invariant found.size == count_pairs(tracks, first, clearance)
-
     for second in first + 1..tracks.size {
       invariant found.size
         == count_pairs(tracks, first, clearance)

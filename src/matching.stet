@@ -41,11 +41,7 @@ pub fn place(formation: Formation, band: Band, previous: [Point]?) -> List<Point
   origins = if previous is some(before) { copy before } else { in_band_order(formation, band) }
   var places = formation.spots()
   for group in formation.groups {
-    invariant is_permutation(places, spots_of(formation.groups))
-
     for (marcher, spot) in match_unpinned(group, formation.pins, band, origins) {
-      invariant is_permutation(places, spots_of(formation.groups))
-
       trade(edit places, marcher, spot)
     }
   }
@@ -57,7 +53,6 @@ pub fn place(formation: Formation, band: Band, previous: [Point]?) -> List<Point
     trade(edit places, pin.marcher, pin.at)
   }
 
-  proof each_spot_is_taken_once(places, spots_of(formation.groups))
   places
 }
 
@@ -71,11 +66,6 @@ fn trade(edit places: [Point], marcher: Size, spot: Point) {
   }
 
   places.swap(marcher, places.find(spot) else never)
-}
-
-proof fn each_spot_is_taken_once(places: [Point], spots: [Point]) {
-  require is_permutation(places, spots), spots.all_distinct(spot => spot)
-  claim fills_spots(places, spots)
 }
 
 // Lists the sections that don't stand together. A soloist doesn't count.

@@ -153,10 +153,7 @@ pub fn Leg.to_five(self) -> Int? {
 pub proof fn warning_matches_stride(leg: Leg, limit: ToFive) {
   claim leg.is_overlong(limit) == (leg.to_five() is some(tenths) and tenths < limit)
 
-  if leg.to_five() is some(tenths) {
-    more_strides_go_further(leg, limit, tenths)
-    more_strides_go_further(leg, tenths + 1, limit)
-  }
+  if leg.to_five() is some(tenths) { more_strides_go_further(leg, limit, tenths) }
 }
 
 proof fn more_strides_go_further(leg: Leg, few: Int, many: Int) {
@@ -170,8 +167,6 @@ proof fn more_strides_go_further(leg: Leg, few: Int, many: Int) {
 proof fn squares_keep_order(factor: Int, small: Int, large: Int) {
   require factor >= 0, 0 <= small <= large
   claim factor * small * small <= factor * large * large
-
-  prove factor * small <= factor * large
 }
 
 // Such as "6.4 to 5".

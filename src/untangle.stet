@@ -118,7 +118,6 @@ pub fn untangle(straight: [Route], limits: Limits) -> List<Route> {
   while fewest > 0 and tries < patience {
     invariant traffic.limits == limits
       and are_fair_changes(straight, routes_of(traffic.walks), limits.stride)
-    invariant are_fair_changes(straight, routes_of(best), limits.stride)
     invariant fewest + cramped
       == collisions_on(routes_of(best), limits.clearance)
       <= collisions_on(straight, limits.clearance)
@@ -136,7 +135,6 @@ pub fn untangle(straight: [Route], limits: Limits) -> List<Route> {
   for marcher, route in straight {
     invariant traffic.limits == limits
       and are_fair_changes(straight, routes_of(traffic.walks), limits.stride)
-    invariant traffic.grudges.is_empty()
     invariant collisions_on(routes_of(traffic.walks), limits.clearance)
       <= collisions_on(straight, limits.clearance)
 
@@ -180,7 +178,6 @@ fn Traffic.avoidable_pairs(self) -> List<(Int, Int)> {
   avoidable = pairs.filter(
     pair => not is_cramped(@walks[pair.0].route, @walks[pair.1].route, @limits.clearance)
   )
-  proof filter_is(pairs, pair => is_avoidable(routes_of(@walks), pair, @limits.clearance))
   prove avoidable.size
     == pairs.count(pair => is_avoidable(routes_of(@walks), pair, @limits.clearance))
   avoidable

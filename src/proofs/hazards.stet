@@ -54,12 +54,6 @@ proof fn stays_beyond(from: Int, to: Int, limit: Int, done: Int, parts: Int) {
     at * at >= limit * limit * parts * parts
   }
 
-  scaling_keeps_order(from, limit, parts - done)
-  scaling_keeps_order(to, limit, done)
-  scaling_keeps_order(from, -limit, parts - done)
-  scaling_keeps_order(to, -limit, done)
-  prove if min(from, to) >= limit { at >= limit * parts }
-  prove if max(from, to) <= -limit { -at >= limit * parts }
   squares_grow(limit * parts, at)
 }
 
@@ -77,27 +71,11 @@ pub proof fn close_ends_meet(a: [Point], b: [Point], clearance: Clearance) {
       < clearance * clearance {
     meet(a, b, clearance)
   }
-
-  prove if a[0].squared_distance(b[0]) < clearance * clearance { is_close_on(a, b, 1, clearance) }
-  prove if a[last].squared_distance(b[last]) < clearance * clearance {
-    is_close_on(a, b, last, clearance)
-  }
 }
 
 proof fn meeting_is_mutual(a: [Point], b: [Point], clearance: Clearance) {
   require a.size == b.size
   claim meet(a, b, clearance) == meet(b, a, clearance)
-
-  prove every beat in 1..a.size {
-    is_close_on(a, b, beat, clearance) == is_close_on(b, a, beat, clearance)
-  } by {
-    closing_is_mutual(gap(a[beat - 1], b[beat - 1]), gap(a[beat], b[beat]), clearance)
-  }
-}
-
-proof fn closing_is_mutual(from: Gap, to: Gap, clearance: Clearance) {
-  claim closes(from, to, clearance)
-    == closes(Gap { x: -from.x, y: -from.y }, Gap { x: -to.x, y: -to.y }, clearance)
 }
 
 // How many of the others this marcher would collide with, on the given track.
@@ -139,7 +117,6 @@ pub proof fn one_track_changes(
     one_track_changes(tracks, marcher, track, end - 1, clearance)
     one_rival_changes(own, tracks, marcher, track, end, tracks.size, clearance)
     meeting_is_mutual(own, track, clearance)
-    meeting_is_mutual(own, tracks[marcher], clearance)
   }
 }
 

@@ -19,10 +19,6 @@ proof fn skipping_is_safe(a: Walk, b: Walk, beat: Int, skipped: Int, clearance: 
     if later < min(a.track.size, b.track.size) {
       drift_is_bounded(a.track, a.pace, beat, later - 1)
       drift_is_bounded(b.track, b.pace, beat, later - 1)
-      drift_is_bounded(a.track, a.pace, beat, later)
-      drift_is_bounded(b.track, b.pace, beat, later)
-      scaling_keeps_order(later - beat, skipped, a.pace + b.pace)
-      prove skipped * (a.pace + b.pace) <= axis_distance(a.track[beat], b.track[beat]) - clearance
       hazards.one_axis_is_enough(a.track, b.track, later, clearance)
     }
   }
@@ -156,11 +152,6 @@ proof fn trouble_counts_rivals(
   )
 
   penalties_count_rivals(track, walks, marcher, walks.size, clearance)
-  permutation_sum(
-    obstacles.map(each => (Int(each.marcher), each.weight)),
-    others_once(marcher, walks.size),
-    other => penalty(track, walks, other, clearance),
-  )
 }
 
 // A new walk changes the collisions by just as much as it changes its marcher's trouble.
@@ -193,7 +184,9 @@ proof fn trading_walks(
     walks.size,
     clearance,
   )
-  trouble_counts_rivals(walk.track, walks, marcher, obstacles, clearance)
+
+  // Each of the three troubles in the claims is a count of rivals.
   trouble_counts_rivals(walk.track, after, marcher, obstacles, clearance)
+  trouble_counts_rivals(walk.track, walks, marcher, obstacles, clearance)
   trouble_counts_rivals(walks[marcher].track, walks, marcher, obstacles, clearance)
 }
