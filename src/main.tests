@@ -114,6 +114,16 @@ test "the files are saved, even if problems remain" with scenarios {
   })
 }
 
+test "each file holds the whole of what it's named for" with scenarios {
+  planned = drill.plan(script.read(troubled))
+  with_tool(() => {
+    _ = run_command("troubled -o plans")
+    expect read_file("plans/cards.txt") == cards.write(planned)
+    expect read_file("plans/cards.html") == printable.write(planned)
+    expect read_file("plans/drill.svg") == animation.write(planned)
+  })
+}
+
 test "the show is never overwritten" with scenarios {
   with_tool(() => {
     write_file("cards.txt", clean)

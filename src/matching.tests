@@ -200,3 +200,46 @@ test "in any show, everyone ends up on their own shapes, where the search chose"
     before = places
   }
 }
+
+// Every way to give three sections a run each of the unpinned spots, as the section on each spot.
+fn all_seatings(sizes: [Int], is_ring: Bool) -> List<List<Int>> {
+  var seatings = List<List<Int>>()
+  for order in [[0, 1, 2], [0, 2, 1], [1, 0, 2], [1, 2, 0], [2, 0, 1], [2, 1, 0]] {
+    row = order.flat_map(section => List.filled(sizes[section], section))
+    for turn in 0..=if is_ring { row.size } else { 0 } { seatings.push(row[turn..] + row[..turn]) }
+  }
+
+  seatings
+}
+
+test "sections take unbroken runs, and no other order of them has fewer splits" (
+  design: Design,
+  origins: [Point; 12],
+) {
+  drill = script.read(design.text())
+  (formation, people) = (drill.opening, drill.band.marchers)
+  places = place(formation, drill.band, origins[..people.size])
+  for group in formation.groups {
+    pins = formation.pins.filter(pin => group.marchers.has(pin.marcher))
+    spots = group.chain.spots.filter(spot => not pins.any(pin => pin.at == spot))
+    chosen =
+      spots.filter_map(spot => places.find(spot)).map(marcher => Int(people[marcher].section))
+    seatings = all_seatings(
+      [0, 1, 2].map(section => chosen.count(each => each == section)),
+      group.chain.is_ring,
+    )
+    index = seatings.find(chosen)
+    expect index is not none
+
+    clusters = seatings.map(seating => [0, 1, 2].sum(section => {
+      var members = pins.filter(pin => people[pin.marcher].section == section).map(pin => pin.at)
+      for i, spot in spots {
+        if seating[i] == section { members.push(spot) }
+      }
+
+      count_clusters(members, reach(group))
+    }))
+
+    expect index.map(i => clusters[i]) == clusters.min()
+  }
+}

@@ -100,3 +100,11 @@ test "each set lists its own splits, and counts its detours" {
 
     """
 }
+
+test "nothing is left out of a long list" {
+  show =
+    "clearance 100\nsection T 60 Tubas\nstart A\nline 0,0 to 59,0\nmove 1 to B\nline 0,9 to 59,9"
+  report = write(drill.plan(script.read(show)))
+  expect read_problems(report)[1].size == 1770 + 60
+  expect report.ends_with("\n1,770 collisions and 60 overlong strides remain.\n")
+}

@@ -47,6 +47,12 @@ test "reads every command" {
     == [(5, at(10, 20)), (1, at(0, 4))]
 }
 
+test "a move or a hold takes just the beats that it's given" (beats: Count) {
+  row = "line 0,0 to 4,0"
+  read_show = read("section T 2 Tubas\nstart A\n{row}\nmove {beats} to B\n{row}\nhold {beats}")
+  expect read_show.cues.map(cue => cue.beats) == [beats, beats]
+}
+
 test "says what's wrong with the setup" {
   expect mistake("") == "1: a show needs a start, and then a move or a hold"
   expect mistake("start A") == "1: a show needs a section before it starts"

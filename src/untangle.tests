@@ -84,3 +84,13 @@ test "skipping beats misses no collision" (crowd: Crowd, beats: FewBeats, pick: 
   traffic = Traffic { walks: routes.map(route => Walk(route)), limits: Limits {} }
   expect traffic.colliding_pairs().size == count_collisions(routes)
 }
+
+test "a detour waits at most 16 beats, and turns at most 12 steps aside" {
+  detours = alternatives(Route { from: at(0, 40), to: at(40, 40), beats: 64 }, 50)
+  expect detours.map(route => route.delay).max() == 16
+  expect detours.filter_map(route => route.bend).map(bend => (bend.at.y - 4000).abs()).max() == 1200
+}
+
+test "someone who stays on their spot has no detour" {
+  expect alternatives(Route { from: at(0, 40), to: at(0, 40), beats: 64 }, 50) == []
+}

@@ -22,6 +22,12 @@ printf 'section T 2 Tubas\nstart A\nline 0,0 to 4,0\nmove 4 to B\nline 0,8 to 4,
 expect_exit 1 "$PROGRAM" hurried
 expect_text out 'Overlong stride: T2 on beats 1-4, at 4 to 5'
 
+# A report that's lost mustn't pass for one that was read.
+if [ -e /dev/full ]; then
+  expect_exit 3 sh -c '"$PROGRAM" hurried > /dev/full'
+  expect_text err 'the report is incomplete'
+fi
+
 expect_exit 2 "$PROGRAM" missing
 expect_text err 'no such file or folder'
 
