@@ -161,6 +161,40 @@ test "the film ends where the last move does" {
   expect read_scenes(write(planned)).last()?.figures[0].pixel == frame(planned).pixel(800, 400)
 }
 
+test "in any film, nobody leaves the picture, and each move's spots are marked" (design: Design) {
+  planned = drill.plan(script.read(design.text()))
+  svg = write(planned)
+  for path in key_frames(svg, "type='translate'") {
+    for pixel in path.split(';') {
+      expect pixel.cut(',').0.to_float() is some(x) and 0.0 < x < F64(width)
+    }
+  }
+
+  camera = frame(planned)
+  for move in planned.moves {
+    expect svg.contains(
+      move.routes.map(route => "M{camera.pixel(route.to.x, route.to.y)}h0").join("")
+    )
+  }
+}
+
+test "the picture is wide enough for a set that's further out than the opening" {
+  planned = drill.plan(
+    script.read("section T 1 Tuba\nstart A\nsolo T1 at 0,0\nmove 96 to B\nsolo T1 at 96,0")
+  )
+  expect frame(planned).project(9600, 0).x < F64(width)
+}
+
+test "the legend gives each section the color that its people wear" {
+  svg = film_of("section T 1 Tuba\nsection D 1 Drum\nstart A\nline 0,0 to 4,0\nhold 1")
+  for (label, name) in [("T1", "Tuba"), ("D1", "Drum")] {
+    figure =
+      read_scenes(svg)[0].figures.first_where(each => each.label == label) else panic("no figure")
+    expect pieces(svg, "<circle cx=", "</text>")
+      .any(entry => entry.contains(figure.color) and entry.ends_with(name))
+  }
+}
+
 test "the counter shows each beat of a move while it's stepped" {
   svg = film_of(crash)
   for (second, count) in [(4, "1 of 3"), (6, "3 of 3"), (7, "1 of 2"), (8, "2 of 2")] {

@@ -103,6 +103,27 @@ test "in any show, following a card keeps its marcher on their track" (design: D
   }
 }
 
+test "in any show, each card has its marcher's section and names every set" (design: Design) {
+  planned = drill.plan(script.read(design.text()))
+  printed = write(planned).split_text("\n\n").list()[1..]
+  var owners = List<Text>()
+  for i, (letter, name) in [("T", "Trumpets"), ("D", "Drums"), ("S", "Sousas")] {
+    for number in 1..=design.sections[i] { owners.push("{letter}{number}, {name}") }
+  }
+
+  expect printed.map(card => copy card.lines()[0]) == owners
+
+  var sets: List<Text> = ["1 Opening"]
+  for i, cue in design.cues() {
+    sets.push(if cue.to is none { "{i + 2} Hold" } else { "{i + 2} Picture {i}" })
+  }
+
+  for card in printed {
+    expect card.lines()[2..].map(line => copy line.cut_text("  ").0).filter(set => set != "")
+      == sets
+  }
+}
+
 // The warnings on a card, with a collision given once for each beat, as in "set 2, beat 3: T1".
 fn warnings(card: [Row]) -> List<Text> {
   var found = List<Text>(), set = 1

@@ -35,7 +35,9 @@ test "in any show, the page has each card's rows, and a chart of its turns and s
   printed = pieces(page, "<section>", "</section>")
   expect printed.size == planned.band.marchers.size
   for marcher, card in printed {
-    expect pieces(card, "<h1>", " <small>") == [planned.band.marchers[marcher].label]
+    who = planned.band.marchers[marcher]
+    expect pieces(card, "<h1>", " · ")
+      == ["{who.label} <small>{["Trumpets", "Drums", "Sousas"][who.section]}"]
     expect pieces(card, "<td>", "</td>")
       == ([cards.headings] + cards.rows(planned, marcher)).flat_map(row => row.cells())
 
@@ -59,4 +61,20 @@ test "in any show, the page has each card's rows, and a chart of its turns and s
 
     expect drawn.sorted() == stops
   }
+}
+
+test "a chart shows the whole of its path" (first: Point, rest: List<Point>) {
+  path = [first] + rest
+  view = View.around(path)
+  for point in path {
+    expect view.left < point.x < view.left + 100 * view.unit
+    expect view.top < 8400 - point.y < view.top + 40 * view.unit
+  }
+}
+
+test "a chart numbers the yard lines that it shows" {
+  numbers: Html = "{yard_numbers(View { left: -1000, top: 0, unit: 30 })}"
+  expect pieces(numbers.into_text(), "<text x=", "<")
+      .map(number => number.replace("'", "").replace("\"", ""))
+    == ["-800 y=1170>45", "0 y=1170>50", "800 y=1170>45", "1600 y=1170>40"]
 }

@@ -40,3 +40,10 @@ pub fn Span.outline(self, rings: [Ring?]) -> Html {
     "<animate attributeName='stroke' calcMode='discrete' values='{colors}' {@timing()}/>"
   )
 }
+
+// Any other attribute could change how the key frames are spread over the beats.
+test "a figure reaches its key frames at even times" {
+  pixels = [Vec2 { x: 1.0, y: 2.0 }, Vec2 { x: 3.0, y: 4.0 }]
+  expect Span { from: 500, to: 2000 }.travel(pixels, 1.0, 2.0).into_text().lines()[0]
+    == "<animateTransform attributeName='transform' type='translate' values='1.0,2.0;3.0,4.0' begin='film.begin+500ms' dur='1500ms'/>"
+}

@@ -101,6 +101,13 @@ def watch(film, tracks, rules):
     def shows(drawn, places):
         return len(drawn) == len(places) and all(abs(a - pixel(b)) < BLUR for a, b in zip(drawn, places))
 
+    yard_lines = [complex(x, y) for x in range(-80, 81, 8) for y in (0, 84)]
+    assert shows(pixels(lines.getAttribute("d"))[4:], yard_lines), "the yard lines are in the wrong place"
+    numbers = [text for text in film.getElementsByTagName("text") if text.hasAttribute("transform")]
+    assert [int(text.firstChild.data) for text in numbers[::2]] == [10, 20, 30, 40, 50, 40, 30, 20, 10]
+    origins = [complex(*map(float, text.getAttribute("transform")[:-1].split()[4:])) for text in numbers[::2]]
+    assert shows(origins, [complex(x, 11) for x in range(-64, 65, 16)]), "the numbers are off their lines"
+
     marks = pixels(lines.parentNode.getElementsByTagName("path")[1].getAttribute("d"))
     hashes = [complex(x, y) for y in rules.hashes for x in (-80.6, -79.4)]
     assert shows(marks[:4], hashes), "the hashes are in the wrong place"
