@@ -44,7 +44,11 @@ test "following a card puts each marcher where the plan has them, on every row's
 
     var move = -1
     for row in card[1..] {
-      if row.set != "" { move += 1 }
+      if row.set != "" {
+        move += 1
+        expect row.set == "{move + 2} {planned.moves[move].name}"
+      }
+
       beat = row.beats.split('-').last()?.to_int() else panic("no beat")
       place = planned.moves[move].routes[marcher].at(beat)
       expect pace_out(row, :high_school) == (place.x, place.y)
