@@ -34,6 +34,8 @@
 - A path has at most one delay, of up to 16 beats, and one turn, up to 12 steps aside and on the field.
 - Pinned marchers' paths can be bent or delayed. Those of marchers who stay on their spot, or whose
   straight path is already overlong, can't.
+- A pair who collide in a move count as one collision, however many beats it lasts. So dodging may
+  trade one pair for another.
 - Beats count from 1 in each move. A collision on the very count is listed for that beat and the next.
 - A stride is rounded down to a tenth, so 4.99 to 5 reads as 4.9 to 5.
 - The animation loops, and rests for four beats on the first and last sets. Colors repeat after twelve
