@@ -48,6 +48,8 @@ pub fn place(formation: Formation, band: Band, previous: [Point]?) -> List<Point
 
   for done, pin in formation.pins {
     invariant is_permutation(places, spots_of(formation.groups))
+
+    // No two pins share a marcher or a spot, so a trade never undoes an earlier pin.
     invariant every i in 0..done { places[formation.pins[i].marcher] == formation.pins[i].at }
 
     trade(edit places, pin.marcher, pin.at)

@@ -116,8 +116,6 @@ pub fn untangle(straight: [Route], limits: Limits) -> List<Route> {
   var best = copy traffic.walks, fewest = pairs.size
   var milestone = fewest, tries = 0
   while fewest > 0 and tries < patience {
-    invariant traffic.limits == limits
-      and are_fair_changes(straight, routes_of(traffic.walks), limits.stride)
     invariant fewest + cramped
       == collisions_on(routes_of(best), limits.clearance)
       <= collisions_on(straight, limits.clearance)

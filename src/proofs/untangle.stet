@@ -185,8 +185,7 @@ proof fn trading_walks(
     clearance,
   )
 
-  // Each of the three troubles in the claims is a count of rivals.
+  // The new walk's trouble is its count of rivals, both after the change and before it.
   trouble_counts_rivals(walk.track, after, marcher, obstacles, clearance)
   trouble_counts_rivals(walk.track, walks, marcher, obstacles, clearance)
-  trouble_counts_rivals(walks[marcher].track, walks, marcher, obstacles, clearance)
 }
