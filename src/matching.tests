@@ -53,6 +53,25 @@ test "a section may lie across the start of a ring" {
   expect drill.places() == place(drill.opening, drill.band, none)
 }
 
+test "thirteen sections keep their order when their formation only moves over" {
+  var text = ""
+  for i, size in [2, 12, 12, 6, 7, 6, 3, 6, 5, 2, 7, 11, 10] {
+    text.add("section {"ABCDEFGHIJKLM"[i..i + 1]} {size} Winds\n")
+  }
+
+  drill = script.read("""
+    {text}
+    start A
+      circle 0,42 radius 30
+      circle 0,42 radius 20
+    move 16 to B
+      circle -16,42 radius 30
+      circle -16,42 radius 20
+    """)
+  expect roll(drill.last(), drill.band, drill.places())
+    == roll(drill.opening, drill.band, place(drill.opening, drill.band, none))
+}
+
 test "a section gathers around its pinned member" {
   expect roll_after(front, "line 0,20 to 14,20\npin S2 at 0,20") == "S2 S1 T1 T2 T3 D1 D2 D3"
 }
