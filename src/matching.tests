@@ -262,3 +262,49 @@ test "sections take unbroken runs, and no other order of them has fewer splits" 
     expect index.map(i => clusters[i]) == clusters.min()
   }
 }
+
+type Pattern = line | ring | rows | rings
+
+table Pattern.shapes(self) -> Str {
+  :line  => "line -40,42 to 40,42"
+  :ring  => "circle 0,42 radius 18"
+  :rows  => "line -20,36 to 20,36\nline -20,42 to 20,42\nline -20,48 to 20,48"
+  :rings => "circle 0,42 radius 18\ncircle 0,42 radius 13"
+}
+
+// A band that already stands in a pattern, but somewhere else and at another size. The seed picks
+// the sizes of its sections, and their order.
+data Repeat {
+  sections: Int where 3 <= it <= 20,
+  pattern: Pattern,
+  across: Int where -30 <= it <= 30,
+  back: Int where -16 <= it <= 16,
+  fifths: Int where 3 <= it <= 7,
+  seed: u16,
+}
+
+test "a formation that's only moved or resized leaves everyone their spot in it" (repeat: Repeat) {
+  var rng = random.new(repeat.seed), text = ""
+  for i in 1..=repeat.sections {
+    text.add("section {"A".repeat(i)} {2 + rng.below(4)} Winds\n")
+  }
+
+  drill = script.read("{text}start A\n{repeat.pattern.shapes()}\nhold 1")
+  (formation, people, spots) = (drill.opening, drill.band.marchers, drill.opening.spots())
+
+  var order = List.filled_by(repeat.sections, section => section)
+  rng.shuffle(edit order)
+  lineup = people.sorted_by(marcher => order[marcher.section])
+  turn = if repeat.pattern is :ring { rng.below(spots.size) } else { 0 }
+  places = people.map(
+    marcher => spots[(turn + (lineup.find(marcher) else panic("not lined up"))) % spots.size]
+  )
+  if not find_splits(formation, drill.band, places).is_empty() { return }
+
+  origins = places.map(spot => Point {
+    x: spot.x * repeat.fifths / 5 + repeat.across * step,
+    y: (spot.y - 42 * step) * repeat.fifths / 5 + (42 + repeat.back) * step,
+  })
+
+  expect place(formation, drill.band, origins) == places
+}
