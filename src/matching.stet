@@ -158,7 +158,7 @@ fn run_of(spots: [Point], start: Size, size: Size) -> List<Point> {
 fn order_parties(parties: [Party], spots: [Point], group: Group) -> (List<Size>, Size) {
   sizes: List<Size> = parties.map(party => party.free.size)
   longest = sizes.max() else return ([], 0)
-  homes = parties.map(party => party.home(spots))
+  homes = find_homes(parties, spots)
   prices = parties.map(
     party => List.filled_by(
       spots.size,
@@ -179,10 +179,26 @@ fn order_parties(parties: [Party], spots: [Point], group: Group) -> (List<Size>,
   (arrangements[best].order, best)
 }
 
-// The position along the spots that the party is nearest to now.
-fn Party.home(self, spots: [Point]) -> Size {
-  nearest = @origins.filter_map(origin => spots.find_min_by(spot => spot.squared_distance(origin)))
-  nearest.sorted()[nearest.size / 2]
+// The position along the spots that each party would be nearest to, if the whole group were first
+// moved and stretched to lie over them. Otherwise a group that has far to go would all be nearest
+// to the same few spots.
+fn find_homes(parties: [Party], spots: [Point]) -> List<Size> {
+  origins = parties.flat_map(party => party.origins)
+  (from_x, to_x) = (origins.map(point => point.x).sorted(), spots.map(point => point.x).sorted())
+  (from_y, to_y) = (origins.map(point => point.y).sorted(), spots.map(point => point.y).sorted())
+  parties.map(party => {
+    nearest = party.origins.map(origin => {
+      moved = Point { x: to_x[rank(origin.x, from_x)], y: to_y[rank(origin.y, from_y)] }
+      spots.find_min_by(spot => spot.squared_distance(moved)) else panic("a party has no spots")
+    })
+
+    nearest.sorted()[nearest.size / 2]
+  })
+}
+
+// Where a value is in a sorted list. If it's there several times, this is the middle one.
+fn rank<T: Ordered>(value: T, sorted: [T]) -> Int {
+  (sorted.partition_point(each => each < value) + sorted.partition_point(each => each <= value)) / 2
 }
 
 fn Party.price(self, run: [Point], within: F64) -> Cost {
