@@ -76,6 +76,12 @@ test "a section gathers around its pinned member" {
   expect roll_after(front, "line 0,20 to 14,20\npin S2 at 0,20") == "S2 S1 T1 T2 T3 D1 D2 D3"
 }
 
+test "a pin at the end of a row, on someone who's already there, moves nobody" {
+  rows = "line 0,10 to 6,10\nline 0,16 to 6,16"
+  expect roll_after(rows, rows) == "T1 T2 T3 D1 D2 D3 S1 S2"
+  expect roll_after(rows, "{rows}\npin D1 at 6,10") == "T1 T2 T3 D1 D2 D3 S1 S2"
+}
+
 test "sections are reordered so that none is split between two shapes" {
   drill = octet(front, "line 0,20 to 2,20\nline 30,20 to 40,20")
   expect roll(drill.last(), drill.band, drill.places()) == "S1 S2 T1 T2 T3 D1 D2 D3"
