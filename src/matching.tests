@@ -279,13 +279,14 @@ table Pattern.shapes(self) -> Str {
 }
 
 // A band that already stands in a pattern, but somewhere else and at another size. The seed picks
-// the sizes of its sections, and their order.
+// the sizes of its sections, and their order. Each pin picks a marcher, to keep the spot they have.
 data Repeat {
   sections: Int where 3 <= it <= 20,
   pattern: Pattern,
   across: Int where -30 <= it <= 30,
   back: Int where -16 <= it <= 16,
   fifths: Int where 3 <= it <= 7,
+  pins: List<u8> where it.size <= 6,
   seed: u16,
 }
 
@@ -312,5 +313,8 @@ test "a formation that's only moved or resized leaves everyone their spot in it"
     y: (spot.y - 42 * step) * repeat.fifths / 5 + (42 + repeat.back) * step,
   })
 
+  pinned = Set.of(repeat.pins.map(pick => Size(Int(pick) % people.size)))
+  pins = pinned.map(marcher => Pin { line: 1, marcher, at: places[marcher], is_solo: false })
   expect place(formation, drill.band, origins) == places
+  expect place(Formation { ..formation, pins }, drill.band, origins) == places
 }
