@@ -5,13 +5,17 @@ import ./band { Band }
 import ./field { Point, five_yards, step }
 import ./formation { Formation, Group, Pin, spots_of }
 import ./ordering { Cost }
+import ./shapes { Chain }
 
 // The members of one section within a group.
 data Party {
   free: List<Size>,      // Those who aren't pinned.
   origins: List<Point>,  // Where they come from.
-  pinned: List<Point>,   // Where the others must stand.
+  pinned: List<Anchor>,  // Where the others must stand.
 }
+
+// A pinned spot, and the unpinned ones that come just before and just after it along the shapes.
+data Anchor { at: Point, beside: List<Point> }
 
 // A section whose members stand in several clusters.
 pub data Split { section: Size, clusters: Int }
@@ -105,8 +109,8 @@ fn count_clusters(points: [Point], within: F64) -> Int {
 fn match_unpinned(group: Group, pins: [Pin], band: Band, origins: [Point]) -> List<(Size, Point)> {
   claim every choice in result { group.chain.spots.has(choice.1) }
 
-  parties = gather_parties(group, pins, band, origins)
   spots = group.chain.spots.filter(spot => not pins.any(pin => pin.at == spot))
+  parties = gather_parties(group, spots, pins, band, origins)
   var (order, start) = order_parties(parties, spots, group)
   var choices = List<(Size, Point)>()
   for party in order {
@@ -132,7 +136,13 @@ fn in_band_order(formation: Formation, band: Band) -> List<Point> {
 }
 
 // Leaves out a section whose members are all pinned.
-fn gather_parties(group: Group, pins: [Pin], band: Band, origins: [Point]) -> List<Party> {
+fn gather_parties(
+  group: Group,
+  spots: [Point],
+  pins: [Pin],
+  band: Band,
+  origins: [Point],
+) -> List<Party> {
   var parties = List<Party>()
   for _, members in group.marchers.group_by(marcher => band.marchers[marcher].section) {
     free = members.filter(marcher => not pins.any(pin => pin.marcher == marcher))
@@ -140,11 +150,29 @@ fn gather_parties(group: Group, pins: [Pin], band: Band, origins: [Point]) -> Li
     parties.push(Party {
       free,
       origins: free.map(marcher => origins[marcher]),
-      pinned: pins.filter(pin => members.has(pin.marcher)).map(pin => pin.at),
+      pinned: pins
+        .filter(pin => members.has(pin.marcher))
+        .map(pin => Anchor(pin.at, spots, group.chain)),
     })
   }
 
   parties
+}
+
+fn Anchor.new(at: Point, unpinned: [Point], chain: Chain) -> Anchor {
+  position = chain.spots.find(at) else panic("a pin is off its marcher's shapes")
+  next = chain.spots[..position].count(spot => unpinned.has(spot))
+  beside = [next - 1, next].filter_map(
+    i => unpinned.get(if chain.is_ring { i.floor_mod(unpinned.size) } else { i })
+  )
+  Anchor { at, beside }
+}
+
+// The square of the gap to a run. There's none if the run leads up to the pin, even from the next
+// row, since the section would stand just so without the pin.
+fn Anchor.gap(self, run: [Point]) -> Int {
+  if @beside.any(spot => run.has(spot)) { return 0 }
+  run.map(spot => spot.squared_distance(@at)).min() else panic("a run is empty")
 }
 
 // A run only wraps around on a ring.
@@ -204,11 +232,9 @@ fn rank<T: Ordered>(value: T, sorted: [T]) -> Int {
 fn Party.price(self, run: [Point], within: F64) -> Cost {
   // A gap beside a pinned member costs as much as if the whole party had to walk it several times,
   // so the party comes to its pin.
-  gaps = @pinned.sum(
-    pin => run.map(spot => spot.squared_distance(pin)).min() else panic("a run is empty")
-  )
+  gaps = @pinned.sum(pin => pin.gap(run))
   Cost {
-    splits: count_clusters(run + @pinned, within) - 1,
+    splits: count_clusters(run + @pinned.map(pin => pin.at), within) - 1,
     effort: estimate_effort(@origins, run) + 16 * run.size * gaps,
   }
 }

@@ -76,6 +76,10 @@ test "a section gathers around its pinned member" {
   expect roll_after(front, "line 0,20 to 14,20\npin S2 at 0,20") == "S2 S1 T1 T2 T3 D1 D2 D3"
 }
 
+test "a section comes to its pin, even from near enough not to be split" {
+  expect roll_after(front, "line 0,20 to 14,20\npin D1 at 0,20") == "D1 D2 D3 T1 T2 T3 S1 S2"
+}
+
 test "a pin at the end of a row, on someone who's already there, moves nobody" {
   rows = "line 0,10 to 6,10\nline 0,16 to 6,16"
   expect roll_after(rows, rows) == "T1 T2 T3 D1 D2 D3 S1 S2"
