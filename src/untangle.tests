@@ -45,6 +45,21 @@ test "a line of twenty can turn end for end" {
   expect count_collisions(untangle(straight, Limits {})) == 0
 }
 
+test "six who trade places in a block all get through" {
+  straight = straight_routes(
+    [
+      (at(0, 40), at(4, 42)),
+      (at(2, 40), at(4, 40)),
+      (at(4, 40), at(0, 42)),
+      (at(0, 42), at(2, 42)),
+      (at(2, 42), at(2, 40)),
+      (at(4, 42), at(0, 40)),
+    ],
+    5,
+  )
+  expect count_collisions(untangle(straight, Limits {})) == 0
+}
+
 type Corner = Int where 0 <= it <= 8
 type Crowd = List<(Corner, Corner, Corner, Corner)> where it.size <= 6
 type FewBeats = Int where 1 <= it <= 10
