@@ -1,3 +1,4 @@
+import random
 import ./samples { at }
 
 fn straight_routes(ends: [(Point, Point)], beats: Int) -> List<Route> {
@@ -108,4 +109,40 @@ test "a detour waits at most 16 beats, and turns at most 12 steps aside" {
 
 test "someone who stays on their spot has no detour" {
   expect alternatives(Route { from: at(0, 40), to: at(0, 40), beats: 64 }, 50) == []
+}
+
+// Whether a marcher could lose a collision, or do without a detour, while nobody else changes.
+fn can_improve(routes: [Route], marcher: Int, limits: Limits) -> Bool {
+  others = (routes[..marcher] + routes[marcher + 1..]).map(other => other.track())
+  (route, room) = (routes[marcher], limits.clearance)
+  hits = count_hits(route, others, room)
+  direct = Route { ..route, delay: 0, bend: none }
+  (route != direct and count_hits(direct, others, room) <= hits)
+    or (hits > 0
+      and alternatives(route, limits.stride).any(each => count_hits(each, others, room) < hits))
+}
+
+fn count_hits(route: Route, others: [List<Point>], clearance: Clearance) -> Int {
+  track = route.track()
+  others.count(other => not hazards.find_collisions([track, other], clearance).is_empty())
+}
+
+// A block at two-step intervals, in which the seed picks who takes whose spot.
+data Shuffle {
+  files: Int where 2 <= it <= 4,
+  ranks: Int where 2 <= it <= 3,
+  beats: Int where 3 <= it <= 6,
+  seed: u16,
+}
+
+fn Shuffle.routes(self) -> List<Route> {
+  from = List.filled_by(@files * @ranks, i => at(i % @files * 2, 40 + i / @files * 2))
+  var rng = random.new(@seed), to = copy from
+  rng.shuffle(edit to)
+  List.filled_by(from.size, i => Route { from: from[i], to: to[i], beats: @beats })
+}
+
+test "in the end, nobody can lose a collision or drop a detour alone" (shuffle: Shuffle) {
+  routes = untangle(shuffle.routes(), Limits {})
+  for marcher in 0..routes.size { expect not can_improve(routes, marcher, Limits {}) }
 }
