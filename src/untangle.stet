@@ -128,18 +128,39 @@ pub fn untangle(straight: [Route], limits: Limits) -> List<Route> {
     if 10 * fewest <= 9 * milestone { (milestone, tries) = (fewest, 0) }
   }
 
-  // Some detours were only needed to dodge a route that has changed since.
   traffic = Traffic { walks: best, limits }
-  for marcher, route in straight {
-    invariant traffic.limits == limits
-      and are_fair_changes(straight, routes_of(traffic.walks), limits.stride)
-    invariant collisions_on(routes_of(traffic.walks), limits.clearance)
-      <= collisions_on(straight, limits.clearance)
-
-    if traffic.walks[marcher].route != route { traffic.reroute(marcher) }
-  }
-
+  traffic.settle(straight)
   traffic.walks.map(walk => walk.route)
+}
+
+// Reroutes people until none can do better alone. A detour may only have been needed to dodge a
+// route that has changed since, and any change may clear the way for someone else.
+//
+// This ends, since each change either loses a collision, or keeps their number and is simpler.
+fn Traffic.settle(edit self, straight: [Route]) {
+  proved require @grudges.is_empty() and have_same_beats(straight)
+  proved require are_fair_changes(straight, routes_of(@walks), @limits.stride)
+
+  claim @limits == old @limits
+  claim are_fair_changes(straight, routes_of(@walks), @limits.stride)
+
+  spec collisions = collisions_on(routes_of(old @walks), (old @limits).clearance)
+  claim collisions_on(routes_of(@walks), @limits.clearance) <= collisions
+
+  var is_settled = false
+  while not is_settled {
+    invariant collisions_on(routes_of(@walks), @limits.clearance) <= collisions
+
+    is_settled = true
+    colliding = Set.of(@avoidable_pairs().flat_map(((first, second)) => [first, second]))
+    for marcher, direct in straight {
+      invariant collisions_on(routes_of(@walks), @limits.clearance) <= collisions
+
+      route = @walks[marcher].route
+      if route != direct or colliding.has(marcher) { @reroute(marcher) }
+      if @walks[marcher].route != route { is_settled = false }
+    }
+  }
 }
 
 // Reroutes the people in these collisions, each at most once. Returns how many it tried.
