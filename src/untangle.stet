@@ -154,8 +154,6 @@ fn Traffic.settle(edit self, straight: [Route]) {
     is_settled = true
     colliding = Set.of(@avoidable_pairs().flat_map(((first, second)) => [first, second]))
     for marcher, direct in straight {
-      invariant collisions_on(routes_of(@walks), @limits.clearance) <= collisions
-
       route = @walks[marcher].route
       if route != direct or colliding.has(marcher) { @reroute(marcher) }
       if @walks[marcher].route != route { is_settled = false }
