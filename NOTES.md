@@ -1,32 +1,10 @@
 # Notes
 
 ## Open questions
-- **How close is a collision, and how long is overlong?** The spec doesn't say. Unless the show says
-  otherwise, a collision is two people less than one step (22.5 inches) apart, and a stride is
-  overlong if it's longer than 5 to 5 (36 inches).
-- **Which wins when a pin, a section and a stride disagree?** The pin wins, then the section. A
-  stride that comes out overlong is listed, for the director to settle.
-- **How deep is the field?** It's the usual drill grid of 84 steps, though a real field is 85 1/3.
-  Positions are measured from the nearest sideline or hash, so the difference doesn't add up.
-- **May a pin be anywhere?** A `pin` has to name a spot exactly, and isn't moved to the nearest one,
-  since the director would then not get the place they asked for.
 - **Should the stride limit decide who goes where?** Today it doesn't: people take the spots that
   share the walking most evenly, whatever the beats. From `line 0,10 to 10,10` to `line 0,10 to 1,20`
   in 8 beats, one of two marchers stays and the other is listed as overlong, though both could make
   it if they swapped. The alternative is to move more people, to spare one. A pin settles it.
-- **May spacing be uneven, to keep a section whole?** Today shapes are spaced first. So the example's
-  "Rolling hills" has 34 in each row and splits the mellophones, where 32 and 36 wouldn't. A `for`
-  settles it.
-- **Is one collision as bad as another?** Today a pair count once, however close they come and for
-  however long. So dodging may trade one pair for another, and two people whose spots are too close
-  don't dodge each other at all, even where one walks through the other. All of it is listed. The
-  alternative is to weigh collisions by their beats or their depth.
-- **How far apart can a section stand, on very sparse shapes?** A hop grows with the interval, which
-  is measured along the curve. Two tubas who each have a large circle to themselves aren't listed as
-  split, even 100 steps apart. The alternative is a fixed longest hop.
-- **Should a failed save leave the old files?** Today they're replaced one at a time, so a full disk
-  (exit code 3) or a kill can leave a new cards.txt beside an old cards.html. The alternative is to
-  save all four or none.
 - **Is it a mistake to name a marcher twice, or to repeat a setting?** Today the last line wins, with
   no warning. The alternative is to refuse the show.
 
@@ -40,7 +18,13 @@
 7. A marcher who follows their card goes where the plan and the animation say.
 
 ## Other rules
+- The field is the usual drill grid of 84 steps deep, though a real one is 85 1/3. Positions are
+  measured from the nearest sideline or hash, so the difference doesn't add up.
 - Points, spots and turns are rounded to the nearest quarter step.
+- A `pin` has to name a spot exactly, and isn't moved to the nearest one.
+- A pin wins over a section, and a section over a stride. A stride that comes out overlong is listed.
+- Shapes are spaced first, even if that splits a section, as it does the mellophones in the example's
+  "Rolling hills".
 - A formation with two spots at one place is refused. Spots that are only too close are a collision.
 - Shapes that share a section have to list the same sections, and are spaced as one.
 - Numbers of beats, tempos and section sizes run from 1 to 65,535.
@@ -48,10 +32,14 @@
   calls for another.
 - Each formation is matched from the one before, with no look ahead.
 - Up to twelve sections on the same shapes take the best of all their orders. More are ordered by a
-  search, which now and then splits a section that another order wouldn't.
+  search, so a split that another order avoids may remain, and is listed.
 - A section stands together if hops of five yards link all its members. If it's longer, a hop is its
-  shapes' interval plus half a step, which allows for rounding. Soloists don't count. A split
-  section doesn't change the exit code, and isn't listed again for a hold.
+  shapes' interval along the curve, however wide, plus half a step, which allows for rounding.
+  Soloists don't count. A split section doesn't change the exit code, and isn't listed again for a hold.
+- Unless the show says otherwise, a collision is two people less than one step (22.5 inches) apart,
+  and a stride is overlong if it's longer than 5 to 5 (36 inches).
+- A pair count as one collision, however close they come and for however long. So dodging may trade
+  one pair for another, and two people whose spots are too close don't dodge each other at all.
 - A path has at most one delay, of up to 16 beats, and one turn, up to 12 steps aside and on the field.
 - Pinned marchers' paths can be bent or delayed. Those of marchers who stay on their spot, or whose
   straight path is already overlong, can't.
@@ -59,4 +47,5 @@
 - A stride is rounded down to a tenth, so 4.99 to 5 reads as 4.9 to 5.
 - The animation loops, and rests for four beats on the first and last sets. Colors repeat after twelve
   sections.
-- Files are saved even if problems remain. They replace those of an earlier run, and never the show.
+- Files are saved even if problems remain. They replace those of an earlier run one at a time, and
+  never replace the show.
