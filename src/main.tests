@@ -105,6 +105,19 @@ test "a show that can't be read exits with 2" with scenarios {
   })
 }
 
+test "a second name or a second tempo exits with 2, and saves nothing" with scenarios {
+  (setup, message) = each(
+    ("section T 2 Tubas\nmarcher T1 Ada\nmarcher T1 Ben", "T1 already has a name, on line 2"),
+    ("tempo 120\nsection T 2 Tubas\ntempo 120", "tempo is already set, on line 1"),
+  )
+  with_tool(() => {
+    write_file("show", "{setup}\nstart A\nline 0,10 to 4,10\nhold 4\n")
+    expect run_command("show -o plans")
+      == CommandResult { exit_code: 2, stderr: "drill: show:3: {message}\n" }
+    for output in Output.all { expect read_file("plans/{output.file}") is none }
+  })
+}
+
 test "the files are saved, even if problems remain" with scenarios {
   with_tool(() => {
     result = run_command("troubled -o plans/new")
