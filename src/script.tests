@@ -67,6 +67,61 @@ test "says what's wrong with the setup" {
   expect mistake_in_setup("hold 4") == "2: 'hold' has to come after 'start'"
 }
 
+// What a line of the setup can be about, and two things that it could say. One is the default.
+table Subject | prefix: Str  | usual: Str    | unusual: Str {
+  title       | "title"      | "Drill"       | "Finale"
+  tempo       | "tempo"      | "120"         | "90"
+  hashes      | "hashes"     | "high school" | "college"
+  clearance   | "clearance"  | "1"           | "2"
+  stride      | "stride"     | "5 to 5"      | "6 to 5"
+  t1          | "marcher T1" | "Ada"         | "Ben"
+  t2          | "marcher T2" | "Ada"         | "Ben"
+  d1          | "marcher D1" | "Ada"         | "Ben"
+}
+
+fn Subject.read_back(self, from: Show) -> Text? {
+  match self {
+    :title => from.settings.title
+    :tempo => "{from.settings.tempo}"
+    :hashes => from.settings.hashes.name.replace("_", " ")
+    :clearance => field.in_steps(from.settings.limits.clearance)
+    :stride => "{from.settings.limits.stride / 10} to 5"
+    :t1 => from.band.marchers[0].name
+    :t2 => from.band.marchers[1].name
+    :d1 => from.band.marchers[2].name
+  }
+}
+
+data Remark { subject: Subject, is_usual: Bool }
+
+fn Remark.value(self) -> Str {
+  if @is_usual { @subject.usual } else { @subject.unusual }
+}
+
+test "every line of the setup takes effect, or the first repeat is refused" (
+  remarks: List<Remark>,
+) {
+  // The remarks begin on line 4.
+  var text = "section T 2 Tubas\nsection D 1 Drums\n\n"
+  for remark in remarks { text.add("{remark.subject.prefix} {remark.value()}\n") }
+  text.add("start A\nline 0,0 to 4,0\nhold 1")
+
+  for i, remark in remarks {
+    first = remarks[..i].find_where(earlier => earlier.subject == remark.subject) else continue
+    complaint: Text = match remark.subject.prefix.strip_prefix("marcher ") {
+      some(label) => "{label} already has a name"
+      none => "{remark.subject.prefix} is already set"
+    }
+
+    expect mistake(text) == "{i + 4}: {complaint}, on line {first + 4}"
+    return
+  }
+
+  for remark in remarks {
+    expect remark.subject.read_back(read(text)) == remark.value()
+  }
+}
+
 test "says what's wrong with a drawing" {
   expect mistake_in_drawing("start B")
     == "3: the show has already started, so it's too late for 'start'"
