@@ -5,8 +5,6 @@
   share the walking most evenly, whatever the beats. From `line 0,10 to 10,10` to `line 0,10 to 1,20`
   in 8 beats, one of two marchers stays and the other is listed as overlong, though both could make
   it if they swapped. The alternative is to move more people, to spare one. A pin settles it.
-- **Is it a mistake to name a marcher twice, or to repeat a setting?** Today the last line wins, with
-  no warning. The alternative is to refuse the show.
 
 ## Rules that must always hold
 1. Every spot of a formation has exactly one marcher, and every marcher has a spot.

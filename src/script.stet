@@ -7,22 +7,22 @@ import ./formation { Formation, Mistake, Pin, Shape, Sketch }
 import ./shapes { Stroke }
 import ./show { Clearance, Count, Cue, Settings, Show, ToFive }
 
-table Command | usage: Str                               | is_setup: Bool {
-  title       | "title Harvest Moon"                     | true
-  tempo       | "tempo 132"                              | true
-  hashes      | "hashes college, or hashes high school"  | true
-  clearance   | "clearance 1.25"                         | true
-  stride      | "stride 5 to 5"                          | true
-  section     | "section T 12 Trumpets"                  | true
-  marcher     | "marcher T1 Ada Okafor"                  | true
-  start       | "start Opening block"                    | true
-  move        | "move 16 to Big star"                    | false
-  hold        | "hold 8"                                 | false
-  line        | "line -20,8 to 0,24 to 20,8 for T M"     | false
-  arc         | "arc -20,8 through 0,24 to 20,8 for T M" | false
-  circle      | "circle 0,28 radius 12 for T M"          | false
-  pin         | "pin T1 at -20,8"                        | false
-  solo        | "solo T1 at 0,4"                         | false
+table Command | usage: Str                               | is_setup: Bool | is_setting: Bool {
+  title       | "title Harvest Moon"                     | true           | true
+  tempo       | "tempo 132"                              | true           | true
+  hashes      | "hashes college, or hashes high school"  | true           | true
+  clearance   | "clearance 1.25"                         | true           | true
+  stride      | "stride 5 to 5"                          | true           | true
+  section     | "section T 12 Trumpets"                  | true           | false
+  marcher     | "marcher T1 Ada Okafor"                  | true           | false
+  start       | "start Opening block"                    | true           | false
+  move        | "move 16 to Big star"                    | false          | false
+  hold        | "hold 8"                                 | false          | false
+  line        | "line -20,8 to 0,24 to 20,8 for T M"     | false          | false
+  arc         | "arc -20,8 through 0,24 to 20,8 for T M" | false          | false
+  circle      | "circle 0,28 radius 12 for T M"          | false          | false
+  pin         | "pin T1 at -20,8"                        | false          | false
+  solo        | "solo T1 at 0,4"                         | false          | false
 }
 
 type Tenths = Decimal(1)
@@ -36,6 +36,8 @@ type Reader {
   band: Band = Band.new(),
   opening: Sketch? = none,
   cues: List<(Count, Sketch?)> = [],
+  setting_lines: Map<Command, Int> = Map(),
+  name_lines: Map<Size, Int> = Map(),  // The key is the marcher.
 }
 
 pub fn read(text: Str) -> Show {
@@ -100,7 +102,7 @@ fn Reader.read_line(edit self, line: Int, words: [Text]) {
     ["stride", strides, "to", "5"] => @settings.limits.stride = read_stride(strides)
     ["section", letters, size, _, ..] =>
       @add_section(letters, read_count(size), words[3..].join(" "))
-    ["marcher", label, _, ..] => @band.set_name(@marcher(label), words[2..].join(" "))
+    ["marcher", label, _, ..] => @name_marcher(line, label, words[2..].join(" "))
     ["start", _, ..] => {
       if @band.marchers.is_empty() {
         fail Slip { message: "a show needs a section before it starts" }
@@ -121,6 +123,26 @@ fn Reader.read_line(edit self, line: Int, words: [Text]) {
     }
     else => fail command.misused()
   }
+
+  if command.is_setting { @record_setting(line, command) }
+}
+
+fn Reader.record_setting(edit self, line: Int, setting: Command) {
+  if @setting_lines.get(setting) is some(earlier) {
+    fail Slip { message: "{setting.name} is already set, on line {earlier}" }
+  }
+
+  @setting_lines[setting] = line
+}
+
+fn Reader.name_marcher(edit self, line: Int, label: Str, name: Str) {
+  marcher = @marcher(label)
+  if @name_lines.get(marcher) is some(earlier) {
+    fail Slip { message: "{label} already has a name, on line {earlier}" }
+  }
+
+  @name_lines[marcher] = line
+  @band.set_name(marcher, name)
 }
 
 fn Command.misused(self) -> Slip { Slip { message: "write this as in: {@usage}" } }

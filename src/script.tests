@@ -67,6 +67,11 @@ test "says what's wrong with the setup" {
   expect mistake_in_setup("hold 4") == "2: 'hold' has to come after 'start'"
 }
 
+test "two marchers may have the same name" {
+  text = "section T 2 Tubas\nmarcher T1 Ada\nmarcher T2 Ada\nstart A\nline 0,0 to 4,0\nhold 1"
+  expect read(text).band.marchers.map(marcher => marcher.title()) == ["T1 (Ada)", "T2 (Ada)"]
+}
+
 // What a line of the setup can be about, and two things that it could say. One is the default.
 table Subject | prefix: Str  | usual: Str    | unusual: Str {
   title       | "title"      | "Drill"       | "Finale"
