@@ -94,6 +94,80 @@ test "a split section is listed, but isn't a failure" with scenarios {
   })
 }
 
+// Expects the whole report of a show with one move. `sets` is what it says of the two sets.
+fn expect_report(show: Str, totals: Str, sets: Str, overlong: Int = 0) {
+  strides = overlong.with_noun("overlong stride", "overlong strides")
+  with_tool(() => {
+    write_file("show", show)
+    expect run_command("show") == CommandResult {
+      exit_code: if overlong == 0 { 0 } else { 1 },
+      stdout: "Drill: {totals}\n\n{sets}\n\n0 collisions and {strides} remain.\n",
+    }
+  })
+}
+
+test "nobody moves when a block is written again as files, or back to front" with scenarios {
+  ranks: List<Text> = List.filled_by(5, i => "line -30,{20 + 4 * i} to 30,{20 + 4 * i}")
+  files: List<Text> = List.filled_by(16, i => "line {4 * i - 30},20 to {4 * i - 30},36")
+  (name, shapes) = each(("Files", files), ("Reversed", ranks.reversed()))
+  show = """
+    section F 12 Flutes
+    section C 12 Clarinets
+    section A 8 Saxes
+    section T 16 Trumpets
+    section M 8 Mellos
+    section B 8 Bones
+    section S 4 Sousas
+    section D 12 Drums
+    start Ranks
+    {ranks.join("\n")}
+    move 8 to {name}
+    {shapes.join("\n")}
+    """
+  expect_report(show, "80 marchers, 2 sets, 8 beats", "Set 1, Ranks\nSet 2, {name}: 8 beats")
+}
+
+test "a block slides forward with its pin, while the drums slide sideways" with scenarios {
+  show = """
+    stride 8 to 5
+    section F 4 Flutes
+    section C 4 Clarinets
+    section T 4 Trumpets
+    section D 2 Drums
+    start Ranks
+      line -6,20 to 6,20
+      line -6,24 to 6,24
+      line -6,28 to 6,28
+      line -2,40 to 2,40 for D
+    move 8 to Forward
+      line 2,12 to 2,20
+      line -6,12 to -6,20
+      line 6,12 to 6,20
+      line -2,12 to -2,20
+      line 6,40 to 10,40 for D
+      pin F1 at -6,12
+    """
+  expect_report(show, "14 marchers, 2 sets, 8 beats", "Set 1, Ranks\nSet 2, Forward: 8 beats")
+}
+
+test "a picture that stays is rearranged if that brings a section together" with scenarios {
+  show = """
+    section F 2 Flutes
+    section T 1 Trumpets
+    start Apart
+      line -8,20 to 0,28 to 8,20
+      pin T1 at 0,28
+    move 16 to Same
+      line -8,20 to 0,28 to 8,20
+    """
+  sets = """
+    Set 1, Apart
+      Split section: Flutes, in 2 groups
+    Set 2, Same: 16 beats, 1 bent and 0 delayed
+    """
+  expect_report(show, "3 marchers, 2 sets, 16 beats", sets)
+}
+
 test "a show that can't be read exits with 2" with scenarios {
   with_tool(() => {
     expect run_command("missing")
