@@ -1,3 +1,4 @@
+import arrays
 import random
 import ./samples { Design, at }
 import ./script
@@ -321,4 +322,112 @@ test "a formation that's only moved or resized leaves everyone their spot in it"
   pins = pinned.map(marcher => Pin { line: 1, marcher, at: places[marcher], is_solo: false })
   expect place(formation, drill.band, origins) == places
   expect place(Formation { ..formation, pins }, drill.band, origins) == places
+}
+
+// A block that three sections share, with the basses on a square of their own. The seed picks who
+// stood where, and how the shapes are written. A pin picks a marcher in the block, and keeps them
+// in their place unless it also picks a spot.
+data Slide {
+  files: Int where 3 <= it <= 5,
+  ranks: Int where 2 <= it <= 4,
+  interval: Int where 2 <= it <= 7,
+  block: Shift,
+  square: Shift,
+  has_solo: Bool,
+  pins: List<(u8, u8?)> where it.size <= 2,
+  seed: u16,
+}
+
+// This is in quarter steps.
+data Shift { across: Int where -60 <= it <= 60, back: Int where -24 <= it <= 24 }
+
+fn Shift.undo(self, spot: Point) -> Point {
+  Point { x: spot.x - 25 * @across, y: spot.y - 25 * @back }
+}
+
+// The lines come in any order, and each from either end.
+fn write_lines(take lines: List<(Point, Point)>, suffix: Str, edit rng: random.Rng) -> Text {
+  rng.shuffle(edit lines)
+  var text = ""
+  for (a, b) in lines {
+    (from, to) = if rng.below(2) == 0 { (a, b) } else { (b, a) }
+    text.add("line {from.coordinates()} to {to.coordinates()}{suffix}\n")
+  }
+
+  text
+}
+
+fn Slide.show(self, edit rng: random.Rng) -> Show {
+  (right, top) = ((@files - 1) * @interval, 10 + (@ranks - 1) * @interval)
+  block = if rng.below(2) == 0 {
+    List.filled_by(@ranks, i => (at(0, 10 + i * @interval), at(right, 10 + i * @interval)))
+  } else {
+    List.filled_by(@files, i => (at(i * @interval, 10), at(i * @interval, top)))
+  }
+
+  corners = [at(0, 60), at(4, 60), at(4, 64), at(0, 64)]
+  square = List.filled_by(4, i => (corners[i], corners[(i + 1) % 4]))
+  size = @files * @ranks
+  script.read("""
+    section T {size / 3 + Int(@has_solo)} Trumpets
+    section D {size / 3} Drums
+    section S {size - 2 * (size / 3)} Sousas
+    section B 8 Basses
+    start A
+    {write_lines(block, "", edit rng)}
+    {write_lines(square, " for B", edit rng)}
+    {if @has_solo { "solo T2 at 50,50" } else { "" }}
+    hold 1
+    """)
+}
+
+test "however a picture is written, a slide leaves everyone their place, but for a pin or a split" (
+  slide: Slide,
+) {
+  var rng = random.new(slide.seed)
+  drill = slide.show(edit rng)
+  [.., square, block] = drill.opening.groups else panic("a group is missing")
+
+  // A soloist comes from somewhere else altogether.
+  var slid = in_band_order(drill.opening, drill.band), origins = List.filled(slid.size, at(-50, 0))
+  for (group, shift) in [(block, slide.block), (square, slide.square)] {
+    var spots = copy group.chain.spots
+    rng.shuffle(edit spots)
+    for i, marcher in group.marchers {
+      slid[marcher] = spots[i]
+      origins[marcher] = shift.undo(spots[i])
+    }
+  }
+
+  var formation = copy drill.opening
+  for (who, which) in slide.pins {
+    marcher = block.marchers[Int(who) % block.marchers.size]
+    spot = which.map(i => block.chain.spots[Int(i) % block.marchers.size]) else slid[marcher]
+    if formation.pins.all(pin => pin.marcher != marcher and pin.at != spot) {
+      formation.pins.push(Pin { line: 1, marcher, at: spot, is_solo: false })
+    }
+  }
+
+  // This is where everyone would be if only the block's sections took runs.
+  var in_runs = copy slid
+  for pin in formation.pins { in_runs[pin.marcher] = pin.at }
+  for (marcher, spot) in match_unpinned(block, formation.pins, drill.band, origins) {
+    in_runs[marcher] = spot
+  }
+
+  [slid_groups, run_groups] = arrays.map([slid, in_runs], places => [0, 1, 2].sum(section => {
+    members = block.marchers.filter(marcher => drill.band.marchers[marcher].section == section)
+    slow_clusters(members.map(marcher => places[marcher]), 800.0)
+  }))
+
+  places = place(formation, drill.band, origins)
+  if formation.pins.any(pin => pin.at != slid[pin.marcher]) {
+    expect places == in_runs
+  } else if run_groups < slid_groups {
+    expect places == in_runs
+  } else if slid_groups > 3 {
+    expect places == slid  // A section is split, but runs would be no better.
+  } else {
+    expect places == slid
+  }
 }
