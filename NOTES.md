@@ -9,11 +9,14 @@
 ## Rules that must always hold
 1. Every spot of a formation has exactly one marcher, and every marcher has a spot.
 2. Everyone sets off from their last spot, and arrives on the final beat of the move.
-3. A pinned marcher stands on the spot that the pin names.
+3. A pinned marcher stands on the spot that the pin names, and everyone but a soloist stands on their
+   own section's shapes.
 4. Every collision and overlong stride that remains is listed, with the people and the beats.
 5. A section stands together, and the director is told when it doesn't.
 6. Dodging a collision never gives anyone an overlong stride, and never adds to the collisions.
 7. A marcher who follows their card goes where the plan and the animation say.
+8. When a picture only slides or stays where it is, everyone keeps their place in it, unless a pin
+   says otherwise or a section is brought together.
 
 ## Other rules
 - The field is the usual drill grid of 84 steps deep, though a real one is 85 1/3. Positions are
@@ -29,6 +32,8 @@
 - The opening takes the sections and marchers in the order they're listed, unless a pin or a split
   calls for another.
 - Each formation is matched from the one before, with no look ahead.
+- To choose between a slide and runs, a section's groups are counted as the report would count them
+  in the new formation. People who slide may still be bent or delayed, to dodge someone else.
 - Up to twelve sections on the same shapes take the best of all their orders. More are ordered by a
   search, so a split that another order avoids may remain, and is listed.
 - A section stands together if hops of five yards link all its members. If it's longer, a hop is its

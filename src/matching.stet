@@ -1,11 +1,13 @@
-// Decides who stands where in a formation. Each section takes an unbroken run of spots, the runs
-// are put in the order that suits the sections best, and then people are matched within each run.
+// Decides who stands where in a formation. People whose picture only slides keep their places in
+// it. Otherwise each section takes an unbroken run of spots, the runs are put in the order that
+// suits the sections best, and then people are matched within each run.
 import graph
 import ./band { Band }
 import ./field { Point, five_yards, step }
 import ./formation { Formation, Group, Pin, spots_of }
 import ./ordering { Cost }
 import ./shapes { Chain }
+import ./sliding
 
 // The members of one section within a group.
 data Party {
@@ -45,9 +47,13 @@ pub fn place(formation: Formation, band: Band, previous: [Point]?) -> List<Point
   origins = if previous is some(before) { copy before } else { in_band_order(formation, band) }
   var places = formation.spots()
   for group in formation.groups {
-    for (marcher, spot) in match_unpinned(group, formation.pins, band, origins) {
-      trade(edit places, marcher, spot)
+    choices = if previous is none {
+      take_runs(group, formation.pins, band, origins)
+    } else {
+      slide_or_take_runs(group, formation.pins, band, origins)
     }
+
+    for (marcher, spot) in choices { trade(edit places, marcher, spot) }
   }
 
   for done, pin in formation.pins {
@@ -105,8 +111,36 @@ fn count_clusters(points: [Point], within: F64) -> Int {
   clusters
 }
 
-// Chooses a spot for each of the group's marchers who isn't pinned.
-fn match_unpinned(group: Group, pins: [Pin], band: Band, origins: [Point]) -> List<(Size, Point)> {
+// Chooses a spot for each of the group's marchers who isn't pinned. A slide gives way to a pin, and
+// to runs that leave the sections in fewer clusters.
+fn slide_or_take_runs(
+  group: Group,
+  pins: [Pin],
+  band: Band,
+  origins: [Point],
+) -> List<(Size, Point)> {
+  claim every choice in result { group.chain.spots.has(choice.1) }
+
+  in_runs = take_runs(group, pins, band, origins)
+  moved = sliding.slide(group.marchers.map(marcher => origins[marcher]), group.chain.spots)
+    else return in_runs
+  slid = List.filled_by(moved.size, i => (group.marchers[i], moved[i]))
+  pinned = pins.filter(pin => group.marchers.has(pin.marcher)).map(pin => (pin.marcher, pin.at))
+  if pinned.any(choice => not slid.has(choice)) { return in_runs }
+  if total_clusters(in_runs + pinned, group, band) < total_clusters(slid, group, band) {
+    return in_runs
+  }
+
+  slid.filter(choice => not pinned.has(choice))
+}
+
+fn total_clusters(choices: [(Size, Point)], group: Group, band: Band) -> Int {
+  sections = choices.group_by(choice => band.marchers[choice.0].section).values()
+  sections.sum(members => count_clusters(members.map(choice => choice.1), reach(group)))
+}
+
+// Chooses a spot in their section's run for each of the group's marchers who isn't pinned.
+fn take_runs(group: Group, pins: [Pin], band: Band, origins: [Point]) -> List<(Size, Point)> {
   claim every choice in result { group.chain.spots.has(choice.1) }
 
   spots = group.chain.spots.filter(spot => not pins.any(pin => pin.at == spot))

@@ -13,7 +13,26 @@ fn octet(start: Str, to: Str) -> Show {
 
 fn Show.last(self) -> Formation { @cues[0].to else panic("the show has no move") }
 
-fn Show.places(self) -> List<Point> { place(@last(), @band, place(@opening, @band, none)) }
+// In these shows, a slide and the runs have to agree.
+fn Show.places(self) -> List<Point> {
+  before = place(@opening, @band, none)
+  places = place(@last(), @band, before)
+  expect places_in_runs(@last(), @band, before) == places
+  places
+}
+
+// Where the runs would put everyone, even if the picture only slides.
+fn places_in_runs(formation: Formation, band: Band, origins: [Point]) -> List<Point> {
+  var places = copy origins
+  for pin in formation.pins { places[pin.marcher] = pin.at }
+  for group in formation.groups {
+    for (marcher, spot) in take_runs(group, formation.pins, band, origins) {
+      places[marcher] = spot
+    }
+  }
+
+  places
+}
 
 // Lists who stands on each spot, in the order of the spots.
 fn roll(formation: Formation, band: Band, places: [Point]) -> Text {
@@ -223,7 +242,8 @@ test "in any show, everyone ends up on their own shapes, where the search chose"
       expect fills(group.marchers.map(marcher => places[marcher]), group.chain.spots, [])
       unpinned =
         group.marchers.filter(marcher => not formation.pins.any(pin => pin.marcher == marcher))
-      expect match_unpinned(group, formation.pins, drill.band, before).sorted_by(choice => choice.0)
+      expect slide_or_take_runs(group, formation.pins, drill.band, before)
+          .sorted_by(choice => choice.0)
         == unpinned.map(marcher => (marcher, places[marcher]))
     }
 
@@ -320,8 +340,10 @@ test "a formation that's only moved or resized leaves everyone their spot in it"
 
   pinned = Set.of(repeat.pins.map(pick => Size(Int(pick) % people.size)))
   pins = pinned.map(marcher => Pin { line: 1, marcher, at: places[marcher], is_solo: false })
-  expect place(formation, drill.band, origins) == places
-  expect place(Formation { ..formation, pins }, drill.band, origins) == places
+  for drawn in [formation, Formation { ..formation, pins }] {
+    expect place(drawn, drill.band, origins) == places
+    expect places_in_runs(drawn, drill.band, origins) == places
+  }
 }
 
 // A block that three sections share, with the basses on a square of their own. The seed picks who
@@ -411,7 +433,7 @@ test "however a picture is written, a slide leaves everyone their place, but for
   // This is where everyone would be if only the block's sections took runs.
   var in_runs = copy slid
   for pin in formation.pins { in_runs[pin.marcher] = pin.at }
-  for (marcher, spot) in match_unpinned(block, formation.pins, drill.band, origins) {
+  for (marcher, spot) in take_runs(block, formation.pins, drill.band, origins) {
     in_runs[marcher] = spot
   }
 
