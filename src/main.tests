@@ -168,6 +168,24 @@ test "a picture that stays is rearranged if that brings a section together" with
   expect_report(show, "3 marchers, 2 sets, 16 beats", sets)
 }
 
+fn two_tubas(beats: Int) -> Text {
+  "section T 2 Tubas\nstart A\nline 0,10 to 10,10\nmove {beats} to B\nline 0,10 to 1,20\n"
+}
+
+test "two tubas swap spots to spare one an overlong stride" with scenarios {
+  expect_report(two_tubas(8), "2 marchers, 2 sets, 8 beats", "Set 1, A\nSet 2, B: 8 beats")
+}
+
+test "a pin wins over a stride" with scenarios {
+  sets = "Set 1, A\nSet 2, B: 8 beats\n  Overlong stride: T2 on beats 1-8, at 4.7 to 5"
+  expect_report(two_tubas(8) + "pin T1 at 0,10", "2 marchers, 2 sets, 8 beats", sets, overlong: 1)
+}
+
+test "nobody swaps if there would still be an overlong stride" with scenarios {
+  sets = "Set 1, A\nSet 2, B: 6 beats\n  Overlong stride: T2 on beats 1-6, at 3.5 to 5"
+  expect_report(two_tubas(6), "2 marchers, 2 sets, 6 beats", sets, overlong: 1)
+}
+
 test "a show that can't be read exits with 2" with scenarios {
   with_tool(() => {
     expect run_command("missing")
