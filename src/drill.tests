@@ -1,0 +1,91 @@
+import random
+import ./samples { at }
+import ./script
+
+// Two sections that are scattered over a small part of the field, and then form one shape. The seed
+// picks where they start.
+data Gathering {
+  trumpets: Int where 2 <= it <= 5,
+  drums: Int where 2 <= it <= 4,
+  shape: Outline,
+  stride: Int where 30 <= it <= 90,
+  has_pin: Bool,
+  seed: u16,
+}
+
+// Each has a spot at 0,10.
+table Outline | text: Str {
+  line        | "line 0,10 to 16,22"
+  corner      | "line 0,10 to 0,22 to 16,22"
+  ring        | "circle 0,18 radius 8"
+}
+
+fn Gathering.move(self, beats: Int) -> Move {
+  var rng = random.new(@seed), grid = List.filled_by(17 * 17, i => at(i % 17 - 4, 8 + i / 17))
+  rng.shuffle(edit grid)
+  solos: List<Text> = List.filled_by(@trumpets + @drums, i => {
+    label: Text = if i < @trumpets { "T{i + 1}" } else { "D{i - @trumpets + 1}" }
+    "solo {label} at {grid[i].coordinates()}"
+  })
+
+  // So small a clearance leaves little to dodge, which keeps this quick.
+  text = """
+    clearance 0.01
+    stride {F64(@stride) / 10.0} to 5
+    section T {@trumpets} Trumpets
+    section D {@drums} Drums
+    start Scatter
+    {solos.join("\n")}
+    move {beats} to Shape
+    {@shape.text}
+    {if @has_pin { "pin T1 at 0,10" } else { "" }}
+    """
+  plan(script.read(text)).moves[0]
+}
+
+fn all_orders(spots: [Point]) -> List<List<Point>> {
+  if spots.is_empty() { return [[]] }
+  spots.flat_map(
+    first => all_orders(spots.filter(spot => spot != first)).map(rest => [first] + rest)
+  )
+}
+
+fn squared_trips(origins: [Point], spots: [Point]) -> List<Int> {
+  List.filled_by(
+    origins.size,
+    i => (origins[i].x - spots[i].x).pow(2) + (origins[i].y - spots[i].y).pow(2),
+  )
+}
+
+test "a section shares out its spots with no overlong stride if it can, and the least walking" (
+  gathering: Gathering,
+) {
+  // In one beat, hardly anyone can reach a spot, and in 40 everyone can reach any.
+  unhurried = gathering.move(40).routes
+  sections = [(Int(gathering.has_pin), gathering.trumpets), (gathering.trumpets, unhurried.size)]
+  for beats in 1..=20 {
+    move = gathering.move(beats)
+    for (first, end) in sections {
+      origins = unhurried[first..end].map(route => route.from)
+      usual = unhurried[first..end].map(route => route.to)
+      chosen = move.places()[first..end]
+      ways = all_orders(usual)
+      expect ways.has(chosen)
+
+      // Five yards is 800 hundredths of a step, and the limit is in tenths.
+      marchable = ways.filter(
+        way => squared_trips(origins, way)
+          .all(trip => trip * gathering.stride.pow(2) <= (800 * 10 * beats).pow(2))
+      )
+      if marchable.is_empty() {
+        expect chosen == usual
+        continue
+      }
+
+      expect not move.long_strides.any(long => first <= long.marcher < end)
+      expect squared_trips(origins, chosen).sum()
+        == marchable.map(way => squared_trips(origins, way).sum()).min()
+      if marchable.has(usual) { expect chosen == usual }
+    }
+  }
+}
