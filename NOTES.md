@@ -1,11 +1,5 @@
 # Notes
 
-## Open questions
-- **Should the stride limit decide who goes where?** Today it doesn't: people take the spots that
-  share the walking most evenly, whatever the beats. From `line 0,10 to 10,10` to `line 0,10 to 1,20`
-  in 8 beats, one of two marchers stays and the other is listed as overlong, though both could make
-  it if they swapped. The alternative is to move more people, to spare one. A pin settles it.
-
 ## Rules that must always hold
 1. Every spot of a formation has exactly one marcher, and every marcher has a spot.
 2. Everyone sets off from their last spot, and arrives on the final beat of the move.
@@ -17,13 +11,16 @@
 7. A marcher who follows their card goes where the plan and the animation say.
 8. When a picture only slides or stays where it is, everyone keeps their place in it, unless a pin
    says otherwise or a section is brought together.
+9. No unpinned marcher has an overlong stride if their section's unpinned members could have shared
+   the same spots with none.
 
 ## Other rules
 - The field is the usual drill grid of 84 steps deep, though a real one is 85 1/3. Positions are
   measured from the nearest sideline or hash, so the difference doesn't add up.
 - Points, spots and turns are rounded to the nearest quarter step.
 - A `pin` has to name a spot exactly, and isn't moved to the nearest one.
-- A pin wins over a section, and a section over a stride. A stride that comes out overlong is listed.
+- A pin wins over a section, and a section over a stride. So the stride limit has no say in which
+  spots a section takes, and a stride that comes out overlong is listed.
 - Shapes are spaced first, even if that splits a section, as it does the mellophones in the example's
   "Rolling hills".
 - A formation with two spots at one place is refused. Spots that are only too close are a collision.

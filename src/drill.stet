@@ -3,7 +3,7 @@ import ./band { Band }
 import ./field { Point }
 import ./formation { Formation, spots_of }
 import ./hazards { Collision, LongStride }
-import ./matching { Split }
+import ./matching { Departure, Split }
 import ./route { Route, track_of }
 import ./show { Count, Cue, Limits, Settings, Show }
 import ./untangle
@@ -127,6 +127,10 @@ pub fn plan(show: Show) -> Drill {
   Drill { settings: show.settings, band: show.band, opening, moves }
 }
 
+fn departure(from: [Point], cue: Cue, limits: Limits) -> Departure {
+  Departure { places: from, beats: cue.beats, stride: limits.stride }
+}
+
 fn plan_move(from: [Point], cue: Cue, band: Band, limits: Limits) -> Move {
   require from.size == band.marchers.size
   proved require if cue.to is some(formation) { formation.can_seat(band.marchers.size) }
@@ -135,7 +139,11 @@ fn plan_move(from: [Point], cue: Cue, band: Band, limits: Limits) -> Move {
 
   // The routes lead to the places that were matched, or nowhere in a hold.
   claim result.places()
-    == if cue.to is some(formation) { matching.place(formation, band, from) } else { from }
+    == if cue.to is some(formation) {
+      matching.place(formation, band, departure(from, cue, limits))
+    } else {
+      from
+    }
 
   claim obeys(result, cue)
   claim result.collisions.size <= collisions_if_straight(result, limits)
@@ -149,7 +157,12 @@ fn plan_move(from: [Point], cue: Cue, band: Band, limits: Limits) -> Move {
     == hazards.find_collisions(result.routes.map(route => route.track()), limits.clearance)
   claim result.long_strides == hazards.find_long_strides(result.routes, limits.stride)
 
-  to = if cue.to is some(formation) { matching.place(formation, band, from) } else { copy from }
+  to = if cue.to is some(formation) {
+    matching.place(formation, band, departure(from, cue, limits))
+  } else {
+    copy from
+  }
+
   straight = List.filled_by(from.size, i => Route { from: from[i], to: to[i], beats: cue.beats })
   routes = untangle.untangle(straight, limits)
   prove routes.map(route => Route { ..route, delay: 0, bend: none }) == straight

@@ -1,5 +1,5 @@
 import random
-import ./samples { at }
+import ./samples { Design, at }
 import ./script
 
 // Two sections that are scattered over a small part of the field, and then form one shape. The seed
@@ -86,6 +86,16 @@ test "a section shares out its spots with no overlong stride if it can, and the 
       expect squared_trips(origins, chosen).sum()
         == marchable.map(way => squared_trips(origins, way).sum()).min()
       if marchable.has(usual) { expect chosen == usual }
+    }
+  }
+}
+
+test "however hurried a show is, everyone stands on their own shapes" (design: Design) {
+  drawn = script.read(design.text())
+  for i, move in plan(drawn).moves {
+    formation = drawn.cues[i].to else continue
+    for group in formation.groups {
+      expect group.marchers.all(marcher => group.chain.spots.has(move.routes[marcher].to))
     }
   }
 }

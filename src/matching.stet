@@ -7,7 +7,12 @@ import ./field { Point, five_yards, step }
 import ./formation { Formation, Group, Pin, spots_of }
 import ./ordering { Cost }
 import ./shapes { Chain }
+import ./show { Count, ToFive }
 import ./sliding
+import ./swapping
+
+// Where everyone stands before a move, and what limits how far they can go in it.
+pub data Departure { places: List<Point>, beats: Count, stride: ToFive }
 
 // The members of one section within a group.
 data Party {
@@ -33,24 +38,23 @@ pub spec fn keeps_pins(places: [Point], pins: [Pin]) -> Bool {
   every pin in pins { places.get(pin.marcher) == pin.at }
 }
 
-// Returns each marcher's place, given their places before, or none for the opening formation.
+// Returns each marcher's place. The opening formation has no departure.
 //
 // Everyone begins on some spot and then only trades with others, so no choice that the search
 // makes can leave a spot empty or shared.
-pub fn place(formation: Formation, band: Band, previous: [Point]?) -> List<Point> {
+pub fn place(formation: Formation, band: Band, departure: Departure?) -> List<Point> {
   proved require formation.can_seat(band.marchers.size)
 
   claim result.size == band.marchers.size
   claim fills_spots(result, spots_of(formation.groups))
   claim keeps_pins(result, formation.pins)
 
-  origins = if previous is some(before) { copy before } else { in_band_order(formation, band) }
   var places = formation.spots()
   for group in formation.groups {
-    choices = if previous is none {
-      take_runs(group, formation.pins, band, origins)
-    } else {
-      slide_or_take_runs(group, formation.pins, band, origins)
+    choices = match departure {
+      some(move) =>
+        shorten_strides(slide_or_take_runs(group, formation.pins, band, move.places), band, move)
+      none => take_runs(group, formation.pins, band, in_band_order(formation, band))
     }
 
     for (marcher, spot) in choices { trade(edit places, marcher, spot) }
@@ -109,6 +113,24 @@ fn count_clusters(points: [Point], within: F64) -> Int {
   }
 
   clusters
+}
+
+// Lets the members of each section swap their chosen spots, if then none has an overlong stride.
+fn shorten_strides(choices: [(Size, Point)], band: Band, move: Departure) -> List<(Size, Point)> {
+  claim every choice in result {
+    any chosen in choices { chosen.1 == choice.1 }
+  }
+
+  var shared = List<(Size, Point)>()
+  for section in 0..band.sections.size {
+    members = choices.filter(choice => band.marchers[choice.0].section == section)
+    origins = members.map(choice => move.places[choice.0])
+    spots =
+      swapping.avoid_overlong(origins, members.map(choice => choice.1), move.beats, move.stride)
+    for i, spot in spots { shared.push((members[i].0, spot)) }
+  }
+
+  shared
 }
 
 // Chooses a spot for each of the group's marchers who isn't pinned. A slide gives way to a pin, and

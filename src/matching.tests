@@ -13,10 +13,13 @@ fn octet(start: Str, to: Str) -> Show {
 
 fn Show.last(self) -> Formation { @cues[0].to else panic("the show has no move") }
 
+// With this many beats, no stride is overlong.
+fn unhurried(places: [Point]) -> Departure { Departure { places, beats: 1000, stride: 50 } }
+
 // In these shows, a slide and the runs have to agree.
 fn Show.places(self) -> List<Point> {
   before = place(@opening, @band, none)
-  places = place(@last(), @band, before)
+  places = place(@last(), @band, unhurried(before))
   expect places_in_runs(@last(), @band, before) == places
   places
 }
@@ -193,7 +196,7 @@ test "on one unbroken shape with no pins, no section is split" (
   if design.opening.layout is :two_rows { return }
   drill = script.read(design.text())
   formation = Formation { ..drill.opening, pins: drill.opening.pins.filter(pin => pin.is_solo) }
-  places = place(formation, drill.band, origins[..drill.band.marchers.size])
+  places = place(formation, drill.band, unhurried(origins[..drill.band.marchers.size]))
   expect find_splits(formation, drill.band, places) == []
 }
 
@@ -219,7 +222,7 @@ test "from anywhere, each section's unpinned members take consecutive spots" (fr
   drill = octet(front, if from.is_ring { "circle 0,20 radius 6" } else { front })
   spots = drill.last().spots()
   pin = Pin { line: 1, marcher: from.pinned % 8, at: spots[from.spot % 8], is_solo: false }
-  places = place(Formation { ..drill.last(), pins: [pin] }, drill.band, from.origins)
+  places = place(Formation { ..drill.last(), pins: [pin] }, drill.band, unhurried(from.origins))
   expect fills(places, spots, [pin])
 
   var sections = spots
@@ -236,7 +239,7 @@ test "in any show, everyone ends up on their own shapes, where the search chose"
   drill = script.read(design.text())
   var before = in_band_order(drill.opening, drill.band)
   for formation in [drill.opening] + drill.cues.filter_map(cue => cue.to) {
-    places = place(formation, drill.band, before)
+    places = place(formation, drill.band, unhurried(before))
     expect fills(places, formation.spots(), formation.pins)
     for group in formation.groups {
       expect fills(group.marchers.map(marcher => places[marcher]), group.chain.spots, [])
@@ -268,7 +271,7 @@ test "sections take unbroken runs, and no other order of them has fewer splits" 
 ) {
   drill = script.read(design.text())
   (formation, people) = (drill.opening, drill.band.marchers)
-  places = place(formation, drill.band, origins[..people.size])
+  places = place(formation, drill.band, unhurried(origins[..people.size]))
   for group in formation.groups {
     pins = formation.pins.filter(pin => group.marchers.has(pin.marcher))
     spots = group.chain.spots.filter(spot => not pins.any(pin => pin.at == spot))
@@ -341,7 +344,7 @@ test "a formation that's only moved or resized leaves everyone their spot in it"
   pinned = Set.of(repeat.pins.map(pick => Size(Int(pick) % people.size)))
   pins = pinned.map(marcher => Pin { line: 1, marcher, at: places[marcher], is_solo: false })
   for drawn in [formation, Formation { ..formation, pins }] {
-    expect place(drawn, drill.band, origins) == places
+    expect place(drawn, drill.band, unhurried(origins)) == places
     expect places_in_runs(drawn, drill.band, origins) == places
   }
 }
@@ -442,7 +445,7 @@ test "however a picture is written, a slide leaves everyone their place, but for
     slow_clusters(members.map(marcher => places[marcher]), 800.0)
   }))
 
-  places = place(formation, drill.band, origins)
+  places = place(formation, drill.band, unhurried(origins))
   if formation.pins.any(pin => pin.at != slid[pin.marcher]) {
     expect places == in_runs
   } else if run_groups < slid_groups {
