@@ -1,5 +1,13 @@
 # Notes
 
+## Open questions
+- **Should a picture count as sliding if it's only nearly the same?** Today the spots have to match
+  exactly, and shapes are spaced and rounded first. With nine people, `line -9,10 to 0,10` and
+  `line 0,10 to 9,10` round some spots a quarter step differently. And where the people don't divide
+  evenly among the lines, the order of the lines can decide which get the extra spots. Sections then
+  take runs. The alternative is to allow a quarter step of difference, or to change the spacing, which
+  would move spots that existing pins name.
+
 ## Rules that must always hold
 1. Every spot of a formation has exactly one marcher, and every marcher has a spot.
 2. Everyone sets off from their last spot, and arrives on the final beat of the move.
