@@ -1,4 +1,3 @@
-import arrays
 import random
 import ./samples { Design, at }
 import ./script
@@ -406,6 +405,14 @@ fn Slide.show(self, edit rng: random.Rng) -> Show {
     """)
 }
 
+// The block's interval is under five yards, so that's the length of a hop.
+fn slow_total_clusters(block: Group, band: Band, places: [Point]) -> Int {
+  [0, 1, 2].sum(section => {
+    members = block.marchers.filter(marcher => band.marchers[marcher].section == section)
+    slow_clusters(members.map(marcher => places[marcher]), 800.0)
+  })
+}
+
 test "however a picture is written, a slide leaves everyone their place, but for a pin or a split" (
   slide: Slide,
 ) {
@@ -440,11 +447,8 @@ test "however a picture is written, a slide leaves everyone their place, but for
     in_runs[marcher] = spot
   }
 
-  [slid_groups, run_groups] = arrays.map([slid, in_runs], places => [0, 1, 2].sum(section => {
-    members = block.marchers.filter(marcher => drill.band.marchers[marcher].section == section)
-    slow_clusters(members.map(marcher => places[marcher]), 800.0)
-  }))
-
+  slid_groups = slow_total_clusters(block, drill.band, slid)
+  run_groups = slow_total_clusters(block, drill.band, in_runs)
   places = place(formation, drill.band, unhurried(origins))
   if formation.pins.any(pin => pin.at != slid[pin.marcher]) {
     expect places == in_runs
