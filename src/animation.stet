@@ -137,7 +137,7 @@ fn Film.warning(self, move: Move, marcher: Size, start: Int) -> Html {
   var rings: List<Ring?> = List.filled(move.beats, none)
   for long in move.long_strides {
     if long.marcher != marcher { continue }
-    for beat in long.leg.start..long.leg.end { rings[beat] = :orange }
+    for beat in long.beats() { rings[beat - 1] = :orange }
   }
 
   for collision in move.collisions {

@@ -85,7 +85,7 @@ fn ring_on(move: Move, marcher: Size, beat: Int) -> Text {
   if move.collisions.any(each => [each.first, each.second].has(marcher) and each.beats.has(beat)) {
     "red"
   } else if move.long_strides.any(
-    long => long.marcher == marcher and long.leg.start < beat <= long.leg.end
+    long => long.marcher == marcher and long.legs.any(leg => leg.start < beat <= leg.end)
   ) {
     "orange"
   } else {

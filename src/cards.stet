@@ -3,7 +3,6 @@ import unicode
 import ./dots
 import ./drill { Drill, Move }
 import ./field { Hashes, Point }
-import ./hazards { LongStride }
 import ./report
 import ./route { Leg }
 
@@ -61,7 +60,10 @@ fn notes(planned: Drill, move: Move, marcher: Size, leg: Leg) -> List<Text> {
     found.push(if leg.from == leg.to { "wait" } else { "turn here" })
   }
 
-  if move.long_strides.has(LongStride { marcher, leg }) { found.push("OVERLONG STRIDE") }
+  if move.long_strides.any(long => long.marcher == marcher and long.legs.has(leg)) {
+    found.push("OVERLONG STRIDE")
+  }
+
   for collision in move.collisions {
     if collision.first != marcher and collision.second != marcher { continue }
     other = if collision.first == marcher { collision.second } else { collision.first }

@@ -1,3 +1,4 @@
+import ./hazards
 import ./samples { Design }
 import ./script
 
@@ -153,8 +154,10 @@ test "in any show, a card warns of its marcher's hazards, and nobody else's" (de
   var expected = List.filled(labels.size, List<Text>())
   for i, move in planned.moves {
     for long in move.long_strides {
-      beats = route.beat_range(long.leg.start + 1, long.leg.end)
-      expected[long.marcher].push("set {i + 2}, beats {beats}: overlong")
+      for leg in long.legs {
+        beats = route.beat_range(leg.start + 1, leg.end)
+        expected[long.marcher].push("set {i + 2}, beats {beats}: overlong")
+      }
     }
 
     for collision in move.collisions {

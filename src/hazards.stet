@@ -9,7 +9,17 @@ import ./show { Clearance, ToFive }
 // Two marchers, and the beats during which they're too close.
 pub data Collision { first: Size, second: Size, beats: List<Int> }
 
-pub data LongStride { marcher: Size, leg: Leg }
+// All of one marcher's overlong legs in a move, in order.
+pub data LongStride { marcher: Size, legs: List<Leg> } where legs.size > 0
+
+pub fn LongStride.beats(self) -> List<Int> {
+  @legs.flat_map(leg => List.filled_by(leg.end - leg.start, i => leg.start + 1 + i))
+}
+
+// The leg with the longest stride, which is the one with the fewest to five yards.
+pub fn LongStride.longest(self) -> Leg {
+  @legs.min_by(leg => leg.to_five() else panic("marking time isn't overlong")) else never
+}
 
 // One marcher's position as seen from another.
 pub data Gap { x: Int where -19_200 <= it <= 19_200, y: Int where -8400 <= it <= 8400 }
@@ -210,21 +220,27 @@ pub fn find_long_strides(routes: [Route], limit: ToFive) -> List<LongStride> {
   // Every overlong leg is listed, and nothing else is.
   claim every marcher in 0..routes.size {
     every leg in routes[marcher].legs() {
-      if leg.is_overlong(limit) { result.has(LongStride { marcher, leg }) }
+      if leg.is_overlong(limit) {
+        any each in result { each.marcher == marcher and each.legs.has(leg) }
+      }
     }
   }
 
   claim every each in result {
-    each.marcher < routes.size
-      and routes[each.marcher].legs().has(each.leg)
-      and each.leg.is_overlong(limit)
+    each.marcher < routes.size and every leg in each.legs {
+      routes[each.marcher].legs().has(leg) and leg.is_overlong(limit)
+    }
+  }
+
+  // Each marcher is listed once.
+  claim every i in 0..result.size {
+    every j in 0..i { result[j].marcher < result[i].marcher }
   }
 
   var found = List<LongStride>()
   for marcher, route in routes {
-    for leg in route.legs() {
-      if leg.is_overlong(limit) { found.push(LongStride { marcher, leg }) }
-    }
+    legs = route.legs().filter(leg => leg.is_overlong(limit))
+    if not legs.is_empty() { found.push(LongStride { marcher, legs }) }
   }
 
   found

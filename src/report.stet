@@ -40,9 +40,9 @@ fn hazard_lines(move: Move, band: Band) -> Text {
   }
 
   for long in move.long_strides {
-    beats = name_beats(List.filled_by(long.leg.end - long.leg.start, i => long.leg.start + 1 + i))
+    who = band.marchers[long.marcher].title()
     out.add(
-      "  Overlong stride: {band.marchers[long.marcher].title()} on {beats}, at {long.leg.stride()}\n"
+      "  Overlong stride: {who} on {name_beats(long.beats())}, at {long.longest().stride()}\n"
     )
   }
 

@@ -1,4 +1,5 @@
-import ./samples { Design }
+import ./hazards
+import ./samples { Design, at }
 import ./script
 
 // Reads "beat 3" or "beats 2, 5-7" as a list of beats.
@@ -46,8 +47,10 @@ test "every problem of any show is listed under its own set, and nothing else is
     strides: List<Text> = move.long_strides.map(long => {
       beats = List
         .filled_by(move.beats + 1, beat => beat)
-        .filter(beat => long.leg.start < beat <= long.leg.end)
-      "Overlong stride: {labels[long.marcher]} {beats}{long.leg.stride()}"
+        .filter(beat => long.legs.any(leg => leg.start < beat <= leg.end))
+      longest = long.legs.max_by(leg => leg.from.distance(leg.to) / F64(leg.end - leg.start))
+        else panic("no leg")
+      "Overlong stride: {labels[long.marcher]} {beats}{longest.stride()}"
     })
 
     expected.push(collisions + strides + expected_splits(move.splits))
@@ -107,4 +110,14 @@ test "nothing is left out of a long list" {
   report = write(drill.plan(script.read(show)))
   expect read_problems(report)[1].size == 1770 + 60
   expect report.ends_with("\n1,770 collisions and 60 overlong strides remain.\n")
+}
+
+test "a marcher's overlong legs are listed and counted as one, with the longest stride" {
+  var planned = drill.plan(script.read("section T 1 Tuba\nstart A\nsolo T1 at 0,0\nhold 8"))
+  bend = route.Bend { at: at(8, 0), beat: 4 }
+  bent = route.Route { from: at(0, 0), to: at(8, 10), beats: 8, bend }
+  planned.moves[0].long_strides = hazards.find_long_strides([bent], 50)
+  expect write(planned).ends_with(
+    "  Overlong stride: T1 on beats 1-8, at 3.2 to 5\n\n0 collisions and 1 overlong stride remain.\n"
+  )
 }
