@@ -7,10 +7,37 @@ pub type Beat = Int where 0 <= it <= 65_535
 // A turn at a point off the straight path, which the marcher reaches on the given beat.
 pub data Bend { at: Point, beat: Beat }
 
-// The marcher marks time for `delay` beats, and then marches until the move's last beat.
-pub data Route { from: Point, to: Point, beats: Count, delay: Beat = 0, bend: Bend? = none }
+// A place where someone in a maneuver has to be on the given beat.
+pub data Checkpoint { at: Point, beat: Count }
+
+pub type Role = slide | rotate | lead | follow(ahead: Size)
+
+// One marcher's share of a maneuver. They march straight legs from one checkpoint to the next.
+pub data Course { role: Role, checkpoints: List<Checkpoint> }
+  where checkpoints.size > 0,
+    every i in 1..checkpoints.size {
+      checkpoints[i - 1].beat < checkpoints[i].beat and checkpoints[i - 1].at != checkpoints[i].at
+    }
+
+// The marcher marks time for `delay` beats, and then marches until the move's last beat. Someone in
+// a maneuver has a course instead, and is never delayed or bent.
+pub data Route {
+  from: Point,
+  to: Point,
+  beats: Count,
+  delay: Beat = 0,
+  bend: Bend? = none,
+  course: Course? = none,
+}
   where delay < beats,
-    if bend is some(turn) { delay < turn.beat < beats and turn.at != to } else { true }
+    if bend is some(turn) { delay < turn.beat < beats and turn.at != to } else { true },
+    if course is some(fixed) {
+      delay == 0 and bend is none and fixed.end() == Checkpoint { at: to, beat: beats }
+    } else {
+      true
+    }
+
+pub fn Course.end(self) -> Checkpoint { @checkpoints[@checkpoints.size - 1] }
 
 // A stretch in one direction with one stride, from just after beat `start` to beat `end`.
 pub data Leg { from: Point, to: Point, start: Beat, end: Beat } where start < end
@@ -21,6 +48,10 @@ pub fn Route.legs(self) -> List<Leg> {
   claim result[result.size - 1].to == @to and result[result.size - 1].end == @beats
   claim every i in 1..result.size {
     result[i].from == result[i - 1].to and result[i].start == result[i - 1].end
+  }
+
+  if @course is some(course) {
+    return List.filled_by(course.checkpoints.size, i => course.leg(@from, i))
   }
 
   var legs = List<Leg>()
@@ -38,6 +69,22 @@ pub fn Route.legs(self) -> List<Leg> {
   legs
 }
 
+// The leg that ends at checkpoint `i`.
+fn Course.leg(self, start: Point, i: Int) -> Leg {
+  require 0 <= i < @checkpoints.size
+
+  next = @checkpoints[i]
+  if i == 0 {
+    return Leg { from: start, to: next.at, start: 0, end: next.beat }
+  }
+
+  last = @checkpoints[i - 1]
+  Leg { from: last.at, to: next.at, start: last.beat, end: next.beat }
+}
+
+// Someone who ends where they began may still have gone round.
+pub fn Route.stays_put(self) -> Bool { @legs().all(leg => leg.from == leg.to) }
+
 pub fn Route.at(self, beat: Beat) -> Point {
   require beat <= @beats
 
@@ -48,6 +95,11 @@ pub fn Route.at(self, beat: Beat) -> Point {
 
   // Nobody arrives early and waits.
   claim if beat == @beats - 1 and @from != @to { result != @to }
+
+  if @course is some(course) {
+    leg = course.leg(@from, course.checkpoints.partition_point(each => each.beat < beat))
+    return between(leg.from, leg.to, beat - leg.start, leg.end - leg.start)
+  }
 
   if beat <= @delay { return @from }
   bend = @bend else return between(@from, @to, beat - @delay, @beats - @delay)
@@ -86,6 +138,12 @@ pub proof fn legs_follow_the_track(route: Route, leg: Leg, beat: Beat) {
   prove if beat > leg.start {
     route.at(beat) == between(leg.from, leg.to, beat - leg.start, leg.end - leg.start)
   }
+}
+
+// The positions that are checked for collisions and animated pass through every checkpoint on time.
+pub proof fn checkpoints_are_kept(route: Route, checkpoint: Checkpoint) {
+  require route.course is some(course) and course.checkpoints.has(checkpoint)
+  claim checkpoint.beat <= route.beats and route.at(checkpoint.beat) == checkpoint.at
 }
 
 pub spec fn track_of(route: Route) -> [Point] {

@@ -1,4 +1,4 @@
-import ./samples { at }
+import ./samples { at, course_from }
 
 fn eight_beats(steps: Int) -> Leg { Leg { from: at(0, 0), to: at(steps, 0), start: 0, end: 8 } }
 
@@ -13,6 +13,15 @@ test "a route waits, turns and arrives" {
 
   expect route.track().map(point => point.coordinates()).join(" ") == "0,0 0,0 1,0.5 2,1 3,0.5 4,0"
   expect route.legs().map(leg => leg.stride()) == ["mark time", "7.1 to 5", "7.1 to 5"]
+}
+
+test "a course is marched in straight legs, and may end where it began" {
+  route = course_from(at(0, 0), [(1, 0, 0), (3, 2, 0), (4, 2, 1), (6, 0, 0)])
+  expect route.track().map(point => point.coordinates()).join(" ")
+    == "0,0 0,0 1,0 2,0 2,1 1,0.5 0,0"
+  expect route.legs().map(leg => leg.stride()) == ["mark time", "8 to 5", "8 to 5", "7.1 to 5"]
+  expect not route.stays_put()
+  expect course_from(at(3, 3), [(8, 3, 3)]).stays_put()
 }
 
 test "a stride is given as the number of them in five yards" {

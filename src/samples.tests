@@ -1,5 +1,6 @@
 // Helpers for the tests of several modules.
 import ./field { Hashes, Point, step }
+import ./route { Checkpoint, Course, Role, Route }
 import ./script
 
 // The point at whole steps from the 50 and from the front sideline.
@@ -91,4 +92,11 @@ fn Picture.text(self, center: Int, setup: Str) -> Text {
   }
 
   text
+}
+
+// A route through these checkpoints, each of which is a beat, x and y.
+pub fn course_from(from: Point, stops: [(Int, Int, Int)], role: Role = :rotate) -> Route {
+  checkpoints = stops.map(((beat, x, y)) => Checkpoint { at: at(x, y), beat })
+  course = Course { role, checkpoints }
+  Route { from, to: course.end().at, beats: course.end().beat, course }
 }

@@ -18,11 +18,13 @@ const delays: List<Beat> = [0, 1, 2, 3, 4, 6, 8, 12, 16]
 // collisions. So it tries hard on the last few, and doesn't linger over a hopeless jam.
 const patience = 600
 
-// A route may only be changed for one with the same ends and beats, which can be marched.
+// A route may only be changed for one with the same ends and beats, which can be marched. One
+// that's part of a maneuver may not be changed at all.
 pub spec fn is_fair_change(before: Route, route: Route, limit: ToFive) -> Bool {
   route.from == before.from
     and route.to == before.to
     and route.beats == before.beats
+    and route.course == before.course
     and (route == before or not route.has_overlong_leg(limit))
 }
 
@@ -184,6 +186,11 @@ fn is_cramped(a: Route, b: Route, clearance: Clearance) -> Bool {
   min(a.from.squared_distance(b.from), a.to.squared_distance(b.to)) < clearance * clearance
 }
 
+// Nor can the search part two people who are both in maneuvers, so it spends no patience on them.
+fn is_hopeless(a: Route, b: Route, clearance: Clearance) -> Bool {
+  is_cramped(a, b, clearance) or (a.course is not none and b.course is not none)
+}
+
 fn Traffic.avoidable_pairs(self) -> List<(Int, Int)> {
   claim if have_same_beats(routes_of(@walks)) {
     result.size
@@ -193,7 +200,7 @@ fn Traffic.avoidable_pairs(self) -> List<(Int, Int)> {
 
   pairs = @colliding_pairs()
   avoidable = pairs.filter(
-    pair => not is_cramped(@walks[pair.0].route, @walks[pair.1].route, @limits.clearance)
+    pair => not is_hopeless(@walks[pair.0].route, @walks[pair.1].route, @limits.clearance)
   )
   prove avoidable.size
     == pairs.count(pair => is_avoidable(routes_of(@walks), pair, @limits.clearance))
@@ -251,6 +258,7 @@ fn Traffic.reroute(edit self, marcher: Size) {
     collisions_on(routes_of(@walks), @limits.clearance) <= collisions
   }
 
+  if @walks[marcher].route.course is not none { return }
   obstacles = @obstacles(marcher)
   var bar = @trouble(@walks[marcher], obstacles, Int.max_value()) + 1
   for route in alternatives(@walks[marcher].route, @limits.stride) {
@@ -312,10 +320,13 @@ fn Traffic.trouble(self, walk: Walk, obstacles: [Obstacle], bar: Int) -> Int {
 // The routes that can be marched between the same ends, simplest first. There's no other route for
 // someone who stays on their spot.
 fn alternatives(route: Route, limit: ToFive) -> List<Route> {
+  require route.course is none
+
   claim every each in result {
     each.from == route.from
       and each.to == route.to
       and each.beats == route.beats
+      and each.course is none
       and not each.has_overlong_leg(limit)
   }
 

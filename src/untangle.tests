@@ -1,5 +1,5 @@
 import random
-import ./samples { at }
+import ./samples { at, course_from }
 
 fn straight_routes(ends: [(Point, Point)], beats: Int) -> List<Route> {
   ends.map(((from, to)) => Route { from, to, beats })
@@ -28,6 +28,22 @@ test "someone who stays put is walked around" {
   routes = untangle(straight, Limits {})
   expect count_collisions(routes) == 0
   expect routes[0] == straight[0]
+}
+
+test "someone in a maneuver is dodged, whichever of the two comes first" {
+  fixed = course_from(at(0, 4), [(8, 4, 4), (16, 8, 4)])
+  free = Route { from: at(4, 0), to: at(4, 8), beats: 16 }
+  routes = untangle(each([fixed, free], [free, fixed]), Limits {})
+  expect count_collisions(routes) == 0
+  expect routes.has(fixed)
+}
+
+test "two people in maneuvers are left to collide, and no time is spent on them" {
+  routes = [course_from(at(0, 4), [(65_535, 8, 4)]), course_from(at(4, 0), [(65_535, 4, 8)])]
+  expect count_collisions(routes) == 1
+  expect untangle(routes, Limits {}) == routes
+  expect Traffic { walks: routes.map(route => Walk(route)), limits: Limits {} }.avoidable_pairs()
+    == []
 }
 
 test "a collision is left if dodging it would take an overlong stride" {
