@@ -1,8 +1,9 @@
 // Plans a whole show: where everyone stands in each set, how they get there, and what goes wrong.
 import ./band { Band }
 import ./field { Point }
-import ./formation { Formation, spots_of }
+import ./formation { Pin, spots_of }
 import ./hazards { Collision, LongStride }
+import ./maneuvers
 import ./matching { Departure, Split }
 import ./route { Route, track_of }
 import ./show { Count, Cue, Limits, Settings, Show }
@@ -41,17 +42,27 @@ spec fn places_before(opening: Opening, moves: [Move], move: Int) -> [Point] {
 }
 
 // Every spot has exactly one marcher, everyone has a spot, and pinned marchers have theirs.
-spec fn stands_in(places: [Point], formation: Formation) -> Bool {
-  matching.fills_spots(places, spots_of(formation.groups))
-    and matching.keeps_pins(places, formation.pins)
+spec fn stands_in(places: [Point], spots: [Point], pins: [Pin]) -> Bool {
+  matching.fills_spots(places, spots) and matching.keeps_pins(places, pins)
 }
 
-// A move ends in its formation, and in a hold everyone stays put.
-spec fn obeys(move: Move, cue: Cue) -> Bool {
-  match cue.to {
-    some(formation) => stands_in(move.routes.map(route => route.to), formation)
-    none => every route in move.routes { route.to == route.from }
-  }
+// A move ends in its formation, and in a hold everyone stays put. Those in maneuvers take just the
+// routes that these give them from where they stand, and their ends count as spots.
+spec fn obeys(move: Move, from: [Point], cue: Cue, band: Band) -> Bool {
+  formation = cue.to
+    else return every route in move.routes { route.to == route.from and route.course is none }
+  fixed = maneuvers.routes(formation.squads, from, cue.beats, band) catch _ { return false }
+  spots = spots_of(formation.groups) + fixed.map(each => each.1.to)
+  stands_in(move.routes.map(route => route.to), spots, formation.pins)
+    and takes_routes(move.routes, fixed)
+}
+
+// These people have these routes, and nobody else has checkpoints.
+spec fn takes_routes(routes: [Route], fixed: [(Size, Route)]) -> Bool {
+  every each in fixed { each.0 < routes.size and routes[each.0] == each.1 }
+    and every i in 0..routes.size {
+      routes[i].course is none or any each in fixed { each.0 == i }
+    }
 }
 
 spec fn is_direct_or_marchable(route: Route, limits: Limits) -> Bool {
@@ -65,49 +76,89 @@ spec fn collisions_if_straight(move: Move, limits: Limits) -> Int {
   )
 }
 
+// Some mistakes in a maneuver only come to light once it's known where its people set off from.
 pub fn plan(show: Show) -> Drill {
   proved require show.can_seat_band()
 
-  // Each move starts where the last one ended, and takes the beats that the director gave it.
-  claim result.moves.size == show.cues.size
-    and result.opening.places.size == show.band.marchers.size
-  claim every i in 0..show.cues.size {
-    sets_off(result.moves[i], places_before(result.opening, result.moves, i), show.cues[i].beats)
-  }
-
-  // The opening, and the end of each move, fill their formations and keep their pins.
-  claim stands_in(result.opening.places, show.opening)
-  claim every i in 0..show.cues.size { obeys(result.moves[i], show.cues[i]) }
-
-  // Splits are found from the places where people end up.
-  claim result.opening.splits
-    == matching.find_splits(show.opening, show.band, result.opening.places)
-  claim every i in 0..show.cues.size {
-    if show.cues[i].to is some(formation) {
-      result.moves[i].splits
-        == matching.find_splits(formation, show.band, result.moves[i].routes.map(route => route.to))
+  // Only a maneuver can be refused.
+  claim if fails {
+    any cue in show.cues {
+      cue.to is some(formation) and not formation.squads.is_empty()
     }
   }
 
-  // Only a straight path can have an overlong stride, so none comes from dodging.
-  claim every move in result.moves {
-    every route in move.routes { is_direct_or_marchable(route, show.settings.limits) }
+  // Each move starts where the last one ended, and takes the beats that the director gave it.
+  claim if succeeds {
+    result.moves.size == show.cues.size and result.opening.places.size == show.band.marchers.size
   }
 
-  // Nor are there more collisions than if everyone had marched straight.
-  claim every move in result.moves {
-    move.collisions.size <= collisions_if_straight(move, show.settings.limits)
+  claim if succeeds {
+    every i in 0..show.cues.size {
+      sets_off(result.moves[i], places_before(result.opening, result.moves, i), show.cues[i].beats)
+    }
+  }
+
+  // The opening, and the end of each move, fill their formations and keep their pins.
+  claim if succeeds {
+    stands_in(result.opening.places, spots_of(show.opening.groups), show.opening.pins)
+  }
+
+  claim if succeeds {
+    every i in 0..show.cues.size {
+      obeys(
+        result.moves[i],
+        places_before(result.opening, result.moves, i),
+        show.cues[i],
+        show.band,
+      )
+    }
+  }
+
+  // Splits are found from the places where people end up.
+  claim if succeeds {
+    result.opening.splits == matching.find_splits(show.opening, show.band, result.opening.places)
+  }
+
+  claim if succeeds {
+    every i in 0..show.cues.size {
+      if show.cues[i].to is some(formation) {
+        result.moves[i].splits == matching.find_splits(
+          formation,
+          show.band,
+          result.moves[i].routes.map(route => route.to),
+        )
+      }
+    }
+  }
+
+  // Only a path that's neither bent nor delayed can have an overlong stride, so none comes from
+  // dodging.
+  claim if succeeds {
+    every move in result.moves {
+      every route in move.routes { is_direct_or_marchable(route, show.settings.limits) }
+    }
+  }
+
+  // Nor are there more collisions than if nobody had dodged.
+  claim if succeeds {
+    every move in result.moves {
+      move.collisions.size <= collisions_if_straight(move, show.settings.limits)
+    }
   }
 
   // The cards and the animation are made for the show's own field and band.
-  claim result.settings == show.settings and result.band == show.band
+  claim if succeeds {
+    result.settings == show.settings and result.band == show.band
+  }
 
   // Each move's hazards are found from its final routes, by the show's own limits.
-  claim every move in result.moves {
-    move.collisions == hazards.find_collisions(
-      move.routes.map(route => route.track()),
-      show.settings.limits.clearance,
-    ) and move.long_strides == hazards.find_long_strides(move.routes, show.settings.limits.stride)
+  claim if succeeds {
+    every move in result.moves {
+      move.collisions == hazards.find_collisions(
+        move.routes.map(route => route.track()),
+        show.settings.limits.clearance,
+      ) and move.long_strides == hazards.find_long_strides(move.routes, show.settings.limits.stride)
+    }
   }
 
   var places = matching.place(show.opening, show.band, none)
@@ -135,35 +186,55 @@ fn plan_move(from: [Point], cue: Cue, band: Band, limits: Limits) -> Move {
   require from.size == band.marchers.size
   proved require if cue.to is some(formation) { formation.can_seat(band.marchers.size) }
 
-  claim sets_off(result, from, cue.beats)
+  claim if fails {
+    cue.to is some(formation) and not formation.squads.is_empty()
+  }
+
+  claim if succeeds { sets_off(result, from, cue.beats) }
 
   // The routes lead to the places that were matched, or nowhere in a hold.
-  claim result.places()
-    == if cue.to is some(formation) {
-      matching.place(formation, band, departure(from, cue, limits))
-    } else {
-      from
-    }
+  claim if succeeds {
+    result.places()
+      == if cue.to is some(formation) {
+        matching.place(
+          formation.with_ends(maneuvers.routes(formation.squads, from, cue.beats, band), band),
+          band,
+          departure(from, cue, limits),
+        )
+      } else {
+        from
+      }
+  }
 
-  claim obeys(result, cue)
-  claim result.collisions.size <= collisions_if_straight(result, limits)
-  claim every route in result.routes { is_direct_or_marchable(route, limits) }
-  claim if cue.to is some(formation) {
+  claim if succeeds { obeys(result, from, cue, band) }
+  claim if succeeds {
+    result.collisions.size <= collisions_if_straight(result, limits)
+  }
+
+  claim if succeeds {
+    every route in result.routes { is_direct_or_marchable(route, limits) }
+  }
+
+  claim if succeeds and cue.to is some(formation) {
     result.splits == matching.find_splits(formation, band, result.routes.map(route => route.to))
   }
 
   // The hazards are those of the routes that will be marched.
-  claim result.collisions
-    == hazards.find_collisions(result.routes.map(route => route.track()), limits.clearance)
-  claim result.long_strides == hazards.find_long_strides(result.routes, limits.stride)
-
-  to = if cue.to is some(formation) {
-    matching.place(formation, band, departure(from, cue, limits))
-  } else {
-    copy from
+  claim if succeeds {
+    result.collisions
+        == hazards.find_collisions(result.routes.map(route => route.track()), limits.clearance)
+      and result.long_strides == hazards.find_long_strides(result.routes, limits.stride)
   }
 
-  straight = List.filled_by(from.size, i => Route { from: from[i], to: to[i], beats: cue.beats })
+  var to = copy from, fixed = List<(Size, Route)>()
+  if cue.to is some(formation) {
+    fixed = maneuvers.routes(formation.squads, from, cue.beats, band)
+    to = matching.place(formation.with_ends(fixed, band), band, departure(from, cue, limits))
+  }
+
+  var straight =
+    List.filled_by(from.size, i => Route { from: from[i], to: to[i], beats: cue.beats })
+  for (marcher, route) in fixed { straight[marcher] = route }
   routes = untangle.untangle(straight, limits)
   prove routes.map(route => Route { ..route, delay: 0, bend: none }) == straight
   prove routes.map(route => route.track()) == routes.map(route => track_of(route))

@@ -28,9 +28,10 @@ pub fn snap(place: Vec2<F64>) -> Point? {
   Point { x: try X.of(try snap_length(place.x)), y: try Y.of(try snap_length(place.y)) }
 }
 
-fn snap_length(length: F64) -> Int? {
-  quarters = try (length / F64(quarter_step)).round().to_int()
-  quarters.checked_mul(quarter_step)
+fn snap_length(length: F64) -> Int? { round_to_grid(length).to_int() }
+
+pub fn round_to_grid(length: F64) -> F64 {
+  (length / F64(quarter_step)).round() * F64(quarter_step)
 }
 
 pub fn Point.vector(self) -> Vec2<F64> { Vec2 { x: F64(@x), y: F64(@y) } }

@@ -1,13 +1,16 @@
 // Turns what a director drew for one formation into spots, and says who may stand on which.
 import ./band { Band }
 import ./field { Point }
+import ./maneuvers { Maneuver, Squad, members_of }
+import ./route { Route }
 import ./shapes { Chain, Figure }
 
 // Something wrong with a show, and the line of its file to look at.
 pub data Mistake { line: Int, message: Text }
 
-// With no sections, a shape is for every section that no other shape names.
-pub data Shape { line: Int, figures: List<Figure>, sections: Set<Size> }
+// With no sections, a shape is for every section that no other shape names. A maneuver stands in
+// place of a shape, and has no figures.
+pub data Shape { line: Int, figures: List<Figure>, sections: Set<Size>, maneuver: Maneuver? = none }
 
 // A plain pin names a spot on a shape, and a solo makes a spot of its own.
 pub data Pin { line: Int, marcher: Size, at: Point, is_solo: Bool }
@@ -17,7 +20,14 @@ pub data Sketch { line: Int, name: Text, shapes: List<Shape> = [], pins: List<Pi
 // Some marchers, in the band's order, and just as many spots for them.
 pub data Group { marchers: List<Size>, chain: Chain }
 
-pub data Formation { name: Text, groups: List<Group>, pins: List<Pin> }
+// Those in squads have no spots yet, since where they end depends on where they set off from.
+pub data Formation {
+  line: Int,
+  name: Text,
+  groups: List<Group>,
+  squads: List<Squad>,
+  pins: List<Pin>,
+}
 
 pub spec fn spots_of(groups: [Group]) -> [Point] { groups.flat_map(group => group.chain.spots) }
 
@@ -27,11 +37,15 @@ pub fn Formation.spots(self) -> List<Point> {
   @groups.flat_map(group => group.chain.spots)
 }
 
-// There's a spot for everyone, no two spots are at one place, and all the pins can be kept at once.
+// There's a spot or a maneuver for everyone, no two spots are at one place, and all the pins can be
+// kept at once.
 pub spec fn Formation.can_seat(self, marchers: Int) -> Bool {
-  spots_of(@groups).size == marchers
+  spots_of(@groups).size + members_of(@squads).size == marchers
     and spots_of(@groups).all_distinct(spot => spot)
-    and every pin in @pins { pin.marcher < marchers and spots_of(@groups).has(pin.at) }
+    and every pin in @pins {
+      pin.marcher < marchers
+        and (spots_of(@groups).has(pin.at) or members_of(@squads).has(pin.marcher))
+    }
     and pins_differ(@pins)
 }
 
@@ -46,6 +60,10 @@ pub spec fn pins_differ(pins: [Pin]) -> Bool {
 pub fn lay_out(sketch: Sketch, band: Band) -> Formation {
   claim if succeeds {
     result.can_seat(band.marchers.size) and result.pins == sketch.pins
+  }
+
+  claim if succeeds and every shape in sketch.shapes { shape.maneuver is none } {
+    result.squads.is_empty()
   }
 
   check_pins_differ(sketch.pins, band)
@@ -65,8 +83,9 @@ pub fn lay_out(sketch: Sketch, band: Band) -> Formation {
     }
   }
 
+  var squads = List<Squad>()
   for shape in merge_by_sections(sketch.shapes) {
-    invariant spots_of(groups).size + waiting.size == band.marchers.size
+    invariant spots_of(groups).size + members_of(squads).size + waiting.size == band.marchers.size
     invariant every group in groups {
       every each in group.marchers { each < band.marchers.size }
     }
@@ -75,7 +94,11 @@ pub fn lay_out(sketch: Sketch, band: Band) -> Formation {
     marchers = waiting.filter(marcher => shape.is_for(band.marchers[marcher].section))
     waiting.retain(marcher => not shape.is_for(band.marchers[marcher].section))
     prove marchers.size + waiting.size == waited
-    groups.push(Group { marchers, chain: shape.space(marchers.size) })
+    if shape.maneuver is some(maneuver) {
+      squads.push(Squad(shape.line, maneuver, marchers))
+    } else {
+      groups.push(Group { marchers, chain: shape.space(marchers.size) })
+    }
   }
 
   if waiting.first() is some(marcher) {
@@ -83,21 +106,81 @@ pub fn lay_out(sketch: Sketch, band: Band) -> Formation {
     fail Mistake { line: sketch.line, message: "this formation has no shape for {section.name}" }
   }
 
-  formation = Formation { name: sketch.name, groups, pins: sketch.pins }
+  formation = Formation { line: sketch.line, name: sketch.name, groups, squads, pins: sketch.pins }
   check_spots_differ(formation, sketch.line)
 
   for i, pin in sketch.pins {
     invariant every j in 0..i {
-      sketch.pins[j].marcher < band.marchers.size and spots_of(groups).has(sketch.pins[j].at)
+      sketch.pins[j].marcher < band.marchers.size
+        and (spots_of(groups).has(sketch.pins[j].at)
+          or members_of(squads).has(sketch.pins[j].marcher))
     }
 
-    check_pin_is_on_a_spot(pin, groups, band)
+    if not squads.any(squad => squad.marchers.has(pin.marcher)) {
+      check_pin_is_on_a_spot(pin, groups, band)
+    }
   }
 
   formation
 }
 
+// Gives each member of the squads a spot at the end of their route, and pins them to it.
+pub fn Formation.with_ends(self, routes: [(Size, Route)], band: Band) -> Formation {
+  proved require @can_seat(band.marchers.size)
+  proved require routes.map(each => each.0) == members_of(@squads)
+
+  claim if succeeds {
+    result.can_seat(band.marchers.size)
+      and result.squads.is_empty()
+      and spots_of(result.groups) == spots_of(@groups) + routes.map(each => each.1.to)
+  }
+
+  // No pin is lost.
+  claim if succeeds {
+    every pin in @pins { result.pins_to(pin.marcher, pin.at) }
+      and every each in routes { result.pins_to(each.0, each.1.to) }
+  }
+
+  claim if @squads.is_empty() { succeeds }
+
+  if @squads.is_empty() { return self }
+  var taken = Set.of(@spots()), pins = List<Pin>()
+  for (marcher, route) in routes {
+    label = band.marchers[marcher].label
+    if not taken.add(route.to) {
+      message = "{label} and someone else would both end at {route.to.coordinates()}"
+      fail Mistake { line: @line, message }
+    }
+
+    pins.push(Pin { line: @line, marcher, at: route.to, is_solo: false })
+  }
+
+  for pin in @pins {
+    end = routes.first_where(each => each.0 == pin.marcher).map(each => each.1.to)
+    if end is none { pins.push(pin) }
+    if end is some(place) and place != pin.at {
+      message = "{band.marchers[pin.marcher].label} ends this move at {place.coordinates()}"
+      fail Mistake { line: pin.line, message }
+    }
+  }
+
+  check_pins_differ(pins, band)
+  chain = Chain { spots: routes.map(each => each.1.to), is_ring: false, interval: 0.0 }
+  ends = Group { marchers: routes.map(each => each.0).sorted(), chain }
+  Formation { ..self, groups: @groups + [ends], squads: [], pins }
+}
+
+pub spec fn Formation.pins_to(self, marcher: Size, place: Point) -> Bool {
+  any pin in @pins { pin.marcher == marcher and pin.at == place }
+}
+
 fn Shape.is_for(self, section: Size) -> Bool { @sections.is_empty() or @sections.has(section) }
+
+// A maneuver has its sections to itself.
+fn Shape.excludes(self, other: Shape) -> Bool {
+  (@maneuver is not none or other.maneuver is not none)
+    and (@sections == other.sections or @sections.has_any(other.sections))
+}
 
 fn Shape.space(self, count: Int) -> Chain {
   claim if succeeds { result.spots.size == count }
@@ -116,6 +199,13 @@ fn Shape.space(self, count: Int) -> Chain {
 fn merge_by_sections(drawn: [Shape]) -> List<Shape> {
   var merged = List<Shape>()
   for shape in drawn {
+    if merged.first_where(other => other.excludes(shape)) is some(other) {
+      fail Mistake {
+        line: shape.line,
+        message: "this is for the same people as line {other.line}, but a section in a maneuver can't have another, or shapes",
+      }
+    }
+
     if merged.find_where(other => other.sections == shape.sections) is some(same) {
       merged[same].figures.extend(shape.figures)
     } else if merged.first_where(other => other.sections.has_any(shape.sections)) is some(other) {

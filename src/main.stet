@@ -48,11 +48,10 @@ fn save(planned: Drill, folder: Path, show: Path) {
 // Returns whether the drill is free of collisions and overlong strides.
 fn run(options: Options) -> Bool {
   text = io.read_text(options.show.path()) catch e { fail Failure.bad_input("{e.unquoted()}") }
-  show = script.read(text) catch mistake {
+  planned = drill.plan(script.read(text)) catch mistake {
     fail Failure.bad_input("{options.show.text()}:{mistake.line}: {mistake.message}")
   }
 
-  planned = drill.plan(show)
   if options.out is some(folder) {
     save(planned, folder.path(), options.show.path()) catch io.Error(e) {
       fail Failure.write_failed("{e.unquoted()}")

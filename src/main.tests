@@ -244,3 +244,45 @@ test "the show is never overwritten" with scenarios {
 test "a folder that can't be made exits with 3" with scenarios {
   with_tool(() => { expect run_command("clean -o wrong").exit_code == 3 })
 }
+
+// Expects a mistake, which saves nothing.
+fn expect_refusal(show: Str, message: Str) {
+  with_tool(() => {
+    write_file("show", show)
+    expect run_command("show -o plans")
+      == CommandResult { exit_code: 2, stderr: "drill: {message}\n" }
+    for output in Output.all { expect read_file("plans/{output.file}") is none }
+  })
+}
+
+test "a slide goes straight through people who mark time" with scenarios {
+  show = """
+    section T 2 Trumpets
+    section D 2 Drums
+    start A
+      line 0,20 to 4,20 for T
+      line 0,24.5 to 8,24.5 for D
+    move 8 to Through
+      slide 0,8 for T
+      slide 0,0
+    """
+  stdout = """
+    Drill: 4 marchers, 2 sets, 8 beats
+
+    Set 1, A
+    Set 2, Through: 8 beats
+      Collision: T1 and D1 on beats 4-6
+
+    1 collision and 0 overlong strides remain.
+
+    """
+  with_tool(() => {
+    write_file("show", show)
+    expect run_command("show") == CommandResult { exit_code: 1, stdout }
+  })
+}
+
+test "a pin that a slide doesn't keep exits with 2, and saves nothing" with scenarios {
+  show = "section T 2 Tubas\nstart A\nline 0,10 to 4,10\nmove 8 to B\nslide 0,8\npin T1 at 4,18\n"
+  expect_refusal(show, "show:6: T1 ends this move at 0,18")
+}

@@ -43,7 +43,7 @@ pub spec fn keeps_pins(places: [Point], pins: [Pin]) -> Bool {
 // Everyone begins on some spot and then only trades with others, so no choice that the search
 // makes can leave a spot empty or shared.
 pub fn place(formation: Formation, band: Band, departure: Departure?) -> List<Point> {
-  proved require formation.can_seat(band.marchers.size)
+  proved require formation.can_seat(band.marchers.size) and formation.squads.is_empty()
 
   claim result.size == band.marchers.size
   claim fills_spots(result, spots_of(formation.groups))

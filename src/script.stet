@@ -4,6 +4,7 @@ import vectors { Vec2 }
 import ./band { Band, Section }
 import ./field { Point, step }
 import ./formation { Formation, Mistake, Pin, Shape, Sketch }
+import ./maneuvers { Maneuver }
 import ./shapes { Stroke }
 import ./show { Clearance, Count, Cue, Settings, Show, ToFive }
 
@@ -21,6 +22,7 @@ table Command | usage: Str                               | is_setup: Bool | is_s
   line        | "line -20,8 to 0,24 to 20,8 for T M"     | false          | false
   arc         | "arc -20,8 through 0,24 to 20,8 for T M" | false          | false
   circle      | "circle 0,28 radius 12 for T M"          | false          | false
+  slide       | "slide 8,-4 for T M"                     | false          | false
   pin         | "pin T1 at -20,8"                        | false          | false
   solo        | "solo T1 at 0,4"                         | false          | false
 }
@@ -69,6 +71,13 @@ fn Reader.finish(self, last_line: Int) -> Show {
     fail Mistake { line: last_line, message: "a show needs a start, and then a move or a hold" }
   }
 
+  if first.shapes.first_where(shape => shape.maneuver is not none) is some(early) {
+    fail Mistake {
+      line: early.line,
+      message: "a maneuver can't be in the start; begin a 'move' first",
+    }
+  }
+
   opening = formation.lay_out(first, @band)
   var cues = List<Cue>()
   for (beats, sketch) in @cues {
@@ -113,7 +122,7 @@ fn Reader.read_line(edit self, line: Int, words: [Text]) {
     ["move", beats, "to", _, ..] =>
       @cues.push((read_count(beats), Sketch { line, name: words[3..].join(" ") }))
     ["hold", beats] => @cues.push((read_count(beats), none))
-    ["line" | "arc" | "circle", ..] => {
+    ["line" | "arc" | "circle" | "slide", ..] => {
       shape = @read_shape(line, command, words[1..])
       @sketch().shapes.push(shape)
     }
@@ -179,6 +188,10 @@ fn Reader.read_shape(self, line: Int, command: Command, words: [Text]) -> Shape 
       else fail Slip { message: "there's no section {words[i]}" })
   }
 
+  if command is :slide {
+    return Shape { line, figures: [], sections, maneuver: read_maneuver(command, words[..end]) }
+  }
+
   strokes: List<Stroke> = match (command, words[..end]) {
     (:circle, [center, "radius", radius]) => [read_circle(center, radius)]
     (:line | :arc, [_, _, ..]) => read_path(command, words[..end])
@@ -186,6 +199,13 @@ fn Reader.read_shape(self, line: Int, command: Command, words: [Text]) -> Shape 
   }
 
   Shape { line, figures: [strokes], sections }
+}
+
+fn read_maneuver(command: Command, words: [Text]) -> Maneuver {
+  match (command, words) {
+    (:slide, [offset]) => :slide(read_offset(offset))
+    else => fail command.misused()
+  }
 }
 
 // A line or an arc may go on, with any number of `to P` and `through P to P`.
@@ -223,6 +243,12 @@ fn read_point(word: Str) -> Point {
   (x, some(y)) = word.cut(',') else fail Slip { message: "'{word}' isn't a point such as -12.5,20" }
   field.snap(Vec2 { x: read_length(x), y: read_length(y) })
     else fail Slip { message: "{word} is off the field, which runs from -96,0 to 96,84" }
+}
+
+fn read_offset(word: Str) -> Vec2<F64> {
+  (x, some(y)) = word.cut(',')
+    else fail Slip { message: "'{word}' isn't a pair of distances such as 8,-4" }
+  Vec2 { x: read_length(x), y: read_length(y) }.map(length => field.round_to_grid(length))
 }
 
 fn read_length(word: Str) -> F64 {

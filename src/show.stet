@@ -28,7 +28,7 @@ pub data Settings {
 pub data Show { settings: Settings, band: Band, opening: Formation, cues: List<Cue> }
 
 pub spec fn Show.can_seat_band(self) -> Bool {
-  @opening.can_seat(@band.marchers.size) and every cue in @cues {
+  @opening.can_seat(@band.marchers.size) and @opening.squads.is_empty() and every cue in @cues {
     if cue.to is some(formation) { formation.can_seat(@band.marchers.size) }
   }
 }

@@ -1,0 +1,107 @@
+import ./drill { Drill }
+import ./samples { at }
+import ./script
+
+// T1 to T3 stand at 0,20, 4,20 and 8,20, and D1 and D2 at 0,40 and 4,40. The move is on line 6.
+const opening = """
+  section T 3 Trumpets
+  section D 2 Drums
+  start A
+  line 0,20 to 8,20 for T
+  line 0,40 to 4,40 for D
+
+  """
+
+fn planned(move: Str, beats: Int = 8) -> Drill {
+  drill.plan(script.read("{opening}move {beats} to B\n{move}"))
+}
+
+fn ends(show: Drill) -> Text {
+  show.moves[show.moves.size - 1].places().map(place => place.coordinates()).join(" ")
+}
+
+fn mistake(move: Str, beats: Int = 8) -> Text {
+  _ = planned(move, beats) catch e { return "{e.line}: {e.message}" }
+  "accepted"
+}
+
+test "a slide moves everyone alike, and the next move starts from there" {
+  expect ends(planned("slide 8,-4")) == "8,16 12,16 16,16 8,36 12,36"
+  expect ends(planned("slide 0,0")) == "0,20 4,20 8,20 0,40 4,40"
+  expect ends(planned("slide 8,-4\nhold 2\nmove 4 to C\nslide -1,0"))
+    == "7,16 11,16 15,16 7,36 11,36"
+}
+
+test "a slide's distances are rounded first, so that the picture keeps its shape" {
+  expect ends(planned("slide -4.125,0.1")) == "-4.25,20 -0.25,20 3.75,20 -4.25,40 -0.25,40"
+}
+
+test "a maneuver gets its sections or everyone else, but no soloist" {
+  expect ends(planned("slide 0,1\nslide 0,2 for D")) == "0,21 4,21 8,21 0,42 4,42"
+  expect ends(planned("slide 0,1\nline 0,44 to 6,44 for D")) == "0,21 4,21 8,21 0,44 6,44"
+  expect ends(planned("line 0,24 to 6,24\nslide 0,2 for D")) == "0,24 3,24 6,24 0,42 4,42"
+  expect ends(planned("slide 0,1 for D T\nsolo T2 at 4,14")) == "0,21 4,14 8,21 0,41 4,41"
+}
+
+test "nobody in a slide is swapped to avoid an overlong stride" {
+  // Swapping would leave two of the three where they are.
+  show = planned("slide 4,0 for T\nslide 0,0", beats: 2)
+  expect ends(show) == "4,20 8,20 12,20 0,40 4,40"
+  expect show.moves[0].long_strides.map(long => long.marcher) == [0, 1, 2]
+}
+
+test "a soloist dodges a maneuver" {
+  move = planned("slide 0,4\nsolo T1 at 12,24", beats: 16).moves[0]
+  expect move.collisions == []
+  expect move.routes[0].delay > 0 or move.routes[0].bend is not none
+}
+
+test "a slide that's malformed or out of place is refused" {
+  expect mistake(each("slide", "slide 1,1 2,2", "slide 1,1 for", "slide 1,1 every 2"))
+    == "7: write this as in: slide 8,-4 for T M"
+  expect mistake("slide 8") == "7: '8' isn't a pair of distances such as 8,-4"
+  expect mistake("slide 8,x") == "7: 'x' isn't a number of steps"
+  expect mistake("slide 1,1 for X") == "7: there's no section X"
+  expect mistake("slide 1,1\nhold 4\nslide 1,1").starts_with("9: a hold can't be drawn on")
+  expect script.read("{opening}slide 1,1 for T\nhold 4") fails Mistake {
+    line: 6,
+    message: "a maneuver can't be in the start; begin a 'move' first",
+  }
+}
+
+test "a maneuver that gets nobody is refused" {
+  expect mistake("slide 1,1 for T D\nslide 2,2") == "8: this maneuver gets nobody"
+  expect mistake("slide 1,1\nslide 2,2 for D\nsolo D1 at 0,0\nsolo D2 at 4,0")
+    == "8: this maneuver gets nobody"
+  expect mistake("slide 1,1 for T") == "6: this formation has no shape for Drums"
+}
+
+test "a section with a maneuver can't have another, or shapes" {
+  (first, second) = each(
+    ("slide 1,1", "slide 1,1"),
+    ("slide 1,1", "line 0,0 to 8,0"),
+    ("line 0,0 to 8,0", "slide 1,1"),
+  )
+  (firsts, seconds) = each(("", ""), ("for T", "for T"), ("for T D", "for D"))
+  expect mistake("{first} {firsts}\n{second} {seconds}")
+    == "8: this is for the same people as line 7, but a section in a maneuver can't have another, or shapes"
+}
+
+test "the first marcher in the band who would leave the field is named" {
+  expect mistake("slide 88,-20") == "accepted"
+  expect mistake("slide 92,0") == "7: T3 would leave the field"
+  expect mistake("slide 0,50 for D\nslide 92.25,0 for T") == "8: T2 would leave the field"
+  expect mistake("slide {each("1e300", "-1e18", "193")},0") == "7: T1 would leave the field"
+}
+
+test "two people can't end at one place" {
+  others = each("line 4,40 to 4,44", "solo D1 at 0,0\nsolo D2 at 4,40")
+  expect mistake("slide 4,20 for T\n{others}") == "6: T1 and someone else would both end at 4,40"
+  expect mistake("slide 4,20 for T\nslide 0,0") == "6: D2 and someone else would both end at 4,40"
+}
+
+test "a pin has to name the place where the maneuver ends" {
+  expect planned("slide 0,8\npin T2 at 4,28").moves[0].places()[1] == at(4, 28)
+  expect mistake("slide 0,8\npin T2 at {each("0,28", "4,20", "50,50")}")
+    == "8: T2 ends this move at 4,28"
+}
