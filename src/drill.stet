@@ -116,17 +116,14 @@ pub fn plan(show: Show) -> Drill {
 
   // Splits are found from the places where people end up.
   claim if succeeds {
-    result.opening.splits == matching.find_splits(show.opening, show.band, result.opening.places)
+    result.opening.splits == matching.find_splits(show.opening, result.opening.places)
   }
 
   claim if succeeds {
     every i in 0..show.cues.size {
       if show.cues[i].to is some(formation) {
-        result.moves[i].splits == matching.find_splits(
-          formation,
-          show.band,
-          result.moves[i].routes.map(route => route.to),
-        )
+        result.moves[i].splits
+          == matching.find_splits(formation, result.moves[i].routes.map(route => route.to))
       }
     }
   }
@@ -162,7 +159,7 @@ pub fn plan(show: Show) -> Drill {
   }
 
   var places = matching.place(show.opening, show.band, none)
-  splits = matching.find_splits(show.opening, show.band, places)
+  splits = matching.find_splits(show.opening, places)
   opening = Opening { name: show.opening.name, places, splits }
 
   var moves = List<Move>()
@@ -216,7 +213,7 @@ fn plan_move(from: [Point], cue: Cue, band: Band, limits: Limits) -> Move {
   }
 
   claim if succeeds and cue.to is some(formation) {
-    result.splits == matching.find_splits(formation, band, result.routes.map(route => route.to))
+    result.splits == matching.find_splits(formation, result.routes.map(route => route.to))
   }
 
   // The hazards are those of the routes that will be marched.
@@ -244,7 +241,7 @@ fn plan_move(from: [Point], cue: Cue, band: Band, limits: Limits) -> Move {
     routes,
     collisions: hazards.find_collisions(routes.map(route => route.track()), limits.clearance),
     long_strides: hazards.find_long_strides(routes, limits.stride),
-    splits: if cue.to is some(formation) { matching.find_splits(formation, band, to) } else { [] },
+    splits: if cue.to is some(formation) { matching.find_splits(formation, to) } else { [] },
   }
 }
 

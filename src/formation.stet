@@ -20,12 +20,17 @@ pub data Sketch { line: Int, name: Text, shapes: List<Shape> = [], pins: List<Pi
 // Some marchers, in the band's order, and just as many spots for them.
 pub data Group { marchers: List<Size>, chain: Chain }
 
+// The members of a section who should stand together, which leaves out its soloists. `interval` is
+// that of the shapes that the section stands on, or in a maneuver, those that it last stood on.
+pub data Cohort { section: Size, marchers: List<Size>, interval: F64 }
+
 // Those in squads have no spots yet, since where they end depends on where they set off from.
 pub data Formation {
   line: Int,
   name: Text,
   groups: List<Group>,
   squads: List<Squad>,
+  cohorts: List<Cohort>,
   pins: List<Pin>,
 }
 
@@ -57,7 +62,8 @@ pub spec fn pins_differ(pins: [Pin]) -> Bool {
   }
 }
 
-pub fn lay_out(sketch: Sketch, band: Band) -> Formation {
+// `intervals` holds that of the shapes that each section last stood on, and is brought up to date.
+pub fn lay_out(sketch: Sketch, band: Band, edit intervals: [F64]) -> Formation {
   claim if succeeds {
     result.can_seat(band.marchers.size) and result.pins == sketch.pins
   }
@@ -83,7 +89,7 @@ pub fn lay_out(sketch: Sketch, band: Band) -> Formation {
     }
   }
 
-  var squads = List<Squad>()
+  var squads = List<Squad>(), cohorts = List<Cohort>()
   for shape in merge_by_sections(sketch.shapes) {
     invariant spots_of(groups).size + members_of(squads).size + waiting.size == band.marchers.size
     invariant every group in groups {
@@ -94,10 +100,17 @@ pub fn lay_out(sketch: Sketch, band: Band) -> Formation {
     marchers = waiting.filter(marcher => shape.is_for(band.marchers[marcher].section))
     waiting.retain(marcher => not shape.is_for(band.marchers[marcher].section))
     prove marchers.size + waiting.size == waited
+    sections = marchers.group_by(marcher => band.marchers[marcher].section)
     if shape.maneuver is some(maneuver) {
       squads.push(Squad(shape.line, maneuver, marchers))
     } else {
-      groups.push(Group { marchers, chain: shape.space(marchers.size) })
+      chain = shape.space(marchers.size)
+      for section, _ in sections { intervals[section] = chain.interval }
+      groups.push(Group { marchers, chain })
+    }
+
+    for section, members in sections {
+      cohorts.push(Cohort { section, marchers: members, interval: intervals[section] })
     }
   }
 
@@ -106,7 +119,15 @@ pub fn lay_out(sketch: Sketch, band: Band) -> Formation {
     fail Mistake { line: sketch.line, message: "this formation has no shape for {section.name}" }
   }
 
-  formation = Formation { line: sketch.line, name: sketch.name, groups, squads, pins: sketch.pins }
+  formation = Formation {
+    line: sketch.line,
+    name: sketch.name,
+    groups,
+    squads,
+    cohorts,
+    pins: sketch.pins,
+  }
+
   check_spots_differ(formation, sketch.line)
 
   for i, pin in sketch.pins {

@@ -20,9 +20,9 @@ fn pin(marcher: Size, place: Point, is_solo: Bool = false) -> Pin {
 }
 
 fn outcome(drawn: List<Shape>, pins: List<Pin> = []) -> Text {
-  formation = lay_out(Sketch { line: 1, name: "Rows", shapes: drawn, pins }, quintet()) catch e {
-    return "{e.line}: {e.message}"
-  }
+  var intervals = [0.0, 0.0]
+  sketch = Sketch { line: 1, name: "Rows", shapes: drawn, pins }
+  formation = lay_out(sketch, quintet(), edit intervals) catch e { return "{e.line}: {e.message}" }
 
   formation.groups
     .map(

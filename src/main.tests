@@ -94,7 +94,7 @@ test "a split section is listed, but isn't a failure" with scenarios {
   })
 }
 
-// Expects the whole report of a show with one move. `sets` is what it says of the two sets.
+// Expects the whole report of a show with no collisions. `sets` is what it says of the sets.
 fn expect_report(show: Str, totals: Str, sets: Str, overlong: Int = 0) {
   strides = overlong.with_noun("overlong stride", "overlong strides")
   with_tool(() => {
@@ -285,4 +285,28 @@ test "a slide goes straight through people who mark time" with scenarios {
 test "a pin that a slide doesn't keep exits with 2, and saves nothing" with scenarios {
   show = "section T 2 Tubas\nstart A\nline 0,10 to 4,10\nmove 8 to B\nslide 0,8\npin T1 at 4,18\n"
   expect_refusal(show, "show:6: T1 ends this move at 0,18")
+}
+
+test "a soloist who joins a slide from afar splits their section" with scenarios {
+  show = """
+    section T 3 Trumpets
+    section D 3 Drums
+    start Wide
+      line -12,20 to 12,20 for T
+      line 0,40 to 4,40 for D
+    move 16 to Solo
+      slide 0,-8
+      solo D3 at 20,40
+    move 8 to On
+      slide 4,0
+    hold 4
+    """
+  sets = """
+    Set 1, Wide
+    Set 2, Solo: 16 beats
+    Set 3, On: 8 beats
+      Split section: Drums, in 2 groups
+    Set 4, Hold: 4 beats
+    """
+  expect_report(show, "6 marchers, 4 sets, 28 beats", sets)
 }

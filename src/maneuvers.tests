@@ -105,3 +105,42 @@ test "a pin has to name the place where the maneuver ends" {
   expect mistake("slide 0,8\npin T2 at {each("0,28", "4,20", "50,50")}")
     == "8: T2 ends this move at 4,28"
 }
+
+// The sections that are split after the last move, each with its number of groups.
+fn splits(moves: Str) -> List<(Text, Int)> {
+  show = planned(moves)
+  show.moves[show.moves.size - 1].splits.map(
+    split => (show.band.sections[split.section].letters, split.clusters)
+  )
+}
+
+test "a section in a maneuver keeps the hop of the shapes that it last stood on" {
+  wide = "line -20,20 to 20,20 for T\nslide 0,0\nhold 2\nmove 8 to C\nslide 0,2"
+  expect splits("{wide}\nmove 8 to D\nslide 0,2") == []
+
+  // The trumpets may be 20.5 steps apart, but the drums in the same maneuver may not.
+  expect splits("{wide}\nsolo T3 at 20.5,22\nsolo D2 at 12,42\nmove 8 to D\nslide 0,0")
+    == [("D", 2)]
+  expect splits("{wide}\nsolo T3 at 20.75,22\nmove 8 to D\nslide 0,0") == [("T", 2)]
+
+  // Soloists stand on no shapes, so they leave the hop as it was. Narrower shapes replace it.
+  apart = "move 8 to D\nslide 0,0 for D\nsolo T1 at 0,0\nsolo T2 at 20,0\nsolo T3 at 40,0"
+  narrow = "move 8 to N\nline 0,20 to 8,20 for T\nslide 0,0"
+  expect splits("{wide}\n{apart}\nmove 8 to E\nslide 0,0") == []
+  expect splits("{wide}\n{narrow}\n{apart}\nmove 8 to E\nslide 0,0") == [("T", 3)]
+}
+
+test "a section that has never stood on shapes has a hop of five yards" {
+  (x, count) = each(("8", 0), ("8.25", 1))
+  text = "section T 2 Tubas\nstart A\nsolo T1 at 0,0\nsolo T2 at {x},0\nmove 4 to B\nslide 0,4"
+  expect drill.plan(script.read(text)).moves[0].splits.size == count
+}
+
+test "splits are listed in the order written, and a soloist doesn't count" {
+  stray = "slide 0,0\nsolo D2 at 30,40"
+  expect splits(stray) == []
+  expect splits("{stray}\nsolo T1 at 0,0\nmove 8 to C\nslide 0,0 for D\nslide 0,0 for T")
+    == [("D", 2), ("T", 2)]
+  expect splits("{stray}\nsolo T1 at 0,0\nmove 8 to C\nslide 0,0\nslide 0,0 for D")
+    == [("D", 2), ("T", 2)]
+}

@@ -85,20 +85,20 @@ fn trade(edit places: [Point], marcher: Size, spot: Point) {
 }
 
 // Lists the sections that don't stand together. A soloist doesn't count.
-pub fn find_splits(formation: Formation, band: Band, places: [Point]) -> List<Split> {
+pub fn find_splits(formation: Formation, places: [Point]) -> List<Split> {
   var splits = List<Split>()
-  for group in formation.groups {
-    for section, members in group.marchers.group_by(marcher => band.marchers[marcher].section) {
-      clusters = count_clusters(members.map(marcher => places[marcher]), reach(group))
-      if clusters > 1 { splits.push(Split { section, clusters }) }
-    }
+  for cohort in formation.cohorts {
+    clusters = count_clusters(cohort.marchers.map(marcher => places[marcher]), hop(cohort.interval))
+    if clusters > 1 { splits.push(Split { section: cohort.section, clusters }) }
   }
 
   splits
 }
 
 // People this close stand together. The half step allows for spots being rounded to the grid.
-fn reach(group: Group) -> F64 { max(F64(five_yards), group.chain.interval + F64(step / 2)) }
+fn hop(interval: F64) -> F64 { max(F64(five_yards), interval + F64(step / 2)) }
+
+fn reach(group: Group) -> F64 { hop(group.chain.interval) }
 
 fn count_clusters(points: [Point], within: F64) -> Int {
   var unvisited = copy points, clusters = 0

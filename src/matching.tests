@@ -111,22 +111,21 @@ test "a pin at the end of a row, on someone who's already there, moves nobody" {
 test "sections are reordered so that none is split between two shapes" {
   drill = octet(front, "line 0,20 to 2,20\nline 30,20 to 40,20")
   expect roll(drill.last(), drill.band, drill.places()) == "S1 S2 T1 T2 T3 D1 D2 D3"
-  expect find_splits(drill.last(), drill.band, drill.places()) == []
+  expect find_splits(drill.last(), drill.places()) == []
 }
 
 test "a split that can't be helped is found, and a solo isn't one" {
   pinned = octet(front, "line 0,20 to 28,20\npin S1 at 0,20\npin S2 at 28,20")
-  expect find_splits(pinned.last(), pinned.band, pinned.places())
-    == [Split { section: 2, clusters: 2 }]
+  expect find_splits(pinned.last(), pinned.places()) == [Split { section: 2, clusters: 2 }]
   solo = octet(front, "{front}\nsolo T2 at 60,60")
   expect solo.places()[1] == at(60, 60)
-  expect find_splits(solo.last(), solo.band, solo.places()) == []
+  expect find_splits(solo.last(), solo.places()) == []
 }
 
 // The clusters of four tubas, who stand in two pairs.
 fn tuba_clusters(first: Str, second: Str) -> Int {
   drill = script.read("section T 4 Tubas\nstart A\nline {first}\nline {second}\nhold 1")
-  splits = find_splits(drill.opening, drill.band, place(drill.opening, drill.band, none))
+  splits = find_splits(drill.opening, place(drill.opening, drill.band, none))
   splits.first()?.clusters else 1
 }
 
@@ -184,8 +183,7 @@ test "however people are shuffled, the splits are those that a slow count finds"
     if clusters > 1 { expected.push(Split { section, clusters }) }
   }
 
-  expect find_splits(drill.opening, drill.band, places).sorted_by(split => split.section)
-    == expected
+  expect find_splits(drill.opening, places).sorted_by(split => split.section) == expected
 }
 
 test "on one unbroken shape with no pins, no section is split" (
@@ -196,7 +194,7 @@ test "on one unbroken shape with no pins, no section is split" (
   drill = script.read(design.text())
   formation = Formation { ..drill.opening, pins: drill.opening.pins.filter(pin => pin.is_solo) }
   places = place(formation, drill.band, unhurried(origins[..drill.band.marchers.size]))
-  expect find_splits(formation, drill.band, places) == []
+  expect find_splits(formation, places) == []
 }
 
 fn fills(places: [Point], spots: [Point], pins: [Pin]) -> Bool {
@@ -333,7 +331,7 @@ test "a formation that's only moved or resized leaves everyone their spot in it"
   places = people.map(
     marcher => spots[(turn + (lineup.find(marcher) else panic("not lined up"))) % spots.size]
   )
-  if not find_splits(formation, drill.band, places).is_empty() { return }
+  if not find_splits(formation, places).is_empty() { return }
 
   origins = places.map(spot => Point {
     x: spot.x * repeat.fifths / 5 + repeat.across * step,

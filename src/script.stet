@@ -78,10 +78,16 @@ fn Reader.finish(self, last_line: Int) -> Show {
     }
   }
 
-  opening = formation.lay_out(first, @band)
+  var intervals = List.filled(@band.sections.size, 0.0)
+  opening = formation.lay_out(first, @band, edit intervals)
   var cues = List<Cue>()
   for (beats, sketch) in @cues {
-    to: Formation? = if sketch is some(drawn) { formation.lay_out(drawn, @band) } else { none }
+    to: Formation? = if sketch is some(drawn) {
+      formation.lay_out(drawn, @band, edit intervals)
+    } else {
+      none
+    }
+
     cues.push(Cue { beats, to })
   }
 
