@@ -310,3 +310,49 @@ test "a soloist who joins a slide from afar splits their section" with scenarios
     """
   expect_report(show, "6 marchers, 4 sets, 28 beats", sets)
 }
+
+test "a company front turns a quarter round in order, and then slides" with scenarios {
+  show = """
+    section F 10 Flutes
+    section C 10 Clarinets
+    section T 12 Trumpets
+    section B 8 Trombones
+    start Front
+      line -39,42 to 39,42
+    move 64 to Gate
+      rotate 90 about 0,42
+      pin F1 at 0,3
+      pin C10 at 0,41
+      pin B8 at 0,81
+    move 8 to Over
+      slide -8,0
+      pin F1 at -8,3
+    """
+  sets = "Set 1, Front\nSet 2, Gate: 64 beats\nSet 3, Over: 8 beats"
+  expect_report(show, "40 marchers, 3 sets, 72 beats", sets)
+}
+
+test "the outside of a gate has one overlong stride, over both its legs" with scenarios {
+  show = """
+    section T 4 Trumpets
+    start A
+      line 0,20 to 12,20
+    move 8 to Gate
+      rotate 90 about 0,20
+    move 48 to Round
+      rotate -360 about 0,20
+      pin T4 at 0,32
+    """
+  sets = """
+    Set 1, A
+    Set 2, Gate: 8 beats
+      Overlong stride: T4 on beats 1-8, at 3.4 to 5
+    Set 3, Round: 48 beats
+    """
+  expect_report(show, "4 marchers, 3 sets, 56 beats", sets, overlong: 1)
+}
+
+test "a rotation that leaves the field exits with 2, and saves nothing" with scenarios {
+  show = "section T 3 Trumpets\nstart A\nline -8,6 to 8,6\nmove 32 to Wheel\nrotate 180 about 0,6\n"
+  expect_refusal(show, "show:5: T1 would leave the field")
+}

@@ -4,11 +4,18 @@ import vectors { Vec2 }
 import ./band { Band }
 import ./field { Point }
 import ./formation { Mistake }
-import ./route { Checkpoint, Course, Route }
+import ./route { Checkpoint, Course, Role, Route }
 import ./show { Count }
 
-// Distances are in hundredths of a step.
-pub type Maneuver = slide(offset: Vec2<F64>)
+// The most that a rotation may turn between checkpoint beats.
+const max_swing = 45
+
+pub type Degrees = Int where -360 <= it <= 360 and it != 0
+
+// Distances are in hundredths of a step, and `spacing` is the number of beats between checkpoints.
+pub type Maneuver =
+  | slide(offset: Vec2<F64>)
+  | rotate(degrees: Degrees, center: Point, spacing: Count)
 
 // A maneuver, the line that it's on, and the people who make it, in the band's order.
 pub data Squad { line: Int, maneuver: Maneuver, marchers: List<Size> }
@@ -54,9 +61,39 @@ pub fn routes(squads: [Squad], places: [Point], beats: Count, band: Band) -> Lis
 fn Squad.courses(self, places: [Point], beats: Count) -> List<Course?> {
   origins = @marchers.map(marcher => places[marcher])
   match @maneuver {
-    :slide(offset) => origins.map(origin => {
-      end = try field.snap(origin.vector() + offset)
-      Course { role: :slide, checkpoints: [Checkpoint { at: end, beat: beats }] }
-    })
+    :slide(offset) =>
+      origins.map(origin => sample(:slide, beats, beats, done => origin.vector() + offset * done))
+    :rotate(degrees, center, spacing) => {
+      if degrees.abs() * min(spacing, beats) > max_swing * beats {
+        fail Mistake {
+          line: @line,
+          message: "this turns more than {max_swing} degrees between checkpoints; give it more beats, or a smaller 'every'",
+        }
+      }
+
+      origins.map(origin => sample(:rotate, beats, spacing, done => {
+        angle = (F64(degrees) * done).to_radians()
+        arm = origin.vector() - center.vector()
+        center.vector() + arm.rotate(Vec2 { x: angle.cos(), y: angle.sin() })
+      }))
+    }
   }
 }
+
+// Takes checkpoints from `position`, which gives the marcher's exact place once a fraction of the
+// move is done. Returns none if one is off the field.
+fn sample(role: Role, beats: Count, spacing: Count, position: fn(F64) -> Vec2<F64>) -> Course? {
+  var checkpoints = List<Checkpoint>()
+  for i in 1..=beats.ceil_div(spacing) {
+    beat = min(i * spacing, beats)
+    at = try field.snap(position(F64(beat) / F64(beats)).map(length => without_noise(length)))
+    if checkpoints.last()?.at == at { _ = checkpoints.pop() }
+    checkpoints.push(Checkpoint { at, beat })
+  }
+
+  Course { role, checkpoints }
+}
+
+// A place is often exactly halfway between two quarter steps, and floating-point error mustn't
+// decide which way it's rounded.
+fn without_noise(length: F64) -> F64 { (length * 1e6).round() / 1e6 }

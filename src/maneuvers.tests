@@ -144,3 +144,61 @@ test "splits are listed in the order written, and a soloist doesn't count" {
   expect splits("{stray}\nsolo T1 at 0,0\nmove 8 to C\nslide 0,0\nslide 0,0 for D")
     == [("D", 2), ("T", 2)]
 }
+
+// One marcher's checkpoints in the first move, such as "4:2,20 8:4,20".
+fn checkpoints(show: Drill, marcher: Size) -> Text {
+  course = show.moves[0].routes[marcher].course else panic("the marcher has no course")
+  course.checkpoints.map(each => "{each.beat}:{each.at.coordinates()}").join(" ")
+}
+
+fn rotated(rotation: Str, beats: Int, marcher: Size = 2) -> Text {
+  checkpoints(planned("rotate {rotation} for T\nslide 0,0", beats), marcher)
+}
+
+test "a rotation has a checkpoint on every fourth beat, or as it says, and on the last" {
+  expect rotated("90 about 4,20", 8) == "4:6.75,22.75 8:4,24"
+  expect rotated("-90 about 4,20", 9) == "4:7,17.5 8:4.75,16 9:4,16"
+  expect rotated("90 about 4,20 every 3", 9) == "3:7.5,22 6:6,23.5 9:4,24"
+  expect rotated("360 about 4,20 every 1", 8)
+    == "1:6.75,22.75 2:4,24 3:1.25,22.75 4:0,20 5:1.25,17.25 6:4,16 7:6.75,17.25 8:8,20"
+}
+
+test "a checkpoint is dropped if the next is at the same place" {
+  expect rotated("90 about 4,20", 16, marcher: 1) == "16:4,20"
+
+  // The first is kept although it's where the marcher already stands.
+  expect rotated("4 about 4,20 every 1", 8) == "3:8,20 8:8,20.25"
+}
+
+test "a place that's exactly halfway between quarter steps is rounded away from 0" {
+  // These end at 0.375, -0.375 and -0.125 across, though a float's cosine of 120 degrees isn't
+  // quite -0.5.
+  expect rotated("120 about 0.25,20", 12, marcher: 0).ends_with("12:0.5,19.75")
+  expect rotated("240 about -0.25,20", 24, marcher: 0).ends_with("24:-0.5,19.75")
+  expect rotated("300 about -0.25,20", 28, marcher: 0).ends_with("28:-0.25,19.75")
+}
+
+test "a rotation may turn 45 degrees between checkpoint beats, and no more" {
+  (most, spacing, beats) = each((90, "", 8), (45, "", 3), (45, "every 99", 16), (135, "every 3", 9))
+  sign = each("", "-")
+  expect mistake("rotate {sign}{most} about 4,30 {spacing}", beats) == "accepted"
+  expect mistake("rotate {sign}{most + 1} about 4,30 {spacing}", beats)
+    .starts_with("7: this turns more than 45 degrees between checkpoints")
+}
+
+test "a rotation that's malformed is refused" {
+  expect mistake("rotate {each("90", "90 0,0", "90 about 0,0 every", "90 every 2 about 0,0")}")
+    .starts_with("7: write this as in: rotate")
+  degrees = each("0", "361", "-361", "22.5")
+  expect mistake("rotate {degrees} about 0,20").starts_with("7: '{degrees}' isn't a whole number")
+  expect mistake("rotate 9 about 0,20 every 0") == "7: '0' isn't a whole number from 1 to 65535"
+  expect mistake("rotate 9 about 0,20 for T every 2") == "7: there's no section every"
+  expect mistake("rotate 9 about 0,-1").starts_with("7: 0,-1 is off the field")
+}
+
+test "a rotation that ends on the field is refused if it leaves on the way" {
+  expect mistake("rotate 360 about 0,20 every 1", beats: 64) == "7: D2 would leave the field"
+
+  // D2's circle only crosses the sideline between these checkpoints, where the legs cut inside it.
+  expect mistake("rotate 360 about 0,20", beats: 64) == "accepted"
+}

@@ -4,7 +4,7 @@ import vectors { Vec2 }
 import ./band { Band, Section }
 import ./field { Point, step }
 import ./formation { Formation, Mistake, Pin, Shape, Sketch }
-import ./maneuvers { Maneuver }
+import ./maneuvers { Degrees, Maneuver }
 import ./shapes { Stroke }
 import ./show { Clearance, Count, Cue, Settings, Show, ToFive }
 
@@ -23,6 +23,7 @@ table Command | usage: Str                               | is_setup: Bool | is_s
   arc         | "arc -20,8 through 0,24 to 20,8 for T M" | false          | false
   circle      | "circle 0,28 radius 12 for T M"          | false          | false
   slide       | "slide 8,-4 for T M"                     | false          | false
+  rotate      | "rotate 90 about 0,42 every 4 for T M"   | false          | false
   pin         | "pin T1 at -20,8"                        | false          | false
   solo        | "solo T1 at 0,4"                         | false          | false
 }
@@ -128,7 +129,7 @@ fn Reader.read_line(edit self, line: Int, words: [Text]) {
     ["move", beats, "to", _, ..] =>
       @cues.push((read_count(beats), Sketch { line, name: words[3..].join(" ") }))
     ["hold", beats] => @cues.push((read_count(beats), none))
-    ["line" | "arc" | "circle" | "slide", ..] => {
+    ["line" | "arc" | "circle" | "slide" | "rotate", ..] => {
       shape = @read_shape(line, command, words[1..])
       @sketch().shapes.push(shape)
     }
@@ -194,7 +195,7 @@ fn Reader.read_shape(self, line: Int, command: Command, words: [Text]) -> Shape 
       else fail Slip { message: "there's no section {words[i]}" })
   }
 
-  if command is :slide {
+  if command is :slide | :rotate {
     return Shape { line, figures: [], sections, maneuver: read_maneuver(command, words[..end]) }
   }
 
@@ -208,8 +209,12 @@ fn Reader.read_shape(self, line: Int, command: Command, words: [Text]) -> Shape 
 }
 
 fn read_maneuver(command: Command, words: [Text]) -> Maneuver {
-  match (command, words) {
-    (:slide, [offset]) => :slide(read_offset(offset))
+  has_spacing = words.size >= 2 and words[words.size - 2] == "every"
+  spacing: Count? = if has_spacing { read_count(words[words.size - 1]) } else { none }
+  match (command, if has_spacing { words[..words.size - 2] } else { words }) {
+    (:slide, [offset]) if not has_spacing => :slide(read_offset(offset))
+    (:rotate, [degrees, "about", center]) =>
+      :rotate(read_degrees(degrees), read_point(center), spacing else 4)
     else => fail command.misused()
   }
 }
@@ -265,6 +270,11 @@ fn read_length(word: Str) -> F64 {
 fn read_count(word: Str) -> Count {
   if word.to_int() is some(number) and Count.of(number) is some(count) { return count }
   fail Slip { message: "'{word}' isn't a whole number from 1 to 65535" }
+}
+
+fn read_degrees(word: Str) -> Degrees {
+  if word.to_int() is some(number) and Degrees.of(number) is some(degrees) { return degrees }
+  fail Slip { message: "'{word}' isn't a whole number of degrees from -360 to 360, other than 0" }
 }
 
 fn read_clearance(word: Str) -> Clearance {
