@@ -102,7 +102,7 @@ pub fn lay_out(sketch: Sketch, band: Band, edit intervals: [F64]) -> Formation {
     prove marchers.size + waiting.size == waited
     sections = marchers.group_by(marcher => band.marchers[marcher].section)
     if shape.maneuver is some(maneuver) {
-      squads.push(Squad(shape.line, maneuver, marchers))
+      squads.push(Squad(shape.line, maneuver, marchers, band))
     } else {
       chain = shape.space(marchers.size)
       for section, _ in sections { intervals[section] = chain.interval }

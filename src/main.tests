@@ -356,3 +356,41 @@ test "a rotation that leaves the field exits with 2, and saves nothing" with sce
   show = "section T 3 Trumpets\nstart A\nline -8,6 to 8,6\nmove 32 to Wheel\nrotate 180 about 0,6\n"
   expect_refusal(show, "show:5: T1 would leave the field")
 }
+
+test "one section follows a leader, while another rotates and a third takes a line" with scenarios {
+  show = """
+    section T 5 Trumpets
+    section D 3 Drums
+    section S 2 Sousaphones
+    start A
+      line 8,20 to 0,20 for T
+      line -4,40 to 4,40 for D
+      line 20,40 to 24,40 for S
+    move 24 to B
+      follow T1 to 12,20 to 12,12 through 16,8 to 20,12 for T
+      rotate -180 about 0,40 every 2
+      line 22,44 to 30,44 for S
+      pin T1 at 20,12
+      pin T2 at 19.5,10
+      pin D1 at 4,40
+    """
+  expect_report(show, "10 marchers, 2 sets, 24 beats", "Set 1, A\nSet 2, B: 24 beats")
+}
+
+test "a file turns a corner, and then follows its other end back" with scenarios {
+  show = """
+    section T 4 Trumpets
+    start A
+      line 6,20 to 0,20
+    move 8 to Corner
+      follow T1 to 10,20 to 10,24
+      pin T2 at 10,22
+      pin T4 at 8,20
+    move 4 to Back
+      follow T4 to 4,20
+      pin T1 at 10,20
+      pin T3 at 6,20
+    """
+  sets = "Set 1, A\nSet 2, Corner: 8 beats\nSet 3, Back: 4 beats"
+  expect_report(show, "4 marchers, 3 sets, 12 beats", sets)
+}

@@ -5,6 +5,7 @@ import ./band { Band }
 import ./field { Point }
 import ./formation { Mistake }
 import ./route { Checkpoint, Course, Role, Route }
+import ./shapes { Stroke, Trail }
 import ./show { Count }
 
 // The most that a rotation may turn between checkpoint beats.
@@ -16,12 +17,21 @@ pub type Degrees = Int where -360 <= it <= 360 and it != 0
 pub type Maneuver =
   | slide(offset: Vec2<F64>)
   | rotate(degrees: Degrees, center: Point, spacing: Count)
+  | follow(leader: Size, path: Lead, spacing: Count)
+
+// A leader's path. Its first stroke can't be drawn until it's known where they stand.
+pub data Lead { through: Point?, to: Point, rest: List<Stroke> }
 
 // A maneuver, the line that it's on, and the people who make it, in the band's order.
 pub data Squad { line: Int, maneuver: Maneuver, marchers: List<Size> }
 
-pub fn Squad.new(line: Int, maneuver: Maneuver, marchers: [Size]) -> Squad {
+pub fn Squad.new(line: Int, maneuver: Maneuver, marchers: [Size], band: Band) -> Squad {
   if marchers.is_empty() { fail Mistake { line, message: "this maneuver gets nobody" } }
+  if maneuver is :follow(leader, _, _) and not marchers.has(leader) {
+    message = "{band.marchers[leader].label} isn't one of this maneuver's people, so can't lead it"
+    fail Mistake { line, message }
+  }
+
   Squad { line, maneuver, marchers }
 }
 
@@ -77,6 +87,47 @@ fn Squad.courses(self, places: [Point], beats: Count) -> List<Course?> {
         center.vector() + arm.rotate(Vec2 { x: angle.cos(), y: angle.sin() })
       }))
     }
+    :follow(leader, path, spacing) => {
+      // The trail runs from the last in the file up to the leader, and then along the path.
+      file = fall_in(@marchers, leader, places).reversed()
+      strokes = List.filled_by(
+        file.size - 1,
+        i => shapes.line(places[file[i]], places[file[i + 1]])
+          else panic("two people share a place"),
+      )
+      trail = Trail(strokes + [path.first_stroke(places[leader], @line)] + path.rest)
+      distance = trail.length - trail.starts[file.size - 1]
+      @marchers.map(marcher => {
+        i = file.find(marcher) else panic("a marcher didn't fall in")
+        role: Role = if file.get(i + 1) is some(ahead) { :follow(ahead) } else { :lead }
+        sample(role, beats, spacing, done => trail.at(trail.starts[i] + distance * done))
+      })
+    }
+  }
+}
+
+// Lines people up behind the leader. Next is whoever stands nearest the last one chosen, and the
+// first of those in a tie.
+fn fall_in(marchers: [Size], leader: Size, places: [Point]) -> List<Size> {
+  var file: List<Size> = [leader], waiting = marchers.filter(marcher => marcher != leader)
+  loop {
+    last = places[file[file.size - 1]]
+    next = waiting.find_min_by(marcher => places[marcher].squared_distance(last)) else return file
+    file.push(waiting.remove(next))
+  }
+}
+
+fn Lead.first_stroke(self, from: Point, line: Int) -> Stroke {
+  if @through is some(middle) {
+    return shapes.arc(from, middle, @to) else fail Mistake {
+      line,
+      message: "the arc from {from.coordinates()} through {middle.coordinates()} needs three points that aren't in a straight line",
+    }
+  }
+
+  shapes.line(from, @to) else fail Mistake {
+    line,
+    message: "the line to {@to.coordinates()} has no length, since the leader stands there",
   }
 }
 

@@ -202,3 +202,52 @@ test "a rotation that ends on the field is refused if it leaves on the way" {
   // D2's circle only crosses the sideline between these checkpoints, where the legs cut inside it.
   expect mistake("rotate 360 about 0,20", beats: 64) == "accepted"
 }
+
+fn followed(path: Str, beats: Int = 8) -> Drill { planned("follow {path} for T\nslide 0,0", beats) }
+
+test "followers march as far as the leader, through the old places and then along the path" {
+  show = followed("T3 to 8,26 to 10,26")
+  expect checkpoints(show, 2) == "2:8,22 4:8,24 6:8,26 8:10,26"
+  expect checkpoints(show, 1) == "2:6,20 4:8,20 6:8,22 8:8,24"
+  expect checkpoints(show, 0) == "2:2,20 4:4,20 6:6,20 8:8,20"
+  expect checkpoints(followed("T3 to 8,26 to 10,26 every 5"), 1) == "5:8,21 8:8,24"
+}
+
+test "a leader's path may begin with an arc, and is paced along the curve" {
+  show = followed("T3 through 12,24 to 8,28 every 4", beats: 16)
+  expect checkpoints(show, 2) == "4:10.75,21.25 8:12,24 12:10.75,26.75 16:8,28"
+  expect checkpoints(show, 0) == "4:3.25,20 8:6.25,20 12:9.5,20.25 16:11.75,22.25"
+}
+
+test "next in the file is the nearest to the last one chosen, and a tie goes to the first" {
+  // T1 and T3 are as near to T2, and D2 is nearer than D1 to T3.
+  roles = planned("follow T2 to 4,10").moves[0].routes.filter_map(route => route.course?.role)
+  expect roles == [:follow(1), :lead, :follow(0), :follow(4), :follow(2)]
+}
+
+test "a leader may be alone, or come back to where they began" {
+  show = followed("T3 to 11,20 to 8,20")
+  expect checkpoints(show, 2) == "2:9.5,20 4:11,20 6:9.5,20 8:8,20"
+  expect ends(planned("follow D2 to 4,44 for D\nsolo D1 at 0,40\nslide 0,0"))
+    == "0,20 4,20 8,20 0,40 4,44"
+}
+
+test "a follow that's malformed is refused" {
+  expect mistake("follow T1 {each("", "to", "4,4", "through 4,4", "to 4,4 8,8", "every 2")}")
+    .starts_with("7: write this as in: follow")
+  expect mistake("follow T9 to 4,4") == "7: there's no marcher T9"
+  expect mistake("follow T1 to 4,4 to 4,4") == "7: the line to 4,4 has no length"
+  expect mistake("follow T1 to 0,20").starts_with("7: the line to 0,20 has no length")
+  expect mistake("follow T1 through 0,10 to 0,4").ends_with("aren't in a straight line")
+}
+
+test "a leader has to be one of the maneuver's people" {
+  move = each("follow T1 to 0,4 for D\nslide 0,0", "follow T1 to 0,4\nsolo T1 at 0,8")
+  expect mistake(move) == "7: T1 isn't one of this maneuver's people, so can't lead it"
+}
+
+test "a follow can't swing off the field, or end two people at one place" {
+  expect mistake("follow T1 through 10,0 to 0,2", beats: 64) == "7: T1 would leave the field"
+  expect mistake("follow T3 to 12,20 to 10,20 for T\nslide 0,0")
+    == "6: T3 and someone else would both end at 10,20"
+}

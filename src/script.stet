@@ -4,28 +4,29 @@ import vectors { Vec2 }
 import ./band { Band, Section }
 import ./field { Point, step }
 import ./formation { Formation, Mistake, Pin, Shape, Sketch }
-import ./maneuvers { Degrees, Maneuver }
+import ./maneuvers { Degrees, Lead, Maneuver }
 import ./shapes { Stroke }
 import ./show { Clearance, Count, Cue, Settings, Show, ToFive }
 
-table Command | usage: Str                               | is_setup: Bool | is_setting: Bool {
-  title       | "title Harvest Moon"                     | true           | true
-  tempo       | "tempo 132"                              | true           | true
-  hashes      | "hashes college, or hashes high school"  | true           | true
-  clearance   | "clearance 1.25"                         | true           | true
-  stride      | "stride 5 to 5"                          | true           | true
-  section     | "section T 12 Trumpets"                  | true           | false
-  marcher     | "marcher T1 Ada Okafor"                  | true           | false
-  start       | "start Opening block"                    | true           | false
-  move        | "move 16 to Big star"                    | false          | false
-  hold        | "hold 8"                                 | false          | false
-  line        | "line -20,8 to 0,24 to 20,8 for T M"     | false          | false
-  arc         | "arc -20,8 through 0,24 to 20,8 for T M" | false          | false
-  circle      | "circle 0,28 radius 12 for T M"          | false          | false
-  slide       | "slide 8,-4 for T M"                     | false          | false
-  rotate      | "rotate 90 about 0,42 every 4 for T M"   | false          | false
-  pin         | "pin T1 at -20,8"                        | false          | false
-  solo        | "solo T1 at 0,4"                         | false          | false
+table Command | usage: Str                               | is_setup: Bool           | is_setting: Bool {
+  title       | "title Harvest Moon"                     | true                     | true
+  tempo       | "tempo 132"                              | true                     | true
+  hashes      | "hashes college, or hashes high school"  | true                     | true
+  clearance   | "clearance 1.25"                         | true                     | true
+  stride      | "stride 5 to 5"                          | true                     | true
+  section     | "section T 12 Trumpets"                  | true                     | false
+  marcher     | "marcher T1 Ada Okafor"                  | true                     | false
+  start       | "start Opening block"                    | true                     | false
+  move        | "move 16 to Big star"                    | false                    | false
+  hold        | "hold 8"                                 | false                    | false
+  line        | "line -20,8 to 0,24 to 20,8 for T M"     | false                    | false
+  arc         | "arc -20,8 through 0,24 to 20,8 for T M" | false                    | false
+  circle      | "circle 0,28 radius 12 for T M"          | false                    | false
+  slide       | "slide 8,-4 for T M"                     | false                    | false
+  rotate      | "rotate 90 about 0,42 every 4 for T M"   | false                    | false
+  follow      | "follow T1 to 12,20 through 16,24 to 12,28 every 2 for T M" | false | false
+  pin         | "pin T1 at -20,8"                        | false                    | false
+  solo        | "solo T1 at 0,4"                         | false                    | false
 }
 
 type Tenths = Decimal(1)
@@ -129,7 +130,7 @@ fn Reader.read_line(edit self, line: Int, words: [Text]) {
     ["move", beats, "to", _, ..] =>
       @cues.push((read_count(beats), Sketch { line, name: words[3..].join(" ") }))
     ["hold", beats] => @cues.push((read_count(beats), none))
-    ["line" | "arc" | "circle" | "slide" | "rotate", ..] => {
+    ["line" | "arc" | "circle" | "slide" | "rotate" | "follow", ..] => {
       shape = @read_shape(line, command, words[1..])
       @sketch().shapes.push(shape)
     }
@@ -195,8 +196,8 @@ fn Reader.read_shape(self, line: Int, command: Command, words: [Text]) -> Shape 
       else fail Slip { message: "there's no section {words[i]}" })
   }
 
-  if command is :slide | :rotate {
-    return Shape { line, figures: [], sections, maneuver: read_maneuver(command, words[..end]) }
+  if command is :slide | :rotate | :follow {
+    return Shape { line, figures: [], sections, maneuver: @read_maneuver(command, words[..end]) }
   }
 
   strokes: List<Stroke> = match (command, words[..end]) {
@@ -208,14 +209,32 @@ fn Reader.read_shape(self, line: Int, command: Command, words: [Text]) -> Shape 
   Shape { line, figures: [strokes], sections }
 }
 
-fn read_maneuver(command: Command, words: [Text]) -> Maneuver {
+fn Reader.read_maneuver(self, command: Command, words: [Text]) -> Maneuver {
   has_spacing = words.size >= 2 and words[words.size - 2] == "every"
   spacing: Count? = if has_spacing { read_count(words[words.size - 1]) } else { none }
-  match (command, if has_spacing { words[..words.size - 2] } else { words }) {
+  rest = if has_spacing { words[..words.size - 2] } else { words }
+  match (command, rest) {
     (:slide, [offset]) if not has_spacing => :slide(read_offset(offset))
     (:rotate, [degrees, "about", center]) =>
       :rotate(read_degrees(degrees), read_point(center), spacing else 4)
+    (:follow, [leader, _, ..]) => :follow(@marcher(leader), read_lead(rest[1..]), spacing else 2)
     else => fail command.misused()
+  }
+}
+
+fn read_lead(words: [Text]) -> Lead {
+  match words {
+    ["to", end, ..] => Lead {
+      through: none,
+      to: read_point(end),
+      rest: read_path(:follow, words[1..]),
+    }
+    ["through", middle, "to", end, ..] => Lead {
+      through: read_point(middle),
+      to: read_point(end),
+      rest: read_path(:follow, words[3..]),
+    }
+    else => fail Command.follow.misused()
   }
 }
 
@@ -224,7 +243,7 @@ fn read_path(command: Command, words: [Text]) -> List<Stroke> {
   var strokes = List<Stroke>(), from = read_point(words[0]), at = 1
   while at < words.size {
     match words[at..] {
-      ["to", end, ..] if command == :line or at > 1 => {
+      ["to", end, ..] if command != :arc or at > 1 => {
         to = read_point(end)
         strokes.push(shapes.line(from, to)
           else fail Slip { message: "the line to {end} has no length" })

@@ -21,6 +21,9 @@ pub data Chain {
 
 pub type SpacingError = too_few(needed: Int) | off_field
 
+// Strokes that are joined end to end, and how far along them each one starts.
+pub type Trail { strokes: Figure, pub readonly starts: List<F64>, pub readonly length: F64 }
+
 // Returns none if the line has no length.
 pub fn line(from: Point, to: Point) -> Stroke? {
   if from == to { none } else { Stroke { from, to, curve: none } }
@@ -68,6 +71,22 @@ fn Stroke.at(self, fraction: F64) -> Vec2<F64> {
   curve = @curve else return @from.vector().mix(@to.vector(), fraction)
   turned = curve.start + curve.sweep * fraction
   curve.center + Vec2 { x: turned.cos(), y: turned.sin() } * curve.radius
+}
+
+pub fn Trail.new(strokes: Figure) -> Trail {
+  var starts = List<F64>(), length = 0.0
+  for stroke in strokes {
+    starts.push(length)
+    length += stroke.length()
+  }
+
+  Trail { strokes, starts, length }
+}
+
+// The place that's this far along the trail.
+pub fn Trail.at(self, distance: F64) -> Vec2<F64> {
+  i = @starts.partition_point(start => start <= distance) - 1
+  @strokes[i].at((distance - @starts[i]) / @strokes[i].length())
 }
 
 fn Stroke.reversed(self) -> Stroke {
