@@ -125,11 +125,14 @@ fn Film.person(self, marcher: Size, place: Point, extras: Html) -> Html {
     """
 }
 
-// There's a key frame on every beat, at the position that was checked for collisions.
+// There's a key frame on every beat, at the position that was checked for collisions. A maneuver
+// can go far upfield and come back, so its people's size has key frames too.
 fn Film.motion(self, route: Route, start: Int) -> Html {
-  if route.from == route.to { return "" }
-  pixels = route.track().map(point => @camera.project(point.x, point.y))
-  @span(start, route.beats).travel(pixels, @camera.scale(route.from.y), @camera.scale(route.to.y))
+  if route.stays_put() { return "" }
+  track = route.track()
+  pixels = track.map(point => @camera.project(point.x, point.y))
+  sized_at: List<Point> = if route.course is none { [route.from, route.to] } else { track }
+  @span(start, route.beats).travel(pixels, sized_at.map(point => @camera.scale(point.y)))
 }
 
 // A ring on the grass: red during a collision, and orange during an overlong stride.

@@ -222,3 +222,17 @@ test "names can't break the picture" {
   svg = film_of(crash)
   expect not svg.contains(each("<script>", "<b>", "<i>"))
 }
+
+test "someone who goes all the way round is shown doing so, and is smaller at the back" {
+  planned = drill.plan(script.read(samples.orbit))
+  (svg, camera) = (write(planned), frame(planned))
+  [path] = key_frames(svg, "type='translate'") else panic("the pivot moves, or nobody does")
+  pixels = path.split(';').list()
+  expect pixels.size == 33
+  expect [0, 8, 16, 24, 32].map(beat => copy pixels[beat])
+    == [(400, 2000), (0, 2400), (-400, 2000), (0, 1600), (400, 2000)].map(
+      ((x, y)) => camera.pixel(x, y)
+    )
+  sizes = key_frames(svg, "additive='sum'")[0].split(';').list()
+  expect sizes.size == 33 and sizes[8] == camera.scale(2400).to_fixed(2)
+}

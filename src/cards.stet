@@ -1,10 +1,11 @@
 // Each marcher's card, with a row for every leg that they march.
 import unicode
+import ./band { Band }
 import ./dots
 import ./drill { Drill, Move }
 import ./field { Hashes, Point }
 import ./report
-import ./route { Leg }
+import ./route { Leg, Role }
 
 // A row says where to be on the last of its beats. Only a set's first row names the set.
 pub data Row { set: Text, beats: Text, stride: Text, across: Text, back: Text, note: Text }
@@ -56,7 +57,9 @@ fn row_at(place: Point, hashes: Hashes) -> Row {
 
 fn notes(planned: Drill, move: Move, marcher: Size, leg: Leg) -> List<Text> {
   var found = List<Text>()
-  if leg.end < move.beats {
+  if move.routes[marcher].course is some(course) {
+    if leg.start == 0 { found.push(name_role(course.role, planned.band)) }
+  } else if leg.end < move.beats {
     found.push(if leg.from == leg.to { "wait" } else { "turn here" })
   }
 
@@ -76,6 +79,15 @@ fn notes(planned: Drill, move: Move, marcher: Size, leg: Leg) -> List<Text> {
   }
 
   found
+}
+
+fn name_role(role: Role, band: Band) -> Text {
+  match role {
+    :slide => "slide"
+    :rotate => "rotate"
+    :lead => "lead"
+    :follow(ahead) => "follow {band.marchers[ahead].label}"
+  }
 }
 
 // All the cards as plain text.

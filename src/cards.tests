@@ -231,3 +231,27 @@ test "a delayed marcher is told to mark time, and then to take longer strides" {
   expect card[1..].map(row => (row.beats, row.stride, row.note))
     == [("1-3", "mark time", "wait"), ("4-8", "5 to 5", "")]
 }
+
+test "a maneuver is named on its first row, and its checkpoints have no note" {
+  show = """
+    section T 3 Tubas
+    marcher T3 Ada
+    start A
+      line 0,20 to 8,20
+    move 4 to Still
+      slide 0,0
+    move 4 to Nudge
+      rotate 2 about 0,20 every 1
+    move 4 to Snake
+      follow T3 to 16,20.25
+    """
+  planned = drill.plan(script.read(show))
+  expect rows(planned, 1)[1..].map(row => (row.beats, row.stride, row.note)) == [
+    ("1-4", "mark time", "slide"),
+    ("1-3", "mark time", "rotate"),
+    ("4", "32 to 5", ""),
+    ("1-2", "4 to 5", "follow T3; OVERLONG STRIDE"),
+    ("3-4", "4 to 5", "OVERLONG STRIDE"),
+  ]
+  expect rows(planned, 2).map(row => row.note).has("lead; OVERLONG STRIDE")
+}

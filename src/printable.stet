@@ -60,7 +60,7 @@ fn chart(planned: Drill, marcher: Size) -> Html {
   sets[start] = ["1"]
   for i, move in planned.moves {
     route = move.routes[marcher]
-    if route.from == route.to { continue }
+    if route.stays_put() { continue }
     path.append(route.legs().map(leg => leg.to))
     sets.get_or_insert(route.to, []).push("{drill.set_number(i)}")
   }

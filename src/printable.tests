@@ -78,3 +78,8 @@ test "a chart numbers the yard lines that it shows" {
       .map(number => number.replace("'", "").replace("\"", ""))
     == ["-800 y=1170>45", "0 y=1170>50", "800 y=1170>45", "1600 y=1170>40"]
 }
+
+test "a chart shows a rotation that ends where it began" {
+  expect pieces(write(drill.plan(script.read(samples.orbit))), "points=\"", "\"")
+    == ["0,6400", "400,6400 275,6125 0,6000 -275,6125 -400,6400 -275,6675 0,6800 275,6675 400,6400"]
+}

@@ -121,3 +121,9 @@ test "a marcher's overlong legs are listed and counted as one, with the longest 
     "  Overlong stride: T1 on beats 1-8, at 3.2 to 5\n\n0 collisions and 1 overlong stride remain.\n"
   )
 }
+
+test "a maneuver's overlong legs needn't be consecutive, and its checkpoints aren't bends" {
+  show = "section T 1 Tuba\nstart A\nsolo T1 at 0,0\nmove 12 to B\nfollow T1 to 12,0 to 12,2 to 2,2 every 4"
+  expect write(drill.plan(script.read(show)))
+    .contains("Set 2, B: 12 beats\n  Overlong stride: T1 on beats 1-4, 9-12, at 4 to 5\n\n")
+}

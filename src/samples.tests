@@ -100,3 +100,7 @@ pub fn course_from(from: Point, stops: [(Int, Int, Int)], role: Role = :rotate) 
   course = Course { role, checkpoints }
   Route { from, to: course.end().at, beats: course.end().beat, course }
 }
+
+// T2 goes once round T1, and ends where they began.
+pub const orbit =
+  "section T 2 Tubas\nstart A\nline 0,20 to 4,20\nmove 32 to Round\nrotate 360 about 0,20"

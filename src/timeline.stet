@@ -23,13 +23,13 @@ pub fn Span.display(self, is_shown: Bool) -> Html {
   )
 }
 
-// Moves its parent through these pixels at even times, as it goes from one size to another.
-pub fn Span.travel(self, pixels: [Vec2<F64>], from_size: F64, to_size: F64) -> Html {
+// Moves its parent through these pixels at even times, and likewise through these sizes.
+pub fn Span.travel(self, pixels: [Vec2<F64>], sizes: [F64]) -> Html {
   path = pixels.map(pixel => "{pixel.x.to_fixed(1)},{pixel.y.to_fixed(1)}").join(";")
-  sizes = "{from_size.to_fixed(2)};{to_size.to_fixed(2)}"
+  scales = sizes.map(size => size.to_fixed(2)).join(";")
   markup.any_html("""
     <animateTransform attributeName='transform' type='translate' values='{path}' {@timing()}/>
-    <animateTransform attributeName='transform' type='scale' additive='sum' values='{sizes}' {@timing()}/>
+    <animateTransform attributeName='transform' type='scale' additive='sum' values='{scales}' {@timing()}/>
     """)
 }
 
@@ -44,6 +44,6 @@ pub fn Span.outline(self, rings: [Ring?]) -> Html {
 // Any other attribute could change how the key frames are spread over the beats.
 test "a figure reaches its key frames at even times" {
   pixels = [Vec2 { x: 1.0, y: 2.0 }, Vec2 { x: 3.0, y: 4.0 }]
-  expect Span { from: 500, to: 2000 }.travel(pixels, 1.0, 2.0).into_text().lines()[0]
+  expect Span { from: 500, to: 2000 }.travel(pixels, [1.0, 2.0]).into_text().lines()[0]
     == "<animateTransform attributeName='transform' type='translate' values='1.0,2.0;3.0,4.0' begin='film.begin+500ms' dur='1500ms'/>"
 }
