@@ -96,8 +96,8 @@ fn ring_on(move: Move, marcher: Size, beat: Int) -> Text {
 fn marching(planned: Drill, move: Move, marcher: Size, when: Str) -> Figure {
   (route, camera) = (move.routes[marcher], frame(planned))
   var figure = standing(planned, marcher, route.from)
-  if route.from != route.to {
-    places = List.filled_by(move.beats + 1, beat => route.at(beat))
+  places = List.filled_by(move.beats + 1, beat => route.at(beat))
+  if places.any(place => place != route.from) {
     figure.path = [places.map(place => camera.pixel(place.x, place.y)).join(";")]
     figure.timings = [when]
   }
@@ -120,7 +120,7 @@ fn everyone(planned: Drill, figure: fn(Size) -> Figure) -> List<Figure> {
 test "any film opens on the first set, marches each move on its beats, and rests on the last set" (
   design: Design,
 ) {
-  planned = drill.plan(script.read(design.text()))
+  planned = drill.plan(script.read(each(design.texts())))
   scenes = read_scenes(write(planned))
   expect scenes.size == planned.moves.size + 2
 
@@ -162,7 +162,7 @@ test "the film ends where the last move does" {
 }
 
 test "in any film, nobody leaves the picture, and each move's spots are marked" (design: Design) {
-  planned = drill.plan(script.read(design.text()))
+  planned = drill.plan(script.read(each(design.texts())))
   svg = write(planned)
   for path in key_frames(svg, "type='translate'") {
     for pixel in path.split(';') {

@@ -95,7 +95,7 @@ fn march(card: [Row], hashes: Hashes) -> List<List<(F64, F64)>> {
 }
 
 test "in any show, following a card keeps its marcher on their track" (design: Design) {
-  planned = drill.plan(script.read(design.text()))
+  planned = drill.plan(script.read(each(design.texts())))
   for marcher in 0..planned.band.marchers.size {
     marched = march(rows(planned, marcher), design.hashes)
     expect marched.map(places => places.size - 1) == design.cues().map(cue => Int(cue.beats))
@@ -109,7 +109,7 @@ test "in any show, following a card keeps its marcher on their track" (design: D
 }
 
 test "in any show, each card has its marcher's section and names every set" (design: Design) {
-  planned = drill.plan(script.read(design.text()))
+  planned = drill.plan(script.read(each(design.texts())))
   printed = write(planned).split_text("\n\n").list()[1..]
   var owners = List<Text>()
   for i, (letter, name) in [("T", "Trumpets"), ("D", "Drums"), ("S", "Sousas")] {
@@ -149,7 +149,7 @@ fn warnings(card: [Row]) -> List<Text> {
 }
 
 test "in any show, a card warns of its marcher's hazards, and nobody else's" (design: Design) {
-  planned = drill.plan(script.read(design.text()))
+  planned = drill.plan(script.read(each(design.texts())))
   labels = planned.band.marchers.map(marcher => marcher.label)
   var expected = List.filled(labels.size, List<Text>())
   for i, move in planned.moves {

@@ -99,3 +99,25 @@ test "however hurried a show is, everyone stands on their own shapes" (design: D
     }
   }
 }
+
+test "in any show, people in a maneuver keep their checkpoints, and only they have any" (
+  design: Design,
+) {
+  drawn = script.read(design.text(has_maneuvers: true))
+  for i, move in plan(drawn).moves {
+    formation = drawn.cues[i].to else continue
+    from = move.routes.map(route => route.from)
+    alone =
+      formation.squads.flat_map(squad => maneuvers.routes([squad], from, move.beats, drawn.band))
+    expect move.routes.count(route => route.course is not none) == alone.size
+    for (marcher, route) in alone {
+      track = move.routes[marcher].track()
+      expect route.course is some(course)
+        and course.checkpoints.all(each => track[each.beat] == each.at)
+    }
+
+    for group in formation.groups {
+      expect group.marchers.all(marcher => group.chain.spots.has(move.routes[marcher].to))
+    }
+  }
+}

@@ -27,7 +27,7 @@ test "each marcher has a card, with their own rows and chart" {
 test "in any show, the page has each card's rows, and a chart of its turns and sets" (
   design: Design,
 ) {
-  planned = drill.plan(script.read(design.text()))
+  planned = drill.plan(script.read(each(design.texts())))
   page = write(planned)
   (front, back) = if design.hashes == :college { (5200, 3200) } else { (5600, 2800) }
   expect page.contains("\"M-8000,{front}H8000M-8000,{back}H8000\"")
@@ -45,10 +45,16 @@ test "in any show, the page has each card's rows, and a chart of its turns and s
     var path: List<Point> = [start], stops: List<Text> = ["1 at {start.x},{8400 - start.y}"]
     for i, move in planned.moves {
       route = move.routes[marcher]
-      if route.from == route.to { continue }
+      if route.track().all(place => place == route.from) { continue }
       if route.delay > 0 { path.push(route.from) }
       if route.bend is some(bend) { path.push(bend.at) }
-      path.push(route.to)
+      path.append(
+        if route.course is some(course) {
+          course.checkpoints.map(each => each.at)
+        } else {
+          [route.to]
+        }
+      )
       stops.push("{i + 2} at {route.to.x},{8400 - route.to.y}")
     }
 

@@ -37,7 +37,7 @@ fn expected_splits(splits: [Split]) -> List<Text> {
 }
 
 test "every problem of any show is listed under its own set, and nothing else is" (design: Design) {
-  planned = drill.plan(script.read(design.text()))
+  planned = drill.plan(script.read(each(design.texts())))
   labels = planned.band.marchers.map(marcher => marcher.label)
   var expected: List<List<Text>> = [expected_splits(planned.opening.splits)]
   for move in planned.moves {

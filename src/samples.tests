@@ -1,4 +1,5 @@
 // Helpers for the tests of several modules.
+import ./drill
 import ./field { Hashes, Point, step }
 import ./route { Checkpoint, Course, Role, Route }
 import ./script
@@ -27,7 +28,19 @@ pub data Design {
 }
 
 pub type SectionSize = Int where 2 <= it <= 4
-pub data Cue { beats: Int where 1 <= it <= 12, to: Picture? }
+pub data Cue { beats: Int where 1 <= it <= 12, to: Picture?, order: Order }
+
+// A maneuver for the trumpets or for everyone, which `texts` may put in a move.
+pub data Order {
+  kind: Kind,
+  x: Int where -12 <= it <= 12,
+  y: Int where -12 <= it <= 12,
+  degrees: Int where -360 <= it <= 360,
+  spacing: Int where 1 <= it <= 4,
+  is_for_all: Bool,
+}
+
+pub type Kind = slide | rotate | follow | follow_arc
 pub type Layout = line | arc | ring | two_rows | drums_apart
 
 // Each pin is two numbers, which pick a marcher and one of their spots.
@@ -42,7 +55,10 @@ pub data Picture {
 
 pub fn Design.cues(self) -> List<Cue> { [@first] + @later }
 
-pub fn Design.text(self) -> Text {
+// The show with shapes alone, and the same show with its maneuvers.
+pub fn Design.texts(self) -> List<Text> { [@text(), @text(has_maneuvers: true)] }
+
+pub fn Design.text(self, has_maneuvers: Bool = false) -> Text {
   setup = """
     hashes {if @hashes == :college { "college" } else { "high school" }}
     tempo {@tempo}
@@ -55,13 +71,42 @@ pub fn Design.text(self) -> Text {
     """
   var text = "{setup}start Opening\n{@opening.text(@center, setup)}"
   for i, cue in @cues() {
-    text.add(match cue.to {
-      some(picture) => "move {cue.beats} to Picture {i}\n{picture.text(@center, setup)}"
-      none => "hold {cue.beats}\n"
-    })
+    picture = cue.to else {
+      text.add("hold {cue.beats}\n")
+      continue
+    }
+
+    text.add("move {cue.beats} to Picture {i}\n")
+    if has_maneuvers {
+      maneuver = cue.order.text(@center + picture.x, picture.y, cue.beats)
+      others = Picture { ..picture, pins: [] }.text(@center, setup)
+      lines: Text = if cue.order.is_for_all { "{maneuver}\n" } else { "{maneuver} for T\n{others}" }
+      if is_accepted(text + lines) {
+        text.add(lines)
+        continue
+      }
+    }
+
+    text.add(picture.text(@center, setup))
   }
 
   text
+}
+
+fn is_accepted(show: Str) -> Bool {
+  _ = drill.plan(script.read(show)) catch _ { return false }
+  true
+}
+
+fn Order.text(self, x: Int, y: Int, beats: Int) -> Text {
+  most = 45 * beats / min(@spacing, beats)
+  (near, far) = ("{x},{y}", "{x + @x},{y + @y}")
+  match @kind {
+    :slide => "slide {@x},{@y}"
+    :rotate => "rotate {@degrees.clamp(-most, most)} about {near} every {@spacing}"
+    :follow => "follow T1 to {near} to {far} every {@spacing}"
+    :follow_arc => "follow T1 through {near} to {far} every {@spacing}"
+  }
 }
 
 fn Picture.text(self, center: Int, setup: Str) -> Text {

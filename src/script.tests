@@ -1,3 +1,4 @@
+import ./drill
 import ./samples { at }
 import ./show { Limits }
 
@@ -20,6 +21,19 @@ const every_command = """
     arc -10,20 through 0,30 to 10,20
     pin D1 at 10.1,20
     solo T2 at 0,4
+  """
+
+const every_maneuver = """
+  section T 3 Trumpets
+  section D 2 Drums
+  start A
+    line 0,20 to 8,20
+  move 8 to B
+    follow T1 to 0,12 through 4,8 to 8,12 every 3 for T
+    rotate -90 about 6,20 every 2
+  move 4 to C
+    slide 2.5,-4
+    pin T1 at 10.5,8
   """
 
 fn mistake(text: Str) -> Text {
@@ -151,4 +165,18 @@ test "a damaged show is read or refused, and never panics" (
   from = Int(position) % every_command.size
   to = min(from + Int(cut) % 8, every_command.size)
   _ = mistake(every_command[..from] + inserted + every_command[to..])
+}
+
+test "a damaged show with maneuvers is planned or refused, and never panics" (
+  position: u16,
+  inserted: Text,
+  cut: u8,
+) {
+  expect drill.plan(read(every_maneuver)).moves.size == 2
+
+  // The band is left alone, since a large one takes long to plan.
+  start = every_maneuver.find_bytes("start") else panic("no start")
+  from = start + Int(position) % (every_maneuver.size - start)
+  to = min(from + Int(cut) % 8, every_maneuver.size)
+  _ = drill.plan(read(every_maneuver[..from] + inserted + every_maneuver[to..])) catch _ { return }
 }
