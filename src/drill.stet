@@ -229,9 +229,7 @@ fn plan_move(from: [Point], cue: Cue, band: Band, limits: Limits) -> Move {
     to = matching.place(formation.with_ends(fixed, band), band, departure(from, cue, limits))
   }
 
-  var straight =
-    List.filled_by(from.size, i => Route { from: from[i], to: to[i], beats: cue.beats })
-  for (marcher, route) in fixed { straight[marcher] = route }
+  straight = routes_before_dodging(from, to, cue.beats, fixed)
   routes = untangle.untangle(straight, limits)
   prove routes.map(route => Route { ..route, delay: 0, bend: none }) == straight
   prove routes.map(route => route.track()) == routes.map(route => track_of(route))
@@ -242,6 +240,42 @@ fn plan_move(from: [Point], cue: Cue, band: Band, limits: Limits) -> Move {
     collisions: hazards.find_collisions(routes.map(route => route.track()), limits.clearance),
     long_strides: hazards.find_long_strides(routes, limits.stride),
     splits: if cue.to is some(formation) { matching.find_splits(formation, to) } else { [] },
+  }
+}
+
+// Everyone marches straight, but for those whose routes are fixed by a maneuver.
+fn routes_before_dodging(
+  from: [Point],
+  to: [Point],
+  beats: Count,
+  fixed: [(Size, Route)],
+) -> List<Route> {
+  require to.size == from.size
+  proved require maneuvers.all_set_off(fixed, from, beats)
+  proved require every each in fixed { to[each.0] == each.1.to }
+  proved require every i in 0..fixed.size {
+    every j in 0..i { fixed[j].0 != fixed[i].0 }
+  }
+
+  claim are_undodged(result, from, to, beats) and takes_routes(result, fixed)
+
+  var routes = List.filled_by(from.size, i => Route { from: from[i], to: to[i], beats })
+  for done, (marcher, route) in fixed {
+    invariant are_undodged(routes, from, to, beats) and takes_routes(routes, fixed[..done])
+
+    routes[marcher] = route
+  }
+
+  routes
+}
+
+spec fn are_undodged(routes: [Route], from: [Point], to: [Point], beats: Int) -> Bool {
+  routes.size == from.size == to.size and every i, route in routes {
+    route.from == from[i]
+      and route.to == to[i]
+      and route.beats == beats
+      and route.delay == 0
+      and route.bend is none
   }
 }
 

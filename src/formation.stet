@@ -62,15 +62,17 @@ pub spec fn pins_differ(pins: [Pin]) -> Bool {
   }
 }
 
+spec fn has_no_maneuver(drawn: [Shape]) -> Bool {
+  every shape in drawn { shape.maneuver is none }
+}
+
 // `intervals` holds that of the shapes that each section last stood on, and is brought up to date.
 pub fn lay_out(sketch: Sketch, band: Band, edit intervals: [F64]) -> Formation {
   claim if succeeds {
     result.can_seat(band.marchers.size) and result.pins == sketch.pins
   }
 
-  claim if succeeds and every shape in sketch.shapes { shape.maneuver is none } {
-    result.squads.is_empty()
-  }
+  claim if succeeds and has_no_maneuver(sketch.shapes) { result.squads.is_empty() }
 
   check_pins_differ(sketch.pins, band)
 
@@ -92,6 +94,8 @@ pub fn lay_out(sketch: Sketch, band: Band, edit intervals: [F64]) -> Formation {
   var squads = List<Squad>(), cohorts = List<Cohort>()
   for shape in merge_by_sections(sketch.shapes) {
     invariant spots_of(groups).size + members_of(squads).size + waiting.size == band.marchers.size
+    invariant every each in members_of(squads) { each < band.marchers.size }
+    invariant if has_no_maneuver(sketch.shapes) { squads.is_empty() }
     invariant every group in groups {
       every each in group.marchers { each < band.marchers.size }
     }
@@ -158,15 +162,30 @@ pub fn Formation.with_ends(self, routes: [(Size, Route)], band: Band) -> Formati
 
   // No pin is lost.
   claim if succeeds {
-    every pin in @pins { result.pins_to(pin.marcher, pin.at) }
-      and every each in routes { result.pins_to(each.0, each.1.to) }
+    every pin in @pins { pins_to(result.pins, pin.marcher, pin.at) }
+      and every each in routes { pins_to(result.pins, each.0, each.1.to) }
+  }
+
+  // Nobody has two routes.
+  claim if succeeds {
+    every i in 0..routes.size {
+      every j in 0..i { routes[j].0 != routes[i].0 }
+    }
   }
 
   claim if @squads.is_empty() { succeeds }
 
   if @squads.is_empty() { return self }
   var taken = Set.of(@spots()), pins = List<Pin>()
-  for (marcher, route) in routes {
+  for done, (marcher, route) in routes {
+    invariant pins.size == done and every i in 0..done {
+      pins[i].marcher == routes[i].0 < band.marchers.size and pins[i].at == routes[i].1.to
+    }
+
+    invariant every spot in spots_of(@groups) { taken.has(spot) }
+    invariant every i in 0..done { taken.has(routes[i].1.to) }
+    invariant (spots_of(@groups) + routes[..done].map(each => each.1.to)).all_distinct(spot => spot)
+
     label = band.marchers[marcher].label
     if not taken.add(route.to) {
       message = "{label} and someone else would both end at {route.to.coordinates()}"
@@ -176,7 +195,15 @@ pub fn Formation.with_ends(self, routes: [(Size, Route)], band: Band) -> Formati
     pins.push(Pin { line: @line, marcher, at: route.to, is_solo: false })
   }
 
-  for pin in @pins {
+  spec spots = spots_of(@groups) + routes.map(each => each.1.to)
+  for done, pin in @pins {
+    invariant every each in pins { each.marcher < band.marchers.size and spots.has(each.at) }
+    invariant pins.size >= routes.size and every i in 0..routes.size {
+      pins[i].marcher == routes[i].0 and pins[i].at == routes[i].1.to
+    }
+
+    invariant every i in 0..done { pins_to(pins, @pins[i].marcher, @pins[i].at) }
+
     end = routes.first_where(each => each.0 == pin.marcher).map(each => each.1.to)
     if end is none { pins.push(pin) }
     if end is some(place) and place != pin.at {
@@ -191,8 +218,8 @@ pub fn Formation.with_ends(self, routes: [(Size, Route)], band: Band) -> Formati
   Formation { ..self, groups: @groups + [ends], squads: [], pins }
 }
 
-pub spec fn Formation.pins_to(self, marcher: Size, place: Point) -> Bool {
-  any pin in @pins { pin.marcher == marcher and pin.at == place }
+pub spec fn pins_to(pins: [Pin], marcher: Size, place: Point) -> Bool {
+  any pin in pins { pin.marcher == marcher and pin.at == place }
 }
 
 fn Shape.is_for(self, section: Size) -> Bool { @sections.is_empty() or @sections.has(section) }
@@ -218,8 +245,12 @@ fn Shape.space(self, count: Int) -> Chain {
 
 // Shapes for the same sections are spaced as one. Those that name no section come last.
 fn merge_by_sections(drawn: [Shape]) -> List<Shape> {
+  claim if succeeds and has_no_maneuver(drawn) { has_no_maneuver(result) }
+
   var merged = List<Shape>()
   for shape in drawn {
+    invariant if has_no_maneuver(drawn) { has_no_maneuver(merged) }
+
     if merged.first_where(other => other.excludes(shape)) is some(other) {
       fail Mistake {
         line: shape.line,

@@ -37,21 +37,36 @@ pub fn Squad.new(line: Int, maneuver: Maneuver, marchers: [Size], band: Band) ->
 
 pub spec fn members_of(squads: [Squad]) -> [Size] { squads.flat_map(squad => squad.marchers) }
 
+pub spec fn all_set_off(found: [(Size, Route)], places: [Point], beats: Int) -> Bool {
+  every each in found {
+    each.0 < places.size
+      and each.1.from == places[each.0]
+      and each.1.beats == beats
+      and each.1.course is not none
+  }
+}
+
 // Returns each member of the squads with their route. `places` says where the whole band stands.
 pub fn routes(squads: [Squad], places: [Point], beats: Count, band: Band) -> List<(Size, Route)> {
+  claim if squads.is_empty() { succeeds }
   claim if succeeds {
-    result.map(each => each.0) == members_of(squads) and every each in result {
-      each.0 < places.size
-        and each.1.from == places[each.0]
-        and each.1.beats == beats
-        and each.1.course is not none
-    }
+    result.map(each => each.0) == members_of(squads) and all_set_off(result, places, beats)
   }
 
   var found = List<(Size, Route)>(), strays = List<(Size, Int)>()
-  for squad in squads {
+  for done, squad in squads {
+    invariant if done == 0 { strays.is_empty() }
+    invariant if strays.is_empty() { found.map(each => each.0) == members_of(squads[..done]) }
+    invariant all_set_off(found, places, beats)
+
     courses = squad.courses(places, beats)
     for i, marcher in squad.marchers {
+      invariant if strays.is_empty() {
+        found.map(each => each.0) == members_of(squads[..done]) + squad.marchers[..i]
+      }
+
+      invariant all_set_off(found, places, beats)
+
       if courses[i] is some(course) {
         found.push((marcher, Route { from: places[marcher], to: course.end().at, beats, course }))
       } else {

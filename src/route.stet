@@ -82,6 +82,9 @@ fn Course.leg(self, start: Point, i: Int) -> Leg {
   Leg { from: last.at, to: next.at, start: last.beat, end: next.beat }
 }
 
+// Which checkpoint is the first on or after this beat.
+fn Course.next(self, beat: Beat) -> Int { @checkpoints.partition_point(each => each.beat < beat) }
+
 // Someone who ends where they began may still have gone round.
 pub fn Route.stays_put(self) -> Bool { @legs().all(leg => leg.from == leg.to) }
 
@@ -97,7 +100,7 @@ pub fn Route.at(self, beat: Beat) -> Point {
   claim if beat == @beats - 1 and @from != @to { result != @to }
 
   if @course is some(course) {
-    leg = course.leg(@from, course.checkpoints.partition_point(each => each.beat < beat))
+    leg = course.leg(@from, course.next(beat))
     return between(leg.from, leg.to, beat - leg.start, leg.end - leg.start)
   }
 
@@ -134,6 +137,12 @@ pub proof fn legs_follow_the_track(route: Route, leg: Leg, beat: Beat) {
   require route.legs().has(leg), leg.start <= beat <= leg.end
   claim beat <= route.beats and is_paced(leg, beat, route.at(beat))
 
+  if route.course is some(course) {
+    spec i = route.legs().find(leg) else never
+    course_keeps_to_leg(route, course, i, beat)
+    return
+  }
+
   prove if beat == leg.start { route.at(beat) == leg.from }
   prove if beat > leg.start {
     route.at(beat) == between(leg.from, leg.to, beat - leg.start, leg.end - leg.start)
@@ -144,6 +153,43 @@ pub proof fn legs_follow_the_track(route: Route, leg: Leg, beat: Beat) {
 pub proof fn checkpoints_are_kept(route: Route, checkpoint: Checkpoint) {
   require route.course is some(course) and course.checkpoints.has(checkpoint)
   claim checkpoint.beat <= route.beats and route.at(checkpoint.beat) == checkpoint.at
+
+  spec course = route.course else never
+  course_keeps_to_leg(
+    route,
+    course,
+    course.checkpoints.find(checkpoint) else never,
+    checkpoint.beat,
+  )
+}
+
+// Finding a beat's leg by a binary search gives the right one.
+proof fn course_keeps_to_leg(route: Route, course: Course, i: Int, beat: Beat) {
+  require route.course == course, 0 <= i < course.checkpoints.size
+
+  spec leg = course.leg(route.from, i)
+
+  require leg.start <= beat <= leg.end
+
+  claim beat <= route.beats
+    and route.at(beat) == between(leg.from, leg.to, beat - leg.start, leg.end - leg.start)
+
+  spec found = course.next(beat)
+  checkpoints_are_in_order(course, i, course.checkpoints.size - 1)
+  checkpoints_are_in_order(course, i, found - 1)
+  checkpoints_are_in_order(course, found, i - 1)
+  prove found == if i > 0 and beat == leg.start { i - 1 } else { i }
+  prove if beat == leg.start { route.at(beat) == leg.from }
+}
+
+proof fn checkpoints_are_in_order(course: Course, i: Int, j: Int) {
+  claim if 0 <= i < j < course.checkpoints.size {
+    course.checkpoints[i].beat < course.checkpoints[j].beat
+  }
+
+  decreases max(j, 0)
+
+  if 0 <= i < j { checkpoints_are_in_order(course, i, j - 1) }
 }
 
 pub spec fn track_of(route: Route) -> [Point] {

@@ -114,16 +114,16 @@ pub fn untangle(straight: [Route], limits: Limits) -> List<Route> {
   var traffic = Traffic { walks: straight.map(route => Walk(route)), limits }
   prove routes_of(traffic.walks) == straight
   var pairs = traffic.avoidable_pairs()
-  spec cramped = count_cramped(straight, straight.size, limits.clearance)
+  spec stuck = count_stuck(straight, straight.size, limits.clearance)
   var best = copy traffic.walks, fewest = pairs.size
   var milestone = fewest, tries = 0
   while fewest > 0 and tries < patience {
-    invariant fewest + cramped
+    invariant fewest + stuck
       == collisions_on(routes_of(best), limits.clearance)
       <= collisions_on(straight, limits.clearance)
 
     tries += traffic.reroute_each(pairs)
-    proof cramped_pairs_stay(straight, routes_of(traffic.walks), straight.size, limits)
+    proof stuck_pairs_stay(straight, routes_of(traffic.walks), straight.size, limits)
     pairs = traffic.avoidable_pairs()
     for pair in pairs { traffic.grudges.increment(pair) }
     if pairs.size < fewest { (best, fewest) = (copy traffic.walks, pairs.size) }
@@ -195,7 +195,7 @@ fn Traffic.avoidable_pairs(self) -> List<(Int, Int)> {
   claim if have_same_beats(routes_of(@walks)) {
     result.size
       == collisions_on(routes_of(@walks), @limits.clearance)
-        - count_cramped(routes_of(@walks), @walks.size, @limits.clearance)
+        - count_stuck(routes_of(@walks), @walks.size, @limits.clearance)
   }
 
   pairs = @colliding_pairs()
@@ -214,14 +214,14 @@ fn Traffic.colliding_pairs(self) -> List<(Int, Int)> {
   claim every pair in result { 0 <= pair.0 < pair.1 < @walks.size }
   claim if have_same_beats(routes) {
     result.count(pair => is_avoidable(routes, pair, clearance))
-      == collisions_on(routes, clearance) - count_cramped(routes, routes.size, clearance)
+      == collisions_on(routes, clearance) - count_stuck(routes, routes.size, clearance)
   }
 
   var pairs = List<(Int, Int)>()
   for first, walk in @walks {
     invariant if have_same_beats(routes) {
       pairs.count(pair => is_avoidable(routes, pair, clearance))
-        == hazards.count_pairs(tracks, first, clearance) - count_cramped(routes, first, clearance)
+        == hazards.count_pairs(tracks, first, clearance) - count_stuck(routes, first, clearance)
     }
 
     spec before = pairs.count(pair => is_avoidable(routes, pair, clearance))
@@ -230,7 +230,7 @@ fn Traffic.colliding_pairs(self) -> List<(Int, Int)> {
         pairs.count(pair => is_avoidable(routes, pair, clearance))
           == before
             + hazards.count_met(tracks[first], tracks, first + 1, second, clearance)
-            - count_cramped_with(routes, first, second, clearance)
+            - count_stuck_with(routes, first, second, clearance)
       }
 
       proof cramped_people_meet(walk.route, @walks[second].route, clearance)

@@ -25,21 +25,29 @@ proof fn skipping_is_safe(a: Walk, b: Walk, beat: Int, skipped: Int, clearance: 
 }
 
 spec fn is_avoidable(routes: [Route], pair: (Int, Int), clearance: Clearance) -> Bool {
-  0 <= pair.0 < pair.1 < routes.size and not is_cramped(routes[pair.0], routes[pair.1], clearance)
+  0 <= pair.0 < pair.1 < routes.size and not is_hopeless(routes[pair.0], routes[pair.1], clearance)
 }
 
-// How many of those after `first` and before `end` have a spot that's too close to first's.
-spec fn count_cramped_with(routes: [Route], first: Int, end: Int, clearance: Clearance) -> Int {
+// Whether two people collide, and will whatever the search does.
+spec fn is_stuck(a: Route, b: Route, clearance: Clearance) -> Bool {
+  is_cramped(a, b, clearance)
+    or (a.course is not none
+      and b.course is not none
+      and hazards.meet(track_of(a), track_of(b), clearance))
+}
+
+// How many of those after `first` and before `end` are stuck with first.
+spec fn count_stuck_with(routes: [Route], first: Int, end: Int, clearance: Clearance) -> Int {
   if first < 0 or end <= first + 1 or end > routes.size { return 0 }
-  count_cramped_with(routes, first, end - 1, clearance)
-    + Int(is_cramped(routes[first], routes[end - 1], clearance))
+  count_stuck_with(routes, first, end - 1, clearance)
+    + Int(is_stuck(routes[first], routes[end - 1], clearance))
 }
 
-// How many pairs are cramped, of those whose first member comes before `end`.
-spec fn count_cramped(routes: [Route], end: Int, clearance: Clearance) -> Int {
+// How many pairs are stuck, of those whose first member comes before `end`.
+spec fn count_stuck(routes: [Route], end: Int, clearance: Clearance) -> Int {
   if end <= 0 { return 0 }
-  count_cramped(routes, end - 1, clearance)
-    + count_cramped_with(routes, end - 1, routes.size, clearance)
+  count_stuck(routes, end - 1, clearance)
+    + count_stuck_with(routes, end - 1, routes.size, clearance)
 }
 
 proof fn cramped_people_meet(a: Route, b: Route, clearance: Clearance) {
@@ -50,19 +58,19 @@ proof fn cramped_people_meet(a: Route, b: Route, clearance: Clearance) {
   if a.beats == b.beats { hazards.close_ends_meet(track_of(a), track_of(b), clearance) }
 }
 
-// The search leaves cramped pairs out of its count, which is fair since no detour changes them.
-proof fn cramped_pairs_stay(before: [Route], routes: [Route], end: Int, limits: Limits) {
+// The search leaves stuck pairs out of its count, which is fair since no detour changes them.
+proof fn stuck_pairs_stay(before: [Route], routes: [Route], end: Int, limits: Limits) {
   require are_fair_changes(before, routes, limits.stride)
-  claim count_cramped(routes, end, limits.clearance) == count_cramped(before, end, limits.clearance)
+  claim count_stuck(routes, end, limits.clearance) == count_stuck(before, end, limits.clearance)
   decreases end
 
   if end > 0 {
-    cramped_pairs_stay(before, routes, end - 1, limits)
-    cramped_neighbors_stay(before, routes, end - 1, routes.size, limits)
+    stuck_pairs_stay(before, routes, end - 1, limits)
+    stuck_neighbors_stay(before, routes, end - 1, routes.size, limits)
   }
 }
 
-proof fn cramped_neighbors_stay(
+proof fn stuck_neighbors_stay(
   before: [Route],
   routes: [Route],
   first: Int,
@@ -70,13 +78,11 @@ proof fn cramped_neighbors_stay(
   limits: Limits,
 ) {
   require are_fair_changes(before, routes, limits.stride)
-  claim count_cramped_with(routes, first, end, limits.clearance)
-    == count_cramped_with(before, first, end, limits.clearance)
+  claim count_stuck_with(routes, first, end, limits.clearance)
+    == count_stuck_with(before, first, end, limits.clearance)
   decreases end
 
-  if end > 0 {
-    cramped_neighbors_stay(before, routes, first, end - 1, limits)
-  }
+  if end > 0 { stuck_neighbors_stay(before, routes, first, end - 1, limits) }
 }
 
 // Everyone below `end` but the marcher, each with a weight of 1.
