@@ -260,11 +260,7 @@ fn routes_before_dodging(
   claim are_undodged(result, from, to, beats) and takes_routes(result, fixed)
 
   var routes = List.filled_by(from.size, i => Route { from: from[i], to: to[i], beats })
-  for done, (marcher, route) in fixed {
-    invariant are_undodged(routes, from, to, beats) and takes_routes(routes, fixed[..done])
-
-    routes[marcher] = route
-  }
+  for (marcher, route) in fixed { routes[marcher] = route }
 
   routes
 }

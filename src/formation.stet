@@ -196,13 +196,11 @@ pub fn Formation.with_ends(self, routes: [(Size, Route)], band: Band) -> Formati
   }
 
   spec spots = spots_of(@groups) + routes.map(each => each.1.to)
-  for done, pin in @pins {
+  for pin in @pins {
     invariant every each in pins { each.marcher < band.marchers.size and spots.has(each.at) }
     invariant pins.size >= routes.size and every i in 0..routes.size {
       pins[i].marcher == routes[i].0 and pins[i].at == routes[i].1.to
     }
-
-    invariant every i in 0..done { pins_to(pins, @pins[i].marcher, @pins[i].at) }
 
     end = routes.first_where(each => each.0 == pin.marcher).map(each => each.1.to)
     if end is none { pins.push(pin) }
@@ -249,8 +247,6 @@ fn merge_by_sections(drawn: [Shape]) -> List<Shape> {
 
   var merged = List<Shape>()
   for shape in drawn {
-    invariant if has_no_maneuver(drawn) { has_no_maneuver(merged) }
-
     if merged.first_where(other => other.excludes(shape)) is some(other) {
       fail Mistake {
         line: shape.line,

@@ -239,6 +239,15 @@ pub fn find_long_strides(routes: [Route], limit: ToFive) -> List<LongStride> {
 
   var found = List<LongStride>()
   for marcher, route in routes {
+    // Every overlong leg so far is listed.
+    invariant every earlier in 0..marcher {
+      every leg in routes[earlier].legs() {
+        if leg.is_overlong(limit) {
+          any each in found { each.marcher == earlier and each.legs.has(leg) }
+        }
+      }
+    }
+
     legs = route.legs().filter(leg => leg.is_overlong(limit))
     if not legs.is_empty() { found.push(LongStride { marcher, legs }) }
   }

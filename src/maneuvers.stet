@@ -55,17 +55,13 @@ pub fn routes(squads: [Squad], places: [Point], beats: Count, band: Band) -> Lis
 
   var found = List<(Size, Route)>(), strays = List<(Size, Int)>()
   for done, squad in squads {
-    invariant if done == 0 { strays.is_empty() }
     invariant if strays.is_empty() { found.map(each => each.0) == members_of(squads[..done]) }
-    invariant all_set_off(found, places, beats)
 
     courses = squad.courses(places, beats)
     for i, marcher in squad.marchers {
       invariant if strays.is_empty() {
         found.map(each => each.0) == members_of(squads[..done]) + squad.marchers[..i]
       }
-
-      invariant all_set_off(found, places, beats)
 
       if courses[i] is some(course) {
         found.push((marcher, Route { from: places[marcher], to: course.end().at, beats, course }))

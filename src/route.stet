@@ -144,9 +144,6 @@ pub proof fn legs_follow_the_track(route: Route, leg: Leg, beat: Beat) {
   }
 
   prove if beat == leg.start { route.at(beat) == leg.from }
-  prove if beat > leg.start {
-    route.at(beat) == between(leg.from, leg.to, beat - leg.start, leg.end - leg.start)
-  }
 }
 
 // The positions that are checked for collisions and animated pass through every checkpoint on time.
@@ -178,8 +175,9 @@ proof fn course_keeps_to_leg(route: Route, course: Course, i: Int, beat: Beat) {
   checkpoints_are_in_order(course, i, course.checkpoints.size - 1)
   checkpoints_are_in_order(course, i, found - 1)
   checkpoints_are_in_order(course, found, i - 1)
+
+  // On the leg's first beat, it finds the leg before, which ends at the same place.
   prove found == if i > 0 and beat == leg.start { i - 1 } else { i }
-  prove if beat == leg.start { route.at(beat) == leg.from }
 }
 
 proof fn checkpoints_are_in_order(course: Course, i: Int, j: Int) {

@@ -219,11 +219,6 @@ fn Traffic.colliding_pairs(self) -> List<(Int, Int)> {
 
   var pairs = List<(Int, Int)>()
   for first, walk in @walks {
-    invariant if have_same_beats(routes) {
-      pairs.count(pair => is_avoidable(routes, pair, clearance))
-        == hazards.count_pairs(tracks, first, clearance) - count_stuck(routes, first, clearance)
-    }
-
     spec before = pairs.count(pair => is_avoidable(routes, pair, clearance))
     for second in first + 1..@walks.size {
       invariant if have_same_beats(routes) {
