@@ -251,3 +251,7 @@ test "a follow can't swing off the field, or end two people at one place" {
   expect mistake("follow T3 to 12,20 to 10,20 for T\nslide 0,0")
     == "6: T3 and someone else would both end at 10,20"
 }
+
+const parade: Str = embed "../examples/parade.drill"
+
+test "the example of maneuvers is clean" { expect drill.plan(script.read(parade)).is_clean() }
