@@ -9,7 +9,8 @@ None.
 3. A pinned marcher stands on the spot that the pin names, and everyone but a soloist stands on their
    own section's shapes, or makes its maneuver.
 4. Every collision and overlong stride that remains is listed, with the people and the beats, in
-   maneuvers too.
+   maneuvers too. A stride is overlong by its marcher's own limit, here and below, and no other stride
+   is listed.
 5. A section stands together, and the director is told when it doesn't.
 6. Dodging a collision never gives anyone an overlong stride, and never adds to the collisions.
 7. A marcher who follows their card goes where the plan and the animation say, along the very path
@@ -27,7 +28,7 @@ None.
 - Points, spots, turns, checkpoints and a slide's distances are rounded to the nearest quarter step.
   A tie goes away from 0.
 - A `pin` has to name a spot exactly, and isn't moved to the nearest one.
-- A pin wins over a section, and a section over a stride. So the stride limit has no say in which
+- A pin wins over a section, and a section over a stride. So a stride limit has no say in which
   spots a section takes, and a stride that comes out overlong is listed.
 - Shapes are spaced first, even if that splits a section, as it does the mellophones in the example's
   "Rolling hills".
@@ -57,6 +58,9 @@ None.
 - If a section has two maneuvers, or a maneuver and shapes, the later line is given.
 - Unless the show says otherwise, a collision is two people less than one step (22.5 inches) apart,
   and a stride is overlong if it's longer than 5 to 5 (36 inches).
+- A section's own stride limit also decides how its members share out their spots, and which bends and
+  delays they may take. So it can change paths and collisions, even those of other sections.
+- A `stride` line may name a section twice after `for`, as a shape may.
 - A pair count as one collision, however close they come and for however long. So dodging may trade
   one pair for another, and two people whose spots are too close don't dodge each other at all.
 - A path has at most one delay, of up to 16 beats, and one turn, up to 12 steps aside and on the field.
