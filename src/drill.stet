@@ -6,7 +6,7 @@ import ./hazards { Collision, LongStride }
 import ./maneuvers
 import ./matching { Departure, Split }
 import ./route { Route, track_of }
-import ./show { Count, Cue, Limits, Settings, Show }
+import ./show { Count, Cue, Limits, Settings, Show, ToFive }
 import ./untangle
 
 // A move, and the set that it leads to. There's a route for each marcher.
@@ -65,8 +65,8 @@ spec fn takes_routes(routes: [Route], fixed: [(Size, Route)]) -> Bool {
     }
 }
 
-spec fn is_direct_or_marchable(route: Route, limits: Limits) -> Bool {
-  (route.delay == 0 and route.bend is none) or not route.has_overlong_leg(limits.stride)
+spec fn is_direct_or_marchable(route: Route, limit: ToFive) -> Bool {
+  (route.delay == 0 and route.bend is none) or not route.has_overlong_leg(limit)
 }
 
 spec fn collisions_if_straight(move: Move, limits: Limits) -> Int {
@@ -128,11 +128,13 @@ pub fn plan(show: Show) -> Drill {
     }
   }
 
+  spec strides = show.settings.limits.for_marchers(show.band).strides
+
   // Only a path that's neither bent nor delayed can have an overlong stride, so none comes from
   // dodging.
   claim if succeeds {
     every move in result.moves {
-      every route in move.routes { is_direct_or_marchable(route, show.settings.limits) }
+      every i, route in move.routes { is_direct_or_marchable(route, strides[i]) }
     }
   }
 
@@ -154,7 +156,7 @@ pub fn plan(show: Show) -> Drill {
       move.collisions == hazards.find_collisions(
         move.routes.map(route => route.track()),
         show.settings.limits.clearance,
-      ) and move.long_strides == hazards.find_long_strides(move.routes, show.settings.limits.stride)
+      ) and move.long_strides == hazards.find_long_strides(move.routes, strides)
     }
   }
 
@@ -208,8 +210,9 @@ fn plan_move(from: [Point], cue: Cue, band: Band, limits: Limits) -> Move {
     result.collisions.size <= collisions_if_straight(result, limits)
   }
 
+  spec strides = limits.for_marchers(band).strides
   claim if succeeds {
-    every route in result.routes { is_direct_or_marchable(route, limits) }
+    every i, route in result.routes { is_direct_or_marchable(route, strides[i]) }
   }
 
   claim if succeeds and cue.to is some(formation) {
@@ -220,7 +223,7 @@ fn plan_move(from: [Point], cue: Cue, band: Band, limits: Limits) -> Move {
   claim if succeeds {
     result.collisions
         == hazards.find_collisions(result.routes.map(route => route.track()), limits.clearance)
-      and result.long_strides == hazards.find_long_strides(result.routes, limits.stride)
+      and result.long_strides == hazards.find_long_strides(result.routes, strides)
   }
 
   var to = copy from, fixed = List<(Size, Route)>()
@@ -230,7 +233,8 @@ fn plan_move(from: [Point], cue: Cue, band: Band, limits: Limits) -> Move {
   }
 
   straight = routes_before_dodging(from, to, cue.beats, fixed)
-  routes = untangle.untangle(straight, limits)
+  own_limits = limits.for_marchers(band)
+  routes = untangle.untangle(straight, own_limits)
   prove routes.map(route => Route { ..route, delay: 0, bend: none }) == straight
   prove routes.map(route => route.track()) == routes.map(route => track_of(route))
   Move {
@@ -238,7 +242,7 @@ fn plan_move(from: [Point], cue: Cue, band: Band, limits: Limits) -> Move {
     beats: cue.beats,
     routes,
     collisions: hazards.find_collisions(routes.map(route => route.track()), limits.clearance),
-    long_strides: hazards.find_long_strides(routes, limits.stride),
+    long_strides: hazards.find_long_strides(routes, own_limits.strides),
     splits: if cue.to is some(formation) { matching.find_splits(formation, to) } else { [] },
   }
 }

@@ -216,11 +216,14 @@ pub fn find_collisions(tracks: [List<Point>], clearance: Clearance) -> List<Coll
   found
 }
 
-pub fn find_long_strides(routes: [Route], limit: ToFive) -> List<LongStride> {
+// Each marcher has a route, and a limit of their own.
+pub fn find_long_strides(routes: [Route], limits: [ToFive]) -> List<LongStride> {
+  require limits.size == routes.size
+
   // Every overlong leg is listed, and nothing else is.
   claim every marcher in 0..routes.size {
     every leg in routes[marcher].legs() {
-      if leg.is_overlong(limit) {
+      if leg.is_overlong(limits[marcher]) {
         any each in result { each.marcher == marcher and each.legs.has(leg) }
       }
     }
@@ -228,7 +231,7 @@ pub fn find_long_strides(routes: [Route], limit: ToFive) -> List<LongStride> {
 
   claim every each in result {
     each.marcher < routes.size and every leg in each.legs {
-      routes[each.marcher].legs().has(leg) and leg.is_overlong(limit)
+      routes[each.marcher].legs().has(leg) and leg.is_overlong(limits[each.marcher])
     }
   }
 
@@ -242,13 +245,13 @@ pub fn find_long_strides(routes: [Route], limit: ToFive) -> List<LongStride> {
     // Every overlong leg so far is listed.
     invariant every earlier in 0..marcher {
       every leg in routes[earlier].legs() {
-        if leg.is_overlong(limit) {
+        if leg.is_overlong(limits[earlier]) {
           any each in found { each.marcher == earlier and each.legs.has(leg) }
         }
       }
     }
 
-    legs = route.legs().filter(leg => leg.is_overlong(limit))
+    legs = route.legs().filter(leg => leg.is_overlong(limits[marcher]))
     if not legs.is_empty() { found.push(LongStride { marcher, legs }) }
   }
 

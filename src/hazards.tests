@@ -35,5 +35,10 @@ test "no collision is reported for people who keep clear" (a: Near, b: Near, c: 
 test "a stride is overlong because of a delay" {
   routes = [0, 4].map(delay => Route { from: at(0, 0), to: at(8, 0), beats: 8, delay })
   leg = Leg { from: at(0, 0), to: at(8, 0), start: 4, end: 8 }
-  expect find_long_strides(routes, 50) == [LongStride { marcher: 1, legs: [leg] }]
+  expect find_long_strides(routes, [50, 50]) == [LongStride { marcher: 1, legs: [leg] }]
+}
+
+test "each marcher's stride is judged by their own limit, and may be exactly at it" {
+  routes = List.filled(4, Route { from: at(0, 0), to: at(10, 0), beats: 8 })
+  expect find_long_strides(routes, [63, 65, 64, 70]).map(long => long.marcher) == [1, 3]
 }

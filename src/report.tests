@@ -116,7 +116,7 @@ test "a marcher's overlong legs are listed and counted as one, with the longest 
   var planned = drill.plan(script.read("section T 1 Tuba\nstart A\nsolo T1 at 0,0\nhold 8"))
   bend = route.Bend { at: at(8, 0), beat: 4 }
   bent = route.Route { from: at(0, 0), to: at(8, 10), beats: 8, bend }
-  planned.moves[0].long_strides = hazards.find_long_strides([bent], 50)
+  planned.moves[0].long_strides = hazards.find_long_strides([bent], [50])
   expect write(planned).ends_with(
     "  Overlong stride: T1 on beats 1-8, at 3.2 to 5\n\n0 collisions and 1 overlong stride remain.\n"
   )

@@ -15,6 +15,13 @@ pub type ToFive = Int where 1 <= it <= 65_535
 // How close two people may come, and the longest stride that anyone should take.
 pub data Limits { clearance: Clearance = 100, stride: ToFive = 50 }
 
+// The limits as they fall on the people in a band. There's a stride for each marcher.
+pub data MarcherLimits { clearance: Clearance, strides: List<ToFive> }
+
+pub fn Limits.for_marchers(self, band: Band) -> MarcherLimits {
+  MarcherLimits { clearance: @clearance, strides: band.marchers.map(_ => @stride) }
+}
+
 // A move to the next formation, or a hold if there's none.
 pub data Cue { beats: Count, to: Formation? }
 

@@ -8,7 +8,7 @@ part proofs/untangle
 import ./field { Point, step }
 import ./hazards
 import ./route { Beat, Bend, Route, track_of }
-import ./show { Clearance, Limits, ToFive }
+import ./show { Clearance, MarcherLimits, ToFive }
 
 // How far a bend may swing out from the straight path, in steps.
 const swings = [1, 2, 3, 4, 5, 6, 8, 10, 12]
@@ -28,9 +28,9 @@ pub spec fn is_fair_change(before: Route, route: Route, limit: ToFive) -> Bool {
     and (route == before or not route.has_overlong_leg(limit))
 }
 
-spec fn are_fair_changes(before: [Route], routes: [Route], limit: ToFive) -> Bool {
-  routes.size == before.size
-    and every i in 0..routes.size { is_fair_change(before[i], routes[i], limit) }
+spec fn are_fair_changes(before: [Route], routes: [Route], strides: [ToFive]) -> Bool {
+  routes.size == before.size == strides.size
+    and every i in 0..routes.size { is_fair_change(before[i], routes[i], strides[i]) }
 }
 
 // A route, its position on each beat, and a bound on how far it goes along either axis in a beat.
@@ -89,7 +89,7 @@ fn Walk.nearest_pass(self, other: Walk) -> Int {
 }
 
 // `grudges` counts the rounds after which a pair were still stuck in a collision.
-type Traffic { walks: List<Walk>, limits: Limits, grudges: Map<(Int, Int), Int> = Map() }
+type Traffic { walks: List<Walk>, limits: MarcherLimits, grudges: Map<(Int, Int), Int> = Map() }
 
 fn Traffic.grudge(self, a: Int, b: Int) -> Int { @grudges.get((min(a, b), max(a, b))) else 0 }
 
@@ -102,14 +102,15 @@ pub spec fn have_same_beats(routes: [Route]) -> Bool {
   every route in routes { route.beats == routes[0].beats }
 }
 
-pub fn untangle(straight: [Route], limits: Limits) -> List<Route> {
+pub fn untangle(straight: [Route], limits: MarcherLimits) -> List<Route> {
+  require limits.strides.size == straight.size
   proved require have_same_beats(straight)
 
   // Dodging never adds to the collisions.
   claim collisions_on(result, limits.clearance) <= collisions_on(straight, limits.clearance)
 
   claim result.size == straight.size
-  claim every i, route in result { is_fair_change(straight[i], route, limits.stride) }
+  claim every i, route in result { is_fair_change(straight[i], route, limits.strides[i]) }
 
   var traffic = Traffic { walks: straight.map(route => Walk(route)), limits }
   prove routes_of(traffic.walks) == straight
@@ -141,10 +142,10 @@ pub fn untangle(straight: [Route], limits: Limits) -> List<Route> {
 // This ends, since each change either loses a collision, or keeps their number and is simpler.
 fn Traffic.settle(edit self, straight: [Route]) {
   proved require @grudges.is_empty() and have_same_beats(straight)
-  proved require are_fair_changes(straight, routes_of(@walks), @limits.stride)
+  proved require are_fair_changes(straight, routes_of(@walks), @limits.strides)
 
   claim @limits == old @limits
-  claim are_fair_changes(straight, routes_of(@walks), @limits.stride)
+  claim are_fair_changes(straight, routes_of(@walks), @limits.strides)
 
   spec collisions = collisions_on(routes_of(old @walks), (old @limits).clearance)
   claim collisions_on(routes_of(@walks), @limits.clearance) <= collisions
@@ -165,8 +166,10 @@ fn Traffic.settle(edit self, straight: [Route]) {
 
 // Reroutes the people in these collisions, each at most once. Returns how many it tried.
 fn Traffic.reroute_each(edit self, pairs: [(Int, Int)]) -> Int {
+  proved require @limits.strides.size == @walks.size
+
   claim @limits == old @limits
-  claim are_fair_changes(routes_of(old @walks), routes_of(@walks), @limits.stride)
+  claim are_fair_changes(routes_of(old @walks), routes_of(@walks), @limits.strides)
 
   var tried = Set<Int>()
   for (first, second) in pairs {
@@ -241,8 +244,10 @@ data Obstacle { marcher: Size, weight: Int }
 
 // Gives the marcher the simplest of the routes that get into the least trouble.
 fn Traffic.reroute(edit self, marcher: Size) {
+  proved require @limits.strides.size == @walks.size
+
   claim @limits == old @limits
-  claim are_fair_changes(routes_of(old @walks), routes_of(@walks), @limits.stride)
+  claim are_fair_changes(routes_of(old @walks), routes_of(@walks), @limits.strides)
 
   claim @grudges.size == (old @grudges).size
 
@@ -256,8 +261,8 @@ fn Traffic.reroute(edit self, marcher: Size) {
   if @walks[marcher].route.course is not none { return }
   obstacles = @obstacles(marcher)
   var bar = @trouble(@walks[marcher], obstacles, Int.max_value()) + 1
-  for route in alternatives(@walks[marcher].route, @limits.stride) {
-    invariant are_fair_changes(routes_of(old @walks), routes_of(@walks), @limits.stride)
+  for route in alternatives(@walks[marcher].route, @limits.strides[marcher]) {
+    invariant are_fair_changes(routes_of(old @walks), routes_of(@walks), @limits.strides)
     invariant if is_plain {
       collisions_on(routes_of(@walks), @limits.clearance) <= collisions
         and bar <= trouble_on(@walks[marcher].track, @walks, obstacles, @limits.clearance) + 1

@@ -59,8 +59,8 @@ proof fn cramped_people_meet(a: Route, b: Route, clearance: Clearance) {
 }
 
 // The search leaves stuck pairs out of its count, which is fair since no detour changes them.
-proof fn stuck_pairs_stay(before: [Route], routes: [Route], end: Int, limits: Limits) {
-  require are_fair_changes(before, routes, limits.stride)
+proof fn stuck_pairs_stay(before: [Route], routes: [Route], end: Int, limits: MarcherLimits) {
+  require are_fair_changes(before, routes, limits.strides)
   claim count_stuck(routes, end, limits.clearance) == count_stuck(before, end, limits.clearance)
   decreases end
 
@@ -75,9 +75,9 @@ proof fn stuck_neighbors_stay(
   routes: [Route],
   first: Int,
   end: Int,
-  limits: Limits,
+  limits: MarcherLimits,
 ) {
-  require are_fair_changes(before, routes, limits.stride)
+  require are_fair_changes(before, routes, limits.strides)
   claim count_stuck_with(routes, first, end, limits.clearance)
     == count_stuck_with(before, first, end, limits.clearance)
   decreases end
