@@ -178,7 +178,7 @@ pub fn plan(show: Show) -> Drill {
 }
 
 fn departure(from: [Point], cue: Cue, limits: Limits) -> Departure {
-  Departure { places: from, beats: cue.beats, stride: limits.stride }
+  Departure { places: from, beats: cue.beats, limits }
 }
 
 fn plan_move(from: [Point], cue: Cue, band: Band, limits: Limits) -> Move {

@@ -394,3 +394,53 @@ test "a file turns a corner, and then follows its other end back" with scenarios
   sets = "Set 1, A\nSet 2, Corner: 8 beats\nSet 3, Back: 4 beats"
   expect_report(show, "4 marchers, 3 sets, 12 beats", sets)
 }
+
+test "sections may stride further than the band, or exactly at their own limit" with scenarios {
+  show = """
+    section T 2 Trumpets
+    section G 2 Guard
+    section D 2 Drums
+    stride 4 to 5 for G
+    stride 6.4 to 5 for D
+    start A
+      line 0,20 to 4,20 for T
+      line 0,30 to 4,30 for G
+      line 0,40 to 4,40 for D
+    move 8 to B
+      slide 12,0 for T
+      line 16,30 to 20,30 for G
+      slide 10,0
+    hold 4
+    """
+  sets = "Set 1, A\nSet 2, B: 8 beats\nSet 3, Hold: 4 beats"
+  expect_report(show, "6 marchers, 3 sets, 12 beats", sets)
+}
+
+test "a mistake in a stride line exits with 2, and saves nothing" with scenarios {
+  (setup, message) = each(
+    (
+      "section T 2 Trumpets\nsection D 2 Drums\nstride 7 to 5 for D\nstride 7 to 5 for T D",
+      "show:4: section D already has its own stride limit, on line 3",
+    ),
+    (
+      "section T 2 Trumpets\nstride 6 to 5 for T\nstride 7 to 5 for D\nsection D 2 Drums",
+      "show:3: there's no section D",
+    ),
+    (
+      "section T 2 Trumpets\nsection D 2 Drums\nstride 7 to 5 for D\nstride 6 to 5 for",
+      "show:4: 'for' needs a section, as in: stride 7 to 5 for D S",
+    ),
+    (
+      "section T 2 Trumpets\nsection D 2 Drums\nstride 6 to 5\nstride 7 to 5 for D\nstride 6 to 5",
+      "show:5: stride is already set, on line 3",
+    ),
+  )
+  expect_refusal("{setup}\nstart A\nline 0,20 to 6,20\nhold 4\n", message)
+}
+
+test "two tubas swap spots by their own limit, and not the band's" with scenarios {
+  show = two_tubas(8).replace("start", "stride 1 to 5\nstride 5 to 5 for T\nstart")
+  expect cards.write(drill.plan(script.read(show)))
+    == cards.write(drill.plan(script.read(two_tubas(8))))
+  expect_report(show, "2 marchers, 2 sets, 8 beats", "Set 1, A\nSet 2, B: 8 beats")
+}

@@ -7,12 +7,12 @@ import ./field { Point, five_yards, step }
 import ./formation { Formation, Group, Pin, spots_of }
 import ./ordering { Cost }
 import ./shapes { Chain }
-import ./show { Count, ToFive }
+import ./show { Count, Limits }
 import ./sliding
 import ./swapping
 
 // Where everyone stands before a move, and what limits how far they can go in it.
-pub data Departure { places: List<Point>, beats: Count, stride: ToFive }
+pub data Departure { places: List<Point>, beats: Count, limits: Limits }
 
 // The members of one section within a group.
 data Party {
@@ -125,8 +125,8 @@ fn shorten_strides(choices: [(Size, Point)], band: Band, move: Departure) -> Lis
   for section in 0..band.sections.size {
     members = choices.filter(choice => band.marchers[choice.0].section == section)
     origins = members.map(choice => move.places[choice.0])
-    spots =
-      swapping.avoid_overlong(origins, members.map(choice => choice.1), move.beats, move.stride)
+    limit = move.limits.stride_for(section)
+    spots = swapping.avoid_overlong(origins, members.map(choice => choice.1), move.beats, limit)
     for i, spot in spots { shared.push((members[i].0, spot)) }
   }
 

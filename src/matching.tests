@@ -13,7 +13,7 @@ fn octet(start: Str, to: Str) -> Show {
 fn Show.last(self) -> Formation { @cues[0].to else panic("the show has no move") }
 
 // With this many beats, no stride is overlong.
-fn unhurried(places: [Point]) -> Departure { Departure { places, beats: 1000, stride: 50 } }
+fn unhurried(places: [Point]) -> Departure { Departure { places, beats: 1000, limits: Limits {} } }
 
 // In these shows, a slide and the runs have to agree.
 fn Show.places(self) -> List<Point> {

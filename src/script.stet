@@ -41,7 +41,8 @@ type Reader {
   opening: Sketch? = none,
   cues: List<(Count, Sketch?)> = [],
   setting_lines: Map<Command, Int> = Map(),
-  name_lines: Map<Size, Int> = Map(),  // The key is the marcher.
+  name_lines: Map<Size, Int> = Map(),    // The key is the marcher.
+  stride_lines: Map<Size, Int> = Map(),  // The key is the section.
 }
 
 pub fn read(text: Str) -> Show {
@@ -117,6 +118,10 @@ fn Reader.read_line(edit self, line: Int, words: [Text]) {
     ["hashes", "high", "school"] => @settings.hashes = :high_school
     ["clearance", steps] => @settings.limits.clearance = read_clearance(steps)
     ["stride", strides, "to", "5"] => @settings.limits.stride = read_stride(strides)
+    ["stride", strides, "to", "5", "for", ..] => {
+      @limit_sections(line, read_stride(strides), words[5..])
+      return  // This doesn't count as setting the band's limit.
+    }
     ["section", letters, size, _, ..] =>
       @add_section(letters, read_count(size), words[3..].join(" "))
     ["marcher", label, _, ..] => @name_marcher(line, label, words[2..].join(" "))
@@ -162,6 +167,23 @@ fn Reader.name_marcher(edit self, line: Int, label: Str, name: Str) {
   @band.set_name(marcher, name)
 }
 
+fn Reader.limit_sections(edit self, line: Int, limit: ToFive, letters: [Text]) {
+  if letters.is_empty() {
+    fail Slip { message: "'for' needs a section, as in: stride 7 to 5 for D S" }
+  }
+
+  for section in @sections(letters) {
+    if @stride_lines.get(section) is some(earlier) {
+      fail Slip {
+        message: "section {@band.sections[section].letters} already has its own stride limit, on line {earlier}",
+      }
+    }
+
+    @stride_lines[section] = line
+    @settings.limits.section_strides[section] = limit
+  }
+}
+
 fn Command.misused(self) -> Slip { Slip { message: "write this as in: {@usage}" } }
 
 // The formation that's being drawn.
@@ -187,14 +209,21 @@ fn Reader.marcher(self, label: Str) -> Size {
   @band.find_marcher(label) else fail Slip { message: "there's no marcher {label}" }
 }
 
+// The sections that these words name, after a `for`.
+fn Reader.sections(self, words: [Text]) -> Set<Size> {
+  var sections = Set<Size>()
+  for letters in words {
+    sections.add(@band.find_section(letters)
+      else fail Slip { message: "there's no section {letters}" })
+  }
+
+  sections
+}
+
 fn Reader.read_shape(self, line: Int, command: Command, words: [Text]) -> Shape {
   end = words.find("for") else words.size
-  var sections = Set<Size>()
   if end + 1 == words.size { fail command.misused() }
-  for i in end + 1..words.size {
-    sections.add(@band.find_section(words[i])
-      else fail Slip { message: "there's no section {words[i]}" })
-  }
+  sections = if end == words.size { Set<Size>() } else { @sections(words[end + 1..]) }
 
   if command is :slide | :rotate | :follow {
     return Shape { line, figures: [], sections, maneuver: @read_maneuver(command, words[..end]) }

@@ -86,6 +86,69 @@ test "two marchers may have the same name" {
   expect read(text).band.marchers.map(marcher => marcher.title()) == ["T1 (Ada)", "T2 (Ada)"]
 }
 
+test "a section's own stride limit takes the same numbers as the band's" {
+  (number, tenths) = each(("0.1", 1), ("5", 50), ("7.0", 70), ("6553.5", 65_535))
+  text = "section T 2 Tubas\nstride {number} to 5 for T\nstart A\nline 0,0 to 4,0\nhold 1"
+  expect read(text).settings.limits == Limits { section_strides: Map.of_pairs([(0, tenths)]) }
+
+  wrong = each("0", "6553.6", "6.45", "far")
+  expect mistake_in_setup("stride {wrong} to 5 for T")
+    .starts_with("2: '{wrong}' isn't a number of strides")
+}
+
+test "says what's wrong with a section's own stride limit" {
+  expect mistake_in_setup(each("stride 7 to 5 for", "stride 7 to 5 for # T"))
+    == "2: 'for' needs a section, as in: stride 7 to 5 for D S"
+  expect mistake_in_setup("stride 7 to 5 for T T1") == "2: there's no section T1"
+  expect mistake_in_setup(each("stride 7 to 5 T", "stride 7 to 6 for T", "stride for T"))
+    == "2: write this as in: stride 5 to 5"
+  expect mistake_in_drawing("stride 7 to 5 for T")
+    == "3: the show has already started, so it's too late for 'stride'"
+}
+
+// A `stride` line, and the sections that it's for. With none, it's the band's.
+data StrideLine { limit: ToFive, sections: List<Trio> where it.size <= 2 }
+type Trio = a | b | c
+
+test "stride lines take effect in any order, or the first that repeats another is refused" (
+  lines: List<StrideLine>,
+) {
+  // The stride lines begin on line 4.
+  var text = "section a 1 Alto\nsection b 1 Bass\nsection c 1 Cymbal\n"
+  for line in lines {
+    ending: Text = if line.sections.is_empty() {
+      ""
+    } else {
+      " for {line.sections.map(each => each.name).join(" ")}"
+    }
+
+    text.add("stride {line.limit / 10}.{line.limit % 10} to 5{ending}\n")
+  }
+
+  text.add("start A\nline 0,0 to 4,0\nhold 1")
+
+  for i, line in lines {
+    if line.sections.is_empty()
+        and lines[..i].find_where(other => other.sections.is_empty()) is some(first) {
+      expect mistake(text) == "{i + 4}: stride is already set, on line {first + 4}"
+      return
+    }
+
+    for section in line.sections {
+      first = lines[..i].find_where(other => other.sections.has(section)) else continue
+      expect mistake(text)
+        == "{i + 4}: section {section.name} already has its own stride limit, on line {first + 4}"
+      return
+    }
+  }
+
+  usual = lines.first_where(line => line.sections.is_empty())?.limit else 50
+  read_show = read(text)
+  expect read_show.settings.limits.for_marchers(read_show.band).strides == Trio.all.map(
+    section => lines.first_where(line => line.sections.has(section))?.limit else usual
+  )
+}
+
 // What a line of the setup can be about, and two things that it could say. One is the default.
 table Subject | prefix: Str  | usual: Str    | unusual: Str {
   title       | "title"      | "Drill"       | "Finale"

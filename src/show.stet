@@ -13,13 +13,24 @@ pub type Clearance = Int where 1 <= it <= 2 * end_line
 pub type ToFive = Int where 1 <= it <= 65_535
 
 // How close two people may come, and the longest stride that anyone should take.
-pub data Limits { clearance: Clearance = 100, stride: ToFive = 50 }
+pub data Limits {
+  clearance: Clearance = 100,
+  stride: ToFive = 50,
+  section_strides: Map<Size, ToFive> = Map(),  // For the sections that have a limit of their own.
+}
+
+pub fn Limits.stride_for(self, section: Size) -> ToFive {
+  @section_strides.get(section) else @stride
+}
 
 // The limits as they fall on the people in a band. There's a stride for each marcher.
 pub data MarcherLimits { clearance: Clearance, strides: List<ToFive> }
 
 pub fn Limits.for_marchers(self, band: Band) -> MarcherLimits {
-  MarcherLimits { clearance: @clearance, strides: band.marchers.map(_ => @stride) }
+  MarcherLimits {
+    clearance: @clearance,
+    strides: band.marchers.map(marcher => @stride_for(marcher.section)),
+  }
 }
 
 // A move to the next formation, or a hold if there's none.
