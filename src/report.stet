@@ -3,6 +3,7 @@ import ./band { Band }
 import ./drill { Drill, Move }
 import ./matching { Split }
 import ./route
+import ./show { Limits }
 
 pub fn write(planned: Drill) -> Text {
   marchers = planned.band.marchers.size.with_noun("marcher", "marchers")
@@ -13,7 +14,7 @@ pub fn write(planned: Drill) -> Text {
     out.add(
       "Set {drill.set_number(i)}, {move.name}: {count_beats(move.beats)}{count_detours(move)}\n"
     )
-    out.add(hazard_lines(move, planned.band))
+    out.add(hazard_lines(move, planned.band, planned.settings.limits))
     out.add(split_lines(move.splits, planned.band))
   }
 
@@ -32,7 +33,7 @@ fn count_detours(move: Move) -> Text {
   if bent + delayed == 0 { "" } else { ", {bent} bent and {delayed} delayed" }
 }
 
-fn hazard_lines(move: Move, band: Band) -> Text {
+fn hazard_lines(move: Move, band: Band, limits: Limits) -> Text {
   var out = ""
   for collision in move.collisions {
     (first, second) = (band.marchers[collision.first], band.marchers[collision.second])
@@ -40,13 +41,20 @@ fn hazard_lines(move: Move, band: Band) -> Text {
   }
 
   for long in move.long_strides {
-    who = band.marchers[long.marcher].title()
+    who = band.marchers[long.marcher]
+    ending = name_own_limit(who.section, limits)
     out.add(
-      "  Overlong stride: {who} on {name_beats(long.beats())}, at {long.longest().stride()}\n"
+      "  Overlong stride: {who.title()} on {name_beats(long.beats())}, at {long.longest().stride()}{ending}\n"
     )
   }
 
   out
+}
+
+// Such as " (limit 7 to 5)", or nothing for a section that keeps the band's limit.
+fn name_own_limit(section: Size, limits: Limits) -> Text {
+  limit = limits.section_strides.get(section) else return ""
+  " (limit {route.stride_text(limit)})"
 }
 
 fn split_lines(splits: [Split], band: Band) -> Text {
