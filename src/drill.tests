@@ -1,5 +1,5 @@
 import random
-import ./samples { Design, at }
+import ./samples { Design, Stride, at }
 import ./script
 
 // Two sections that are scattered over a small part of the field, and then form one shape. The seed
@@ -8,7 +8,8 @@ data Gathering {
   trumpets: Int where 2 <= it <= 5,
   drums: Int where 2 <= it <= 4,
   shape: Outline,
-  stride: Int where 30 <= it <= 90,
+  stride: Stride,
+  drum_stride: Stride?,
   has_pin: Bool,
   seed: u16,
 }
@@ -28,12 +29,19 @@ fn Gathering.move(self, beats: Int) -> Move {
     "solo {label} at {grid[i].coordinates()}"
   })
 
+  drum_limit: Text = if @drum_stride is some(limit) {
+    "stride {F64(limit) / 10.0} to 5 for D"
+  } else {
+    ""
+  }
+
   // So small a clearance leaves little to dodge, which keeps this quick.
   text = """
     clearance 0.01
     stride {F64(@stride) / 10.0} to 5
     section T {@trumpets} Trumpets
     section D {@drums} Drums
+    {drum_limit}
     start Scatter
     {solos.join("\n")}
     move {beats} to Shape
@@ -62,10 +70,13 @@ test "a section shares out its spots with no overlong stride if it can, and the 
 ) {
   // In one beat, hardly anyone can reach a spot, and in 40 everyone can reach any.
   unhurried = gathering.move(40).routes
-  sections = [(Int(gathering.has_pin), gathering.trumpets), (gathering.trumpets, unhurried.size)]
+  sections = [
+    (Int(gathering.has_pin), gathering.trumpets, gathering.stride),
+    (gathering.trumpets, unhurried.size, gathering.drum_stride else gathering.stride),
+  ]
   for beats in 1..=20 {
     move = gathering.move(beats)
-    for (first, end) in sections {
+    for (first, end, limit) in sections {
       origins = unhurried[first..end].map(route => route.from)
       usual = unhurried[first..end].map(route => route.to)
       chosen = move.places()[first..end]
@@ -75,7 +86,7 @@ test "a section shares out its spots with no overlong stride if it can, and the 
       // Five yards is 800 hundredths of a step, and the limit is in tenths.
       marchable = ways.filter(
         way => squared_trips(origins, way)
-          .all(trip => trip * gathering.stride.pow(2) <= (800 * 10 * beats).pow(2))
+          .all(trip => trip * limit.pow(2) <= (800 * 10 * beats).pow(2))
       )
       if marchable.is_empty() {
         expect chosen == usual
@@ -88,6 +99,39 @@ test "a section shares out its spots with no overlong stride if it can, and the 
       if marchable.has(usual) { expect chosen == usual }
     }
   }
+}
+
+test "in any show, just the legs beyond a marcher's own limit are listed, and none is a detour" (
+  design: Design,
+) {
+  planned = plan(script.read(each(design.texts())))
+  for move in planned.moves {
+    for marcher, route in move.routes {
+      limit = design.section_strides[planned.band.marchers[marcher].section] else design.stride
+      overlong = route.legs().filter(leg => leg.to_five() is some(tenths) and tenths < limit)
+      expect move.long_strides.filter(long => long.marcher == marcher).flat_map(long => long.legs)
+        == overlong
+      expect overlong.is_empty() or (route.delay == 0 and route.bend is none)
+    }
+  }
+}
+
+test "someone at their section's limit leaves the dodging to the other, or else they collide" {
+  (sections, bent) = each(("D", [true, false]), ("T", [false, true]), ("T D", [false, false]))
+  show = """
+    section T 1 Trumpet
+    section D 1 Drum
+    stride 8 to 5 for {sections}
+    start A
+      solo T1 at 0,10
+      solo D1 at 8,10
+    move 8 to B
+      solo T1 at 8,10
+      solo D1 at 0,10
+    """
+  move = plan(script.read(show)).moves[0]
+  expect move.routes.map(route => route.bend is not none) == bent
+  expect move.long_strides.is_empty() and move.collisions.is_empty() == bent.has(true)
 }
 
 test "however hurried a show is, everyone stands on their own shapes" (design: Design) {

@@ -50,7 +50,13 @@ test "every problem of any show is listed under its own set, and nothing else is
         .filter(beat => long.legs.any(leg => leg.start < beat <= leg.end))
       longest = long.legs.max_by(leg => leg.from.distance(leg.to) / F64(leg.end - leg.start))
         else panic("no leg")
-      "Overlong stride: {labels[long.marcher]} {beats}{longest.stride()}"
+      ending: Text = match design.section_strides[planned.band.marchers[long.marcher].section] {
+        some(limit) if limit % 10 == 0 => " (limit {limit / 10} to 5)"
+        some(limit) => " (limit {limit / 10}.{limit % 10} to 5)"
+        none => ""
+      }
+
+      "Overlong stride: {labels[long.marcher]} {beats}{longest.stride()}{ending}"
     })
 
     expected.push(collisions + strides + expected_splits(move.splits))

@@ -20,13 +20,15 @@ pub data Design {
   hashes: Hashes,
   tempo: Int where 40 <= it <= 240,
   clearance: Int where 25 <= it <= 150,
-  stride: Int where 30 <= it <= 90,
+  stride: Stride,
+  section_strides: [Stride?; 3],
   center: Int where -70 <= it <= 70,
   opening: Picture,
   first: Cue,
   later: List<Cue> where it.size <= 2,
 }
 
+pub type Stride = Int where 30 <= it <= 90
 pub type SectionSize = Int where 2 <= it <= 4
 pub data Cue { beats: Int where 1 <= it <= 12, to: Picture?, order: Order }
 
@@ -69,7 +71,13 @@ pub fn Design.text(self, has_maneuvers: Bool = false) -> Text {
     section S {@sections[2]} Sousas
 
     """
-  var text = "{setup}start Opening\n{@opening.text(@center, setup)}"
+  var text = setup
+  for i, letter in ["T", "D", "S"] {
+    limit = @section_strides[i] else continue
+    text.add("stride {F64(limit) / 10.0} to 5 for {letter}\n")
+  }
+
+  text.add("start Opening\n{@opening.text(@center, setup)}")
   for i, cue in @cues() {
     picture = cue.to else {
       text.add("hold {cue.beats}\n")

@@ -13,7 +13,7 @@ import subprocess
 import xml.dom.minidom
 
 # The lines that set a show up, and what they should mean.
-Rules = collections.namedtuple("Rules", "setup hashes clearance stride")
+Rules = collections.namedtuple("Rules", "setup hashes clearance stride section_strides", defaults=[{}])
 Leg = collections.namedtuple("Leg", "first last to to_five note")
 
 TITLE = '</title><script> & "Co"'  # Names like this mustn't break the picture.
@@ -148,7 +148,9 @@ def rehearse(run, rules, counts):
     for move, text in enumerate(re.split(r"^Set ", run.stdout, flags=re.M)[2:]):
         for a, b, ranges in re.findall(r"Collision: (\w+) and (\w+) on beats? (.*)", text):
             listed_collisions |= {(move, a, b, beat) for beat in spell_out(ranges)}
-        for who, ranges, stride in re.findall(r"stride: (\w+) on beats? (.*), at (.*) to 5", text):
+        for who, ranges, stride, ending in re.findall(r"stride: (\w+) on beats? (.*), at (\S+) to 5(.*)", text):
+            own = rules.section_strides.get(who[0])
+            assert ending == (f" (limit {own} to 5)" if own else ""), (who, ending)
             listed_strides.append((who, move, spell_out(ranges), float(stride)))
     assert run.returncode == (1 if listed_collisions or listed_strides else 0), run.stderr
 
@@ -159,7 +161,10 @@ def rehearse(run, rules, counts):
 
     overlong = []
     for who, move in itertools.product(legs, range(len(counts))):
-        if long := [leg for leg in legs[who][move] if leg.to_five < rules.stride]:
+        limit = rules.section_strides.get(who[0], rules.stride)
+        long = [leg for leg in legs[who][move] if leg.to_five < limit]
+        assert long == [leg for leg in legs[who][move] if "OVERLONG" in leg.note], (who, move)
+        if long:
             beats = [beat for leg in long for beat in range(leg.first, leg.last + 1)]
             overlong.append((who, move, beats, math.floor(min(leg.to_five for leg in long) * 10 + 1e-9) / 10))
     assert sorted(listed_strides) == sorted(overlong)
@@ -290,6 +295,10 @@ def random_maneuver(rng, leader, beats):
 USUAL = Rules(setup=[], hashes=(28, 56), clearance=1, stride=5)
 rehearse_shapes(USUAL)
 rehearse_shapes(Rules(["hashes college", "clearance 0.75", "stride 4.5 to 5"], (32, 52), clearance=0.75, stride=4.5))
+rehearse_shapes(USUAL._replace(
+    setup=["stride 6.5 to 5 for A D", "stride 3 to 5 for B J", "stride 5.0 to 5 for E"],
+    section_strides={"A": 6.5, "D": 6.5, "B": 3, "J": 3, "E": 5},
+))
 
 assert rehearse_maneuvers(
     [*(f"section {letter} 50 Winds" for letter in "ABCDEF"), "start Ranks"]
