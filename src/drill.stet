@@ -150,7 +150,7 @@ pub fn plan(show: Show) -> Drill {
     result.settings == show.settings and result.band == show.band
   }
 
-  // Each move's hazards are found from its final routes, by the show's own limits.
+  // Each move's hazards are found from its final routes, by each marcher's own limits.
   claim if succeeds {
     every move in result.moves {
       move.collisions == hazards.find_collisions(

@@ -27,6 +27,17 @@ pub fn Limits.stride_for(self, section: Size) -> ToFive {
 pub data MarcherLimits { clearance: Clearance, strides: List<ToFive> }
 
 pub fn Limits.for_marchers(self, band: Band) -> MarcherLimits {
+  claim result.clearance == @clearance and result.strides.size == band.marchers.size
+
+  // A section's own limit holds whether it's longer or shorter than the band's.
+  claim every i, marcher in band.marchers {
+    if @section_strides.has(marcher.section) {
+      @section_strides.get(marcher.section) == result.strides[i]
+    } else {
+      result.strides[i] == @stride
+    }
+  }
+
   MarcherLimits {
     clearance: @clearance,
     strides: band.marchers.map(marcher => @stride_for(marcher.section)),
