@@ -84,3 +84,68 @@ These follow NOTES.md or README.md, but could hurt a director.
 - One moment of the animation, with its orange rings, and the printed cards, in Chromium.
 - Size: one section of 1,000 took 3 s, two blocks of 200 that pass through each other 7 s, a hold of
   65,535 beats for 300 took 7 s, and 80 moves for 400 took 50 s.
+
+## 2027-01-09, second review, at 980a294
+One small bug, which is a false warning. The code hasn't changed, so the two bugs above are still open.
+
+### Bug 3: an even line that only rotates is listed as split
+
+    section G 6 Guard
+    start A
+      line -27,42 to 27,42
+    move 32 to B
+      rotate 45 about 0,42
+
+**Right:** no split. The guard stand evenly on one line, and turn as one piece. NOTES.md says that a
+section in a maneuver keeps its shapes' hop, and that the hop's extra half step allows for rounding.
+Drawn as `line -19,23 to 19,61`, with the same two ends, set 2 has no split.
+
+**Seen:** "Split section: Guard, in 2 groups" under set 2. G3 and G4 end at -4,38 and 4,46, which is 11.31
+steps apart, and the hop is 11.3. So the program keeps to NOTES.md's numbers, but nothing except rounding
+has parted them. It exits with 0, and the cards are right.
+
+This happened to 14 of 6,000 random lines and circles that were rotated one to four times. Nearly all of
+those 6,000 had people eight or more steps apart, as a guard may be.
+
+### For the owner to decide
+These break no rule, but could hurt a director. The numbers go on from the list above.
+
+7. **A long card's second page doesn't say whose it is.** Printed from Chromium on letter paper, a card of
+   30 rows fits, and one of 36 doesn't. A show of 60 sets gives each marcher a second sheet with positions
+   but no label or name, so loose sheets can go to the wrong person. The first sheet of all is blank.
+8. **One pin can interleave two sections, with no split listed.** Here set 2 reads T T D T D F F from the
+   left. F F D D T T T keeps the pin too, and is clean, but takes more walking. Of 2,650 random lines where
+   unbroken sections could have kept the pin, 121 were interleaved. Should unbroken sections come first?
+
+       section T 3 Trumpets
+       section D 2 Drums
+       section F 2 Flutes
+       start A
+         line 0,10 to 12,10
+       move 16 to B
+         line 0,22 to 12,22
+         pin D1 at 4,22
+
+9. **A pin within one section can regroup the others.** Four trumpets and four drums stand in files at
+   x = 0 and 4, from y = 10 to 22. Redrawn as four ranks, 4 steps back in 4 beats, they slide cleanly. Add
+   `pin T1 at 0,18`, which only asks two trumpets to trade places, and the files become ranks. Three drums
+   get overlong strides, and one collides with a trumpet.
+10. **A shape that's pasted twice may be spaced unevenly, with no warning.** With `line 0,10 to 24,10`
+    written twice, seven people stand at x = 0, 6, 8, 12, 16, 18 and 24, and the drill is clean.
+11. **An invisible direction mark in a name is printed as �.** A name that's pasted with U+200E, or between
+    U+202A and U+202C, has that sign in its place in the saved files.
+
+### Tried, with no new fault found
+- The ticket's promise that old shows don't change. 3,960 random shows with no `for` on a `stride` line
+  gave the same report, files and exit code as the program at ac44b1b.
+- In those shows, the last formation was drawn again, and nobody moved. Pinning one to three people where
+  they already went was never refused, though it moved others in 208 shows.
+- 7,630 random arcs with up to four rotations and follows, against a model written from README.md. It
+  agreed on which were refused, and on every checkpoint in all but four. Those four are bug 2, on an arc.
+- The animation, played in Chromium for three loops, with the right scene and count on each beat. One for
+  300 people and 61 sets opened in 2 s, and played at 38 frames a second.
+- Markup, joiners, emoji and other scripts in titles and names. The SVG was always well formed.
+- Odd paths for `-o`, six runs saving to one folder at once, runs killed at six moments, and the
+  program's own files given to it as shows. No file was left cut short.
+- 29 large moves, for 400 or 1,000 people in 1 to 400 sections, with clearances of up to 3 and up to 128
+  beats. The slowest took 10 s.
