@@ -561,3 +561,38 @@ test "the report, the cards and the rings go by a pinned marcher's own limit" wi
       == ["D1", "D2"]
   })
 }
+
+// The slide's pins say where people stood: F F D D T T T from the left.
+test "a pin doesn't mingle two sections, in the opening or after a move" with scenarios {
+  band = "section T 3 Trumpets\nsection D 2 Drums\nsection F 2 Flutes"
+  opening = """
+    {band}
+    start A
+      line 0,10 to 12,10
+      pin D1 at 4,10
+    move 4 to B
+      slide 0,4
+      pin F1 at 0,14
+      pin D2 at 6,14
+      pin T1 at 8,14
+    """
+  expect_report(opening, "7 marchers, 2 sets, 4 beats", "Set 1, A\nSet 2, B: 4 beats")
+
+  moved = """
+    {band}
+    start A
+      line -4,18 to 0,18 for T
+      line 0,26 to 2,26 for D
+      line 6,34 to 8,34 for F
+    move 16 to B
+      line 0,22 to 12,22
+      pin D1 at 4,22
+    move 4 to C
+      slide 0,4
+      pin F1 at 0,26
+      pin D2 at 6,26
+      pin T1 at 8,26
+    """
+  sets = "Set 1, A\nSet 2, B: 16 beats\nSet 3, C: 4 beats"
+  expect_report(moved, "7 marchers, 3 sets, 20 beats", sets)
+}
