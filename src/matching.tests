@@ -458,3 +458,122 @@ test "however a picture is written, a slide leaves everyone their place, but for
     expect places == slid
   }
 }
+
+type Floor = line | ring | near_rows | far_rows
+
+table Floor.shapes(self) -> Str {
+  :line      => "line -12,42 to 12,42"
+  :ring      => "circle 0,42 radius 6"
+  :near_rows => "line -6,40 to 6,40\nline -6,43 to 6,43"
+  :far_rows  => "line -6,30 to 6,30\nline -3,54 to 3,54"
+}
+
+// Sections of one to four people on some shapes. The seed picks their sizes.
+fn crowd(sections: Int, floor: Floor, edit rng: random.Rng) -> Show {
+  var text = ""
+  for i in 1..=sections {
+    text.add(
+      "section {"A".repeat(i)} {if i <= 2 { 2 + rng.below(3) } else { 1 + rng.below(4) }} Winds\n"
+    )
+  }
+
+  script.read("{text}start A\n{floor.shapes()}\nhold 1")
+}
+
+// The section on each spot once the band has taken its places with these pins, in the opening or
+// after a move from anywhere. The move is so short that most strides are overlong.
+fn Show.seating(self, pins: List<Pin>, edit rng: random.Rng) -> List<Size> {
+  origins = @band.marchers.map(_ => at(rng.below(60) - 30, 20 + rng.below(40)))
+  move = Departure { places: origins, beats: 8, limits: Limits {} }
+  places = place(Formation { ..@opening, pins }, @band, if rng.below(3) == 0 { none } else { move })
+  @opening.spots().filter_map(spot => places.find(spot)).map(who => @band.marchers[who].section)
+}
+
+// The section on each spot, if the sections stand in this order and are turned this far round.
+fn Band.in_order(self, order: [Size], turn: Int) -> List<Size> {
+  row = order.flat_map(
+    section => @marchers.map(each => each.section).filter(each => each == section)
+  )
+  row[turn..] + row[..turn]
+}
+
+fn all_orders(sections: [Size]) -> List<List<Size>> {
+  if sections.is_empty() { return [[]] }
+  sections.flat_map(
+    first => all_orders(sections.filter(other => other != first)).map(rest => [first] + rest)
+  )
+}
+
+test "whatever the pins, sections are unbroken if an order keeps the pins and splits no more" (
+  floor: Floor,
+  seed: u16,
+) {
+  var rng = random.new(seed)
+  drill = crowd(2 + rng.below(4), floor, edit rng)
+  (band, spots) = (drill.band, drill.opening.spots())
+  var people = List.filled_by(spots.size, i => Size(i)), positions = copy people
+  rng.shuffle(edit people)
+  rng.shuffle(edit positions)
+  pins = List.filled_by(1 + rng.below(3), i => Pin {
+    line: 1,
+    marcher: people[i],
+    at: spots[positions[i]],
+    is_solo: false,
+  })
+
+  var unbroken = List<List<Size>>()
+  for order in all_orders(List.filled_by(band.sections.size, i => Size(i))) {
+    for turn in 0..if floor is :ring { spots.size } else { 1 } {
+      seating = band.in_order(order, turn)
+      if (List.filled_by(pins.size, i => i)).all(
+        i => seating[positions[i]] == band.marchers[people[i]].section
+      ) {
+        unbroken.push(seating)
+      }
+    }
+  }
+
+  chosen = drill.seating(pins, edit rng)
+  groups = drill.groups_in(chosen)
+  expect unbroken.has(chosen) or unbroken.all(seating => drill.groups_in(seating) > groups)
+}
+
+// How many groups the sections stand in, in all.
+fn Show.groups_in(self, seating: [Size]) -> Int {
+  chain = @opening.groups[0].chain
+  List
+    .filled_by(seating.size, i => i)
+    .group_by(i => seating[i])
+    .values()
+    .sum(
+      positions => slow_clusters(
+        positions.map(i => chain.spots[i]),
+        max(800.0, chain.interval + 50.0),
+      )
+    )
+}
+
+test "up to twelve sections are unbroken, if their pins were taken from an unbroken order" (
+  is_ring: Bool,
+  seed: u16,
+) {
+  var rng = random.new(seed)
+  drill = crowd(6 + rng.below(7), if is_ring { :ring } else { :line }, edit rng)
+  (band, spots) = (drill.band, drill.opening.spots())
+  var order = List.filled_by(band.sections.size, i => Size(i))
+  rng.shuffle(edit order)
+  planted = band.in_order(order, if is_ring { rng.below(spots.size) } else { 0 })
+
+  var pins = List<Pin>(), waiting = List.filled_by(spots.size, i => Size(i))
+  for i, section in planted {
+    if rng.below(6) > 0 { continue }
+    next =
+      waiting.find_where(who => band.marchers[who].section == section) else panic("nobody is left")
+    pins.push(Pin { line: 1, marcher: waiting.remove(next), at: spots[i], is_solo: false })
+  }
+
+  var runs = drill.seating(pins, edit rng)
+  runs.dedup()
+  wraps = is_ring and runs.first() == runs.last()
+  expect runs.size == band.sections.size + Int(wraps)
+}
