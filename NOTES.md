@@ -21,6 +21,8 @@ None.
    shared the same spots with none.
 10. Everyone in a maneuver is on each of their checkpoints on its beat, whatever anyone else does. They
     are never bent, delayed or swapped.
+11. Pins never mingle up to twelve sections that could stand in unbroken runs, unless the picture only
+    slides, or every such order leaves them in more groups in all.
 
 ## Other rules
 - The field is the usual drill grid of 84 steps deep, though a real one is 85 1/3. Positions are
@@ -45,6 +47,11 @@ None.
   in the new formation. People who slide may still be bent or delayed, to dodge someone else.
 - Up to twelve sections on the same shapes take the best of all their orders. More are ordered by a
   search, so a split that another order avoids may remain, and is listed.
+- Unbroken runs are all or nothing. If no order mends every section on the same shapes, nobody walks
+  further to mend some. Mingled sections aren't listed, unless one is split.
+- A run wraps around only if its shapes, taken together, end where they begin. So it does on one circle
+  or closed outline, but not on one of two circles that the same sections share.
+- "Groups in all" adds up every section's groups, and a section that stands together counts as one.
 - A section stands together if hops of five yards link all its members. If it's longer, a hop is its
   shapes' interval along the curve, however wide, plus half a step, which allows for rounding.
   Soloists don't count. A split section doesn't change the exit code, and isn't listed again for a hold.

@@ -24,6 +24,9 @@ data Party {
 // A pinned spot, and the unpinned ones that come just before and just after it along the shapes.
 data Anchor { at: Point, beside: List<Point> }
 
+// An order of the parties along the unpinned spots, and the spot at which the first one starts.
+data Lineup { order: List<Size>, start: Size, cost: Cost }
+
 // A section whose members stand in several clusters.
 pub data Split { section: Size, clusters: Int }
 
@@ -167,9 +170,10 @@ fn take_runs(group: Group, pins: [Pin], band: Band, origins: [Point]) -> List<(S
 
   spots = group.chain.spots.filter(spot => not pins.any(pin => pin.at == spot))
   parties = gather_parties(group, spots, pins, band, origins)
-  var (order, start) = order_parties(parties, spots, group)
-  var choices = List<(Size, Point)>()
-  for party in order {
+  if parties.is_empty() { return [] }
+  lineup = order_parties(parties, spots, group, wholly_pinned(group, pins, band))
+  var choices = List<(Size, Point)>(), start = lineup.start
+  for party in lineup.order {
     run = run_of(spots, start, parties[party].free.size)
     for i, spot in assign(parties[party].origins, run) {
       choices.push((parties[party].free[i], spot))
@@ -215,6 +219,17 @@ fn gather_parties(
   parties
 }
 
+// The spots of each section whose members are all pinned.
+fn wholly_pinned(group: Group, pins: [Pin], band: Band) -> List<List<Point>> {
+  var sections = List<List<Point>>()
+  for _, members in group.marchers.group_by(marcher => band.marchers[marcher].section) {
+    spots = pins.filter(pin => members.has(pin.marcher)).map(pin => pin.at)
+    if spots.size == members.size { sections.push(spots) }
+  }
+
+  sections
+}
+
 fn Anchor.new(at: Point, unpinned: [Point], chain: Chain) -> Anchor {
   position = chain.spots.find(at) else panic("a pin is off its marcher's shapes")
   next = chain.spots[..position].count(spot => unpinned.has(spot))
@@ -238,29 +253,86 @@ fn run_of(spots: [Point], start: Size, size: Size) -> List<Point> {
   List.filled_by(size, i => spots[(start + i) % spots.size])
 }
 
-// Returns the order of the parties along the spots, and the spot at which the first one starts.
-fn order_parties(parties: [Party], spots: [Point], group: Group) -> (List<Size>, Size) {
-  sizes: List<Size> = parties.map(party => party.free.size)
-  longest = sizes.max() else return ([], 0)
+// Whether these are consecutive spots of the chain, in any order. On a ring, they may wrap around.
+fn is_run(points: [Point], chain: Chain) -> Bool {
+  position = chain.spots.find(points[0]) else panic("a marcher is off their shapes")
+  var reached = 1
+  for direction in [-1, 1] {
+    var next = position + direction
+    while reached < points.size {
+      spot = chain.spots.get(if chain.is_ring { next.floor_mod(chain.spots.size) } else { next })
+      if spot is not some(at) or not points.has(at) { break }
+      reached += 1
+      next += direction
+    }
+  }
+
+  reached == points.size
+}
+
+// Takes the cheapest order, unless pins leave a section broken in it. Then it takes the cheapest
+// that breaks none, if there is one with no more splits. `fixed` holds the spots of the sections
+// that have no party.
+fn order_parties(parties: [Party], spots: [Point], group: Group, fixed: [List<Point>]) -> Lineup {
   homes = find_homes(parties, spots)
-  prices = parties.map(
+  var prices = parties.map(
     party => List.filled_by(
       spots.size,
       start => party.price(run_of(spots, start, party.free.size), reach(group)),
     )
   )
 
+  cheapest = line_up(parties, homes, prices, group.chain)
+  if not cheapest.breaks_any(parties, spots, group.chain) { return cheapest }
+  if not fixed.all(section => is_run(section, group.chain)) { return cheapest }
+
+  for i, party in parties {
+    for start in 0..spots.size {
+      prices[i][start].breaks = Int(party.is_broken(spots, start, group.chain))
+    }
+  }
+
+  mended = line_up(parties, homes, prices, group.chain)
+  if mended.cost.breaks == 0 and mended.cost.splits <= cheapest.cost.splits {
+    mended
+  } else {
+    cheapest
+  }
+}
+
+// Finds the cheapest order. Each party has a price for starting at each unpinned spot.
+fn line_up(parties: [Party], homes: [Size], prices: [List<Cost>], chain: Chain) -> Lineup {
+  sizes: List<Size> = parties.map(party => party.free.size)
+  longest = sizes.max() else panic("there's no party")
+  spots = sizes.sum()
+
   // However the runs lie on a ring, one of them starts within the longest one's length of the top.
-  rotations = if group.chain.is_ring { longest } else { 1 }
+  rotations = if chain.is_ring { longest } else { 1 }
   arrangements = List.filled_by(rotations, rotation => {
     guess = List
       .filled_by(parties.size, party => Size(party))
-      .sorted_by(party => (homes[party] - rotation).floor_mod(spots.size))
-    ordering.arrange(sizes, guess, (party, start) => prices[party][(rotation + start) % spots.size])
+      .sorted_by(party => (homes[party] - rotation).floor_mod(spots))
+    ordering.arrange(sizes, guess, (party, start) => prices[party][(rotation + start) % spots])
   })
 
   best = arrangements.find_min_by(arrangement => arrangement.cost) else panic("no order was tried")
-  (arrangements[best].order, best)
+  Lineup { order: arrangements[best].order, start: best, cost: arrangements[best].cost }
+}
+
+fn Lineup.breaks_any(self, parties: [Party], spots: [Point], chain: Chain) -> Bool {
+  var start = @start
+  for party in @order {
+    if parties[party].is_broken(spots, start, chain) { return true }
+    start += parties[party].free.size
+  }
+
+  false
+}
+
+// Whether someone else would stand among the section, pinned members included, if its run of the
+// unpinned spots started there.
+fn Party.is_broken(self, spots: [Point], start: Size, chain: Chain) -> Bool {
+  not is_run(run_of(spots, start, @free.size) + @pinned.map(pin => pin.at), chain)
 }
 
 // The position along the spots that each party would be nearest to, if the whole group were first

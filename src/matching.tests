@@ -577,3 +577,26 @@ test "up to twelve sections are unbroken, if their pins were taken from an unbro
   wraps = is_ring and runs.first() == runs.last()
   expect runs.size == band.sections.size + Int(wraps)
 }
+
+// The opening for T1 to T3, D1 and D2, and F1 and F2.
+fn septet(shapes: Str) -> Text {
+  drill = script.read(
+    "section T 3 Trumpets\nsection D 2 Drums\nsection F 2 Flutes\nstart A\n{shapes}\nhold 1"
+  )
+  roll(drill.opening, drill.band, place(drill.opening, drill.band, none))
+}
+
+test "a section that's wholly pinned doesn't stand inside another" {
+  expect septet("line 0,10 to 12,10\npin D1 at 4,10\npin D2 at 6,10") == "F1 F2 D1 D2 T1 T2 T3"
+}
+
+test "sections stay mingled if no order would mend them all" {
+  expect septet("line 0,10 to 12,10\npin D1 at 2,10\npin D2 at 4,10") == "T1 D1 D2 T2 T3 F1 F2"
+
+  // With the flutes first, only the drums would be broken.
+  expect septet("line 0,10 to 12,10\npin D1 at 4,10\npin D2 at 12,10") == "T1 T2 D1 T3 F1 F2 D2"
+}
+
+test "sections stay mingled if the unbroken order would split one" {
+  expect septet("line 0,10 to 8,10\nline 30,10 to 32,10\npin D1 at 4,10") == "T1 T2 D1 T3 D2 F1 F2"
+}

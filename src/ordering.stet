@@ -1,13 +1,17 @@
 // Finds the cheapest order for runs that are laid end to end, when what a run costs depends only on
 // where it starts.
 
-// Any number of steps is better than one more split.
-pub data Cost { splits: Int = 0, effort: Int = 0 }
+// Any number of steps is better than one more broken run, and any number of those than a split.
+pub data Cost { splits: Int = 0, breaks: Int = 0, effort: Int = 0 }
 
 pub Cost is Ordered
 
 fn Cost.plus(self, other: Cost) -> Cost {
-  Cost { splits: @splits + other.splits, effort: @effort + other.effort }
+  Cost {
+    splits: @splits + other.splits,
+    breaks: @breaks + other.breaks,
+    effort: @effort + other.effort,
+  }
 }
 
 pub data Arrangement { order: List<Size>, cost: Cost }
