@@ -69,3 +69,55 @@ sheets = print_cards([
 ])
 labels = [re.findall(r"(?<!follow)T\d(?:\(AdaOkafor\))?", sheet) for sheet in sheets]
 assert labels == [["T1(AdaOkafor)"]] * 2 + [["T2"]] * 2 + [["T3"]] * 2, labels
+
+
+def check_cards(lines):
+    """Checks that every row of the text cards is printed once, on a sheet that says whose it is, and that
+    no sheet is without a row. No two rows of the show may read alike. Returns the
+    sheets that each card's rows are on."""
+    sheets = print_cards(lines)
+    with open("out/cards.txt") as cards:
+        cards = [card.splitlines() for card in cards.read().split("\n\n")[1:]]
+
+    spreads = []
+    for heading, _, *rows in cards:
+        title, spread = squeeze(heading.rpartition(", ")[0]), set()
+        for row in map(squeeze, rows):
+            found = [i for i, sheet in enumerate(sheets) if row in sheet]
+            assert len(found) == 1, f"{title}'s row {row} is on sheets {found}"
+            assert title in sheets[found[0]], f"sheet {found[0] + 1} doesn't say that it's {title}'s"
+            spread.add(found[0])
+        spreads.append(spread)
+    rowless = set(range(len(sheets))).difference(*spreads)
+    assert not rowless, f"sheets {[i + 1 for i in sorted(rowless)]} have no rows"
+    return spreads
+
+
+def walkers(lengths, name="", to="B"):
+    """A show whose cards have these numbers of rows. Each marcher has a section and a depth of their own."""
+    letters = [chr(ord("A") + i // 26) + chr(ord("A") + i % 26) for i in range(len(lengths))]
+    lines = ["clearance 0.25", *(f"section {each} 1 Winds" for each in letters)]
+    lines += [f"marcher {each}1 {name}" for each in letters[::2] if name]
+    lines += ["start A", *(f"solo {each}1 at 1,{i / 2}" for i, each in enumerate(letters)), f"move 200 to {to}"]
+    # A checkpoint is dropped if the next is at the same place, which leaves a row for the opening, one for
+    # marking time, and one for each quarter step.
+    for i, (each, rows) in enumerate(zip(letters, lengths)):
+        lines.append(f"follow {each}1 to {1 + (rows - 2) / 4},{i / 2} every 1 for {each}")
+    return lines
+
+
+# Cards of every length up to three sheets, so that a sheet ends at every point of a card.
+lengths = range(3, 101)
+spreads = check_cards(walkers(lengths, name="Ada Okafor"))
+assert spreads[0] == spreads[1] == {0}, "short cards don't share a sheet"
+assert all(len(spread) == 1 for spread in spreads[:25]), "a short card is cut in two"
+assert len(spreads[-1]) == 3
+check_cards(walkers(lengths[::-1], name="Maria de los Angeles " * 6, to="a set with a name that wraps " * 2))
+
+# The first card and the last are special, and may just fit their sheet or just not.
+for rows in range(30, 38):
+    check_cards(walkers([rows]))
+
+# A show of 60 sets, in which each row is a set.
+sets = [[f"move 4 to Picture {i}", f"line {i},10 to {i},12"] for i in range(1, 60)]
+check_cards(["section T 2 Trumpets", "marcher T2 Ada Okafor", "start A", "line 0,10 to 0,12", *sum(sets, [])])
