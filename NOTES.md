@@ -23,6 +23,8 @@ None.
     are never bent, delayed or swapped.
 11. Pins never mingle up to twelve sections that could stand in unbroken runs, unless the picture only
     slides, or every such order leaves them in more groups in all.
+12. Every printed sheet with any of a card's rows shows that marcher's label, and their name if they have
+    one. No sheet is blank.
 
 ## Other rules
 - The field is the usual drill grid of 84 steps deep, though a real one is 85 1/3. Positions are
@@ -77,5 +79,7 @@ None.
 - A stride is rounded down to a tenth, so 4.99 to 5 reads as 4.9 to 5.
 - The animation loops, and rests for four beats on the first and last sets. Colors repeat after twelve
   sections.
+- A long card repeats its heading, column names and key on each sheet, but not its chart. Chromium won't
+  repeat a heading that's over a quarter of a sheet high, which takes a name of some 500 characters.
 - Files are saved even if problems remain. They replace those of an earlier run one at a time, and
   never replace the show.

@@ -115,7 +115,7 @@ assert len(spreads[-1]) == 3
 check_cards(walkers(lengths[::-1], name="Maria de los Angeles " * 6, to="a set with a name that wraps " * 2))
 
 # The first card and the last are special, and may just fit their sheet or just not.
-for rows in range(30, 38):
+for rows in range(30, 42):
     check_cards(walkers([rows]))
 
 # A show of 60 sets, in which each row is a set.
