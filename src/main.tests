@@ -596,3 +596,19 @@ test "a pin doesn't mingle two sections, in the opening or after a move" with sc
   sets = "Set 1, A\nSet 2, B: 16 beats\nSet 3, C: 4 beats"
   expect_report(moved, "7 marchers, 3 sets, 20 beats", sets)
 }
+
+test "the same arcs get the same spots further back" with scenarios {
+  show = """
+    section T 6 Trumpets
+    start A
+      arc 8,20 through 12,26 to 16,20 through 20,14 to 24,20
+    move 8 to B
+      arc 8,32 through 12,38 to 16,32 through 20,26 to 24,32
+    move 8 to C
+      arc 8,24 through 12,30 to 16,24 through 20,18 to 24,24
+      pin T2 at 9.25,29
+      pin T5 at 20,18
+    """
+  sets = "Set 1, A\nSet 2, B: 8 beats\nSet 3, C: 8 beats"
+  expect_report(show, "6 marchers, 3 sets, 16 beats", sets)
+}
