@@ -1,3 +1,4 @@
+import random
 import ./samples { at }
 
 fn drawn(stroke: Stroke?) -> Figure { [stroke else panic("the test drew a bad stroke")] }
@@ -66,4 +67,74 @@ test "an arc, either way round, starts and ends at its ends" (a: Point, b: Point
   }
 
   expect forward.length() > a.distance(b) + b.distance(c) - 1.0
+}
+
+// Strokes of one kind have lengths in a ratio of whole numbers, so they often tie for a spot.
+type Kind = lines | arcs | quarter_circles
+
+// Three strokes of one kind, each at its own scale and turned or mirrored its own way, far enough
+// apart not to meet. Each comes with a whole number that its length is in proportion to.
+fn similar_strokes(kind: Kind, edit rng: random.Rng) -> List<(Stroke, Int)> {
+  (a, b, c, d) = (1 + rng.below(12), 1 + rng.below(6), 13 + rng.below(8), -rng.below(8))
+  [-64, 0, 64].map(lane => {
+    (x, y) = (4 * lane + rng.below(17) - 8, 128 + rng.below(81))
+    (scale, way, quarters) = (1 + rng.below(3), rng.below(8), 1 + rng.below(4))
+    offsets: List<(Int, Int)> = match (kind, quarters) {
+      (:quarter_circles, 1) => [(-5 * b, 0), (-4 * b, 3 * b), (0, 5 * b)]
+      (:quarter_circles, 2) => [(-5 * b, 0), (3 * b, 4 * b), (5 * b, 0)]
+      (:quarter_circles, _) => [(-5 * b, 0), (0, 5 * b), (0, -5 * b)]
+      else => [(0, 0), (a, b), (c, d)]
+    }
+
+    [from, through, to] = offsets.map(((i, j)) => {
+      (across, back) = if way < 4 { (i, j) } else { (j, i) }
+      Point {
+        x: 25 * (x + scale * across * [1, -1, 1, -1][way % 4]),
+        y: 25 * (y + scale * back * [1, 1, -1, -1][way % 4]),
+      }
+    }) else panic("an arc has three points")
+
+    stroke = match kind {
+      :lines => line(from, to)
+      :quarter_circles if quarters == 4 =>
+        circle(Point { x: 25 * x, y: 25 * y }, F64(125 * b * scale))
+      else => arc(from, through, to)
+    }
+
+    (drawn(stroke)[0], if kind is :quarter_circles { scale * quarters } else { scale })
+  })
+}
+
+test "each spot goes to the widest interval, and to the first along the shapes in a tie" (
+  kind: Kind,
+  seed: u16,
+) {
+  var rng = random.new(seed)
+  strokes = similar_strokes(kind, edit rng)
+  circles = strokes.count(each => each.0.from == each.0.to)
+  var gaps = [1, 1, 1]
+  for count in 6 - circles..24 {
+    spots = space(strokes.map(each => drawn(each.0)), count).spots
+    for i, (stroke, _) in strokes {
+      in_lane = spots.count(spot => (spot.x + 9600) / 6400 == i)
+      expect in_lane == gaps[i] + Int(stroke.from != stroke.to)
+    }
+
+    next = [0, 1, 2].find_where(
+      i => [0, 1, 2].all(j => strokes[i].1 * gaps[j] >= strokes[j].1 * gaps[i])
+    )
+    gaps[next else panic("no interval is the widest")] += 1
+  }
+}
+
+test "long arcs that are all but straight tie with each other, but not with their chord" {
+  for y in 0..60 {
+    (from, to) = (Point { x: -9000, y: 25 * y }, Point { x: 9025, y: 25 * y + 50 })
+    bowed = arc(from, Point { x: 0, y: 25 * y + 25 }, to)
+    mirrored = arc(Point { x: 9000, y: 8000 }, Point { x: 0, y: 7975 }, Point { x: -9025, y: 7950 })
+    expect space([drawn(bowed), drawn(mirrored)], 5).spots.count(spot => spot.y < 4000) == 3
+    expect space([drawn(mirrored), drawn(bowed)], 5).spots.count(spot => spot.y < 4000) == 2
+    expect space([drawn(line(from, to)), drawn(mirrored)], 5).spots.count(spot => spot.y < 4000)
+      == 2
+  }
 }
