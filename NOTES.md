@@ -31,6 +31,9 @@ None.
   measured from the nearest sideline or hash, so the difference doesn't add up.
 - Points, spots, turns, checkpoints and a slide's distances are rounded to the nearest quarter step.
   A tie goes away from 0.
+- "Along the shapes" is the order that sections run in. A shape is taken from its far end if that's nearer
+  the shape before it, or for the first shape, if that leaves it ending nearer the next. A tie between
+  its own lines or arcs then goes to the one that's written last.
 - A `pin` has to name a spot exactly, and isn't moved to the nearest one.
 - A pin wins over a section, and a section over a stride. So a stride limit has no say in which
   spots a section takes, and a stride that comes out overlong is listed.

@@ -39,11 +39,10 @@ pub fn arc(from: Point, through: Point, to: Point) -> Stroke? {
   to_center = (a * b.length_squared() - b * a.length_squared()).perpendicular() / (2.0 * turn)
   center = from.vector() + to_center
   start = angle(from.vector() - center)
-  var sweep = angle(to.vector() - center) - start
-  if sweep * turn < 0.0 {
-    sweep += if turn > 0.0 { tau } else { -tau }
-  }
 
+  // An arc sweeps twice the angle by which its two chords turn. Found like this, its length doesn't
+  // depend on where it lies, and is precise even if it's all but straight.
+  sweep = 2.0 * turn.atan2(a.dot(b - a))
   Stroke { from, to, curve: Curve { center, radius: to_center.length(), start, sweep } }
 }
 
@@ -174,10 +173,14 @@ pub fn space(drawn: [Figure], count: Int) -> Chain {
   }
 }
 
+// Intervals that differ by less than this fraction are equal, but for floating-point error.
+const tie = 1e-14
+
+// Returns the stroke with the widest interval, or the first of those that tie.
 fn widest(lengths: [F64], gaps: [Int]) -> Int {
   var found = 0
   for i in 1..lengths.size {
-    if lengths[i] / F64(gaps[i]) > lengths[found] / F64(gaps[found]) { found = i }
+    if lengths[i] / F64(gaps[i]) > lengths[found] / F64(gaps[found]) * (1.0 + tie) { found = i }
   }
 
   found
