@@ -138,3 +138,98 @@ test "long arcs that are all but straight tie with each other, but not with thei
       == 2
   }
 }
+
+// The nearest quarter step to a fraction of hundredths. A tie goes away from 0.
+fn to_grid(numerator: Int, denominator: Int) -> Int {
+  numerator.sign() * 25 * ((2 * numerator.abs() + 25 * denominator) / (50 * denominator))
+}
+
+// A point on the grid that's at least `margin` quarter steps inside the field.
+fn anywhere(margin: Int, edit rng: random.Rng) -> Point {
+  Point {
+    x: 25 * (margin - 384 + rng.below(769 - 2 * margin)),
+    y: 25 * (margin + rng.below(337 - 2 * margin)),
+  }
+}
+
+test "a line's spots are those that exact fractions give" (seed: u16) {
+  var rng = random.new(seed)
+  (from, to) = (anywhere(0, edit rng), anywhere(0, edit rng))
+  stroke = line(from, to) else return
+  for gaps in 1..=60 {
+    expect space([drawn(stroke)], gaps + 1).spots == List.filled_by(gaps + 1, i => Point {
+      x: to_grid(from.x * (gaps - i) + to.x * i, gaps),
+      y: to_grid(from.y * (gaps - i) + to.y * i, gaps),
+    })
+  }
+}
+
+// A point of a circle can only be halfway between quarter steps where a clock has an hour.
+test "the hours of a circle or a half circle are rounded from their exact places" (seed: u16) {
+  var rng = random.new(seed)
+  quarters = 1 + rng.below(160)
+  (center, radius) = (anywhere(quarters, edit rng), 25 * quarters)
+
+  // These are the sines of the hours, in billionths.
+  rising: List<Int> = [0, 500_000_000, 866_025_404, 1_000_000_000, 866_025_404, 500_000_000]
+  sines = rising + rising.map(sine => -sine)
+  hours = List.filled_by(12, hour => Point {
+    x: to_grid(center.x * sines[3] + radius * sines[hour], sines[3]),
+    y: to_grid(center.y * sines[3] - radius * sines[(hour + 3) % 12], sines[3]),
+  })
+
+  expect space([drawn(circle(center, F64(radius)))], 12).spots == hours
+  for first in [0, 3, 6, 9] {
+    half = List.filled_by(7, i => hours[(first + i) % 12])
+    expect space([drawn(arc(half[0], half[3], half[6]))], 7).spots == half
+    expect space([drawn(arc(half[6], half[3], half[0]))], 7).spots == half.reversed()
+  }
+}
+
+// Up to four lines, arcs and circles, within 25 steps of `origin`. Their points are few, so that
+// they often meet, and have equal lengths.
+fn doodle(origin: Point, seed: u16) -> List<Figure> {
+  var rng = random.new(seed), figures = List<Figure>()
+  unit = 25 * (1 + rng.below(19))
+  for _ in 0..=rng.below(4) {
+    points = List.filled_by(3, _ => Point {
+      x: origin.x + unit * (rng.below(5) - 2),
+      y: origin.y + unit * (rng.below(5) - 2),
+    })
+
+    (a, b, c) = (points[0], points[1], points[2])
+    strokes: List<Stroke?> = match rng.below(4) {
+      0 => [circle(a, F64(unit * (1 + rng.below(2))))]
+      1 => [line(a, b), line(b, c)]
+      2 => [arc(a, b, c)]
+      else => [arc(a, b, c), line(c, a)]
+    }
+
+    // An arc that's most of a large circle would stray too far.
+    if strokes.all(stroke => stroke is some(each) and each.length() < 3000.0) {
+      figures.push(Figure(strokes.flat_map(stroke => drawn(stroke))))
+    }
+  }
+
+  figures
+}
+
+test "shapes that are moved on one side of the 50 get the same spots, moved alike" (
+  is_side_one: Bool,
+  seed: u16,
+) {
+  var rng = random.new(seed)
+  side = if is_side_one { -25 } else { 25 }
+  origins = List.filled_by(2, _ => Point {
+    x: side * (100 + rng.below(185)),
+    y: 25 * (100 + rng.below(137)),
+  })
+
+  (here, there) = (doodle(origins[0], seed), doodle(origins[1], seed))
+  if here.is_empty() { return }
+  (across, back) = (origins[1].x - origins[0].x, origins[1].y - origins[0].y)
+  for count in 3 * here.size..=40 {
+    expect space(there, count).spots
+      == space(here, count).spots.map(spot => Point { x: spot.x + across, y: spot.y + back })
+  }
+}
