@@ -25,6 +25,7 @@ None.
     slides, or every such order leaves them in more groups in all.
 12. Every printed sheet with any of a card's rows shows that marcher's label, and their name if they have
     one. No sheet is blank.
+13. The same shapes, moved by whole quarter steps on one side of the 50, get the same spots, moved alike.
 
 ## Other rules
 - The field is the usual drill grid of 84 steps deep, though a real one is 85 1/3. Positions are

@@ -34,6 +34,12 @@ pub fn round_to_grid(length: F64) -> F64 {
   (length / F64(quarter_step)).round() * F64(quarter_step)
 }
 
+// A place that's worked out is often exactly halfway between two quarter steps, and floating-point
+// error mustn't decide which way it's rounded.
+pub fn without_noise(place: Vec2<F64>) -> Vec2<F64> {
+  place.map(length => (length * 1e6).round() / 1e6)
+}
+
 pub fn Point.vector(self) -> Vec2<F64> { Vec2 { x: F64(@x), y: F64(@y) } }
 
 pub fn Point.squared_distance(self, other: Point) -> Int {

@@ -148,14 +148,10 @@ fn sample(role: Role, beats: Count, spacing: Count, position: fn(F64) -> Vec2<F6
   var checkpoints = List<Checkpoint>()
   for i in 1..=beats.ceil_div(spacing) {
     beat = min(i * spacing, beats)
-    at = try field.snap(position(F64(beat) / F64(beats)).map(length => without_noise(length)))
+    at = try field.snap(field.without_noise(position(F64(beat) / F64(beats))))
     if checkpoints.last()?.at == at { _ = checkpoints.pop() }
     checkpoints.push(Checkpoint { at, beat })
   }
 
   Course { role, checkpoints }
 }
-
-// A place is often exactly halfway between two quarter steps, and floating-point error mustn't
-// decide which way it's rounded.
-fn without_noise(length: F64) -> F64 { (length * 1e6).round() / 1e6 }

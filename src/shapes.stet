@@ -9,8 +9,9 @@ pub type Stroke { from: Point, to: Point, curve: Curve? }
 // Strokes that are drawn without lifting the pen.
 pub type Figure = List<Stroke> where it.size > 0
 
-// The angles are in radians, and a positive sweep is counterclockwise on a chart.
-data Curve { center: Vec2<F64>, radius: F64, start: F64, sweep: F64 }
+// The arm reaches from the center to the stroke's start. The sweep is in radians, and a positive
+// one is counterclockwise on a chart. Neither depends on where the stroke lies on the field.
+data Curve { arm: Vec2<F64>, sweep: F64 }
 
 // The spots on some strokes, in the order in which a pen would pass them.
 pub data Chain {
@@ -37,39 +38,42 @@ pub fn arc(from: Point, through: Point, to: Point) -> Stroke? {
   if turn == 0.0 { return none }
 
   to_center = (a * b.length_squared() - b * a.length_squared()).perpendicular() / (2.0 * turn)
-  center = from.vector() + to_center
-  start = angle(from.vector() - center)
 
-  // An arc sweeps twice the angle by which its two chords turn. Found like this, its length doesn't
-  // depend on where it lies, and is precise even if it's all but straight.
+  // An arc sweeps twice the angle by which its two chords turn. Found like this, it's precise even
+  // if the arc is all but straight.
   sweep = 2.0 * turn.atan2(a.dot(b - a))
-  Stroke { from, to, curve: Curve { center, radius: to_center.length(), start, sweep } }
+  Stroke { from, to, curve: Curve { arm: -to_center, sweep } }
 }
 
 // A circle starts at its front. Returns none if it has no size, or if that's off the field.
 pub fn circle(center: Point, radius: F64) -> Stroke? {
   front = try field.snap(center.vector() - Vec2 { x: 0.0, y: radius })
   if front.y >= center.y { return none }
-  curve = Curve {
-    center: center.vector(),
-    radius: center.distance(front),
-    start: -tau / 4.0,
-    sweep: tau,
+  Stroke {
+    from: front,
+    to: front,
+    curve: Curve { arm: front.vector() - center.vector(), sweep: tau },
   }
-
-  Stroke { from: front, to: front, curve }
 }
-
-fn angle(direction: Vec2<F64>) -> F64 { direction.y.atan2(direction.x) }
 
 fn Stroke.length(self) -> F64 {
-  if @curve is some(curve) { curve.radius * curve.sweep.abs() } else { @from.distance(@to) }
+  if @curve is some(curve) { curve.arm.length() * curve.sweep.abs() } else { @from.distance(@to) }
 }
 
+fn Stroke.chord(self) -> Vec2<F64> { @to.vector() - @from.vector() }
+
+// The way there from the start is found first, so that a stroke that's moved has just the same one.
 fn Stroke.at(self, fraction: F64) -> Vec2<F64> {
-  curve = @curve else return @from.vector().mix(@to.vector(), fraction)
-  turned = curve.start + curve.sweep * fraction
-  curve.center + Vec2 { x: turned.cos(), y: turned.sin() } * curve.radius
+  way = if @curve is some(curve) { curve.way_round(fraction) } else { @chord() * fraction }
+  @from.vector() + field.without_noise(way)
+}
+
+// How the end of the arm moves in this fraction of the sweep.
+fn Curve.way_round(self, fraction: F64) -> Vec2<F64> {
+  angle = @sweep * fraction
+
+  // The first factor is the cosine less 1, in a form that's precise for a long arm's small angle.
+  @arm * (-2.0 * (angle / 2.0).sin().powi(2)) + @arm.perpendicular() * angle.sin()
 }
 
 pub fn Trail.new(strokes: Figure) -> Trail {
@@ -89,7 +93,7 @@ pub fn Trail.at(self, distance: F64) -> Vec2<F64> {
 }
 
 fn Stroke.reversed(self) -> Stroke {
-  curve = @curve.map(c => Curve { ..c, start: c.start + c.sweep, sweep: -c.sweep })
+  curve = @curve.map(c => Curve { arm: c.arm + @chord(), sweep: -c.sweep })
   Stroke { from: @to, to: @from, curve }
 }
 
