@@ -644,3 +644,43 @@ test "a spot halfway between quarter steps goes away from 0, on a line or a circ
   (show, marchers) = each((lines, 50), (circle, 12))
   expect_report(show, "{marchers} marchers, 2 sets, 4 beats", "Set 1, A\nSet 2, Hold: 4 beats")
 }
+
+test "an even line that rotates, holds and slides isn't split" with scenarios {
+  show = """
+    section G 6 Guard
+    start A
+      line -27,42 to 27,42
+    move 32 to B
+      rotate 45 about 0,42
+      pin G3 at -4,38
+      pin G4 at 4,46
+    hold 4
+    move 8 to C
+      slide 8,0
+    """
+  sets = "Set 1, A\nSet 2, B: 32 beats\nSet 3, Hold: 4 beats\nSet 4, C: 8 beats"
+  expect_report(show, "6 marchers, 4 sets, 44 beats", sets)
+}
+
+test "a split section that rotates stays split, until soloists leave it" with scenarios {
+  show = """
+    section D 4 Drums
+    start A
+      line -2,40 to 0,40
+      line 8,41 to 10,41
+    move 16 to B
+      rotate 25 about 0,40
+    move 8 to C
+      slide 0,0
+      solo D3 at 10.75,44.25
+      solo D4 at 12.75,45.25
+    """
+  sets = """
+    Set 1, A
+      Split section: Drums, in 2 groups
+    Set 2, B: 16 beats
+      Split section: Drums, in 2 groups
+    Set 3, C: 8 beats
+    """
+  expect_report(show, "4 marchers, 3 sets, 24 beats", sets)
+}
