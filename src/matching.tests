@@ -1,4 +1,5 @@
 import random
+import ./drill as drills
 import ./samples { Design, at }
 import ./script
 import ./show { Show }
@@ -599,4 +600,71 @@ test "sections stay mingled if no order would mend them all" {
 
 test "sections stay mingled if the unbroken order would split one" {
   expect septet("line 0,10 to 8,10\nline 30,10 to 32,10\npin D1 at 4,10") == "T1 T2 D1 T3 D2 F1 F2"
+}
+
+type Step = slide | rotate | hold | follow | solo_one | solo_two | rejoin | redraw
+
+// Two sections whose gaps are near their hops, so that rounding often tips a count. The seed picks
+// the sizes and the angles. A soloist stays out until another takes their place, or they rejoin.
+fn parade(steps: [Step], seed: u16) -> Text {
+  var rng = random.new(seed), solo = 0
+  (half, gap) = (F64(80 + rng.below(20)) / 4.0, F64(30 + rng.below(5)) / 4.0)
+  shapes = """
+    line {-half},42 to {half},42 for G
+    line -2,38 to 0,38 for D
+    line {gap},39 to {gap + 2.0},39 for D
+    """
+  var text = "clearance 0.01\nsection G 6 Guard\nsection D 4 Drums\nstart A\n{shapes}\n"
+  for i, kind in steps {
+    solo = match kind {
+      :solo_one => 1
+      :solo_two => 2
+      :rejoin => 0
+      else => solo
+    }
+
+    lines: Text = match kind {
+      :hold => ""
+      :redraw => shapes
+      :slide => "slide {rng.below(3) - 1},0"
+      :follow => "follow G6 to {i},{66 + i} for G\nrotate 10 about 0,42"
+      else => "rotate {1 + rng.below(45)} about 0,42"
+    }
+
+    text.add(if kind is :hold { "hold 1\n" } else { "move 1 to Next\n{lines}\n" })
+    if solo > 0 and kind is not :hold { text.add("solo G{solo} at {i},{60 + solo}\n") }
+  }
+
+  text
+}
+
+test "slides and rotations keep a section's groups, and after anything else they're counted" (
+  steps: [Step; 8],
+  seed: u16,
+) {
+  drawn = script.read(parade(steps, seed))
+  planned = drills.plan(drawn) catch mistake {
+    expect mistake.message.contains("would both end at") or mistake.message.contains("no length")
+    return
+  }
+
+  var groups = [0, 1].map(section => groups_of(section, planned.opening.splits))
+  var soloist: Size? = none
+  for i, move in planned.moves {
+    formation = drawn.cues[i].to else continue
+    had_soloist = replace(edit soloist, formation.pins.first()?.marcher)
+    for cohort in formation.cohorts {
+      is_disturbed = cohort.section == 0 and (steps[i] is :follow or soloist != had_soloist)
+      if steps[i] is :redraw or is_disturbed {
+        places = cohort.marchers.map(marcher => move.routes[marcher].to)
+        groups[cohort.section] = slow_clusters(places, max(800.0, cohort.interval + 50.0))
+      }
+    }
+
+    expect [0, 1].map(section => groups_of(section, move.splits)) == groups
+  }
+}
+
+fn groups_of(section: Size, splits: [Split]) -> Int {
+  splits.first_where(split => split.section == section)?.clusters else 1
 }
