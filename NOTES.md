@@ -11,7 +11,8 @@ None.
 4. Every collision and overlong stride that remains is listed, with the people and the beats, in
    maneuvers too. A stride is overlong by its marcher's own limit, here and below, and no other stride
    is listed.
-5. A section stands together, and the director is told when it doesn't.
+5. A section stands together, and the director is told when it doesn't. A slide or a rotation leaves it
+   in as many groups as before, unless a soloist leaves or rejoins it.
 6. Dodging a collision never gives anyone an overlong stride, and never adds to the collisions.
 7. A marcher who follows their card goes where the plan and the animation say, along the very path
    that was checked.
@@ -64,6 +65,8 @@ None.
 - A section in a maneuver keeps the hop of the shapes that any of its members last stood on, or five
   yards if they've only been soloists. Splits are listed in the order that the shapes and maneuvers are
   written, and those with no `for` come last.
+- Only the `slide` and `rotate` maneuvers keep a section's count of groups. On redrawn shapes it's counted
+  afresh, even if the picture only slides. A soloist who stays out neither leaves nor rejoins.
 - A rotation's center is a point, so it's on the field. A leader's path is refused if it begins with a
   line of no length or a straight arc, as a `line` would be.
 - Only checkpoints have to be on the field, and not the exact curve between them. If several maneuvers

@@ -41,6 +41,21 @@ spec fn places_before(opening: Opening, moves: [Move], move: Int) -> [Point] {
   if move == 0 { opening.places } else { moves[move - 1].routes.map(route => route.to) }
 }
 
+// How many of the cues are left once any holds are dropped from the end of the first `count`.
+spec fn without_last_holds(cues: [Cue], count: Size) -> Size {
+  require count <= cues.size
+
+  claim result <= count
+
+  if count > 0 and cues[count - 1].to is none { without_last_holds(cues, count - 1) } else { count }
+}
+
+// The splits of the last set before this move that isn't a hold.
+spec fn splits_before(opening: Opening, moves: [Move], cues: [Cue], move: Size) -> [Split] {
+  last = without_last_holds(cues, move)
+  if last == 0 { opening.splits } else { moves[last - 1].splits }
+}
+
 // Every spot has exactly one marcher, everyone has a spot, and pinned marchers have theirs.
 spec fn stands_in(places: [Point], spots: [Point], pins: [Pin]) -> Bool {
   matching.fills_spots(places, spots) and matching.keeps_pins(places, pins)
@@ -114,7 +129,7 @@ pub fn plan(show: Show) -> Drill {
     }
   }
 
-  // Splits are found from the places where people end up.
+  // Splits are found from the places where people end up, and those of the formation before.
   claim if succeeds {
     result.opening.splits == matching.find_splits(show.opening, result.opening.places)
   }
@@ -122,8 +137,11 @@ pub fn plan(show: Show) -> Drill {
   claim if succeeds {
     every i in 0..show.cues.size {
       if show.cues[i].to is some(formation) {
-        result.moves[i].splits
-          == matching.find_splits(formation, result.moves[i].routes.map(route => route.to))
+        result.moves[i].splits == matching.find_splits(
+          formation,
+          result.moves[i].routes.map(route => route.to),
+          splits_before(result.opening, result.moves, show.cues, i),
+        )
       }
     }
   }
@@ -161,16 +179,18 @@ pub fn plan(show: Show) -> Drill {
   }
 
   var places = matching.place(show.opening, show.band, none)
-  splits = matching.find_splits(show.opening, places)
+  var splits = matching.find_splits(show.opening, places)
   opening = Opening { name: show.opening.name, places, splits }
 
   var moves = List<Move>()
   for done, cue in show.cues {
     invariant moves.size == done and places.size == show.band.marchers.size
     invariant places == places_before(opening, moves, done)
+    invariant splits == splits_before(opening, moves, show.cues, done)
 
-    move = plan_move(places, cue, show.band, show.settings.limits)
+    move = plan_move(places, splits, cue, show.band, show.settings.limits)
     places = move.places()
+    if cue.to is not none { splits = move.splits }
     moves.push(move)
   }
 
@@ -181,7 +201,7 @@ fn departure(from: [Point], cue: Cue, limits: Limits) -> Departure {
   Departure { places: from, beats: cue.beats, limits }
 }
 
-fn plan_move(from: [Point], cue: Cue, band: Band, limits: Limits) -> Move {
+fn plan_move(from: [Point], splits: [Split], cue: Cue, band: Band, limits: Limits) -> Move {
   require from.size == band.marchers.size
   proved require if cue.to is some(formation) { formation.can_seat(band.marchers.size) }
 
@@ -216,7 +236,7 @@ fn plan_move(from: [Point], cue: Cue, band: Band, limits: Limits) -> Move {
   }
 
   claim if succeeds and cue.to is some(formation) {
-    result.splits == matching.find_splits(formation, result.routes.map(route => route.to))
+    result.splits == matching.find_splits(formation, result.routes.map(route => route.to), splits)
   }
 
   // The hazards are those of the routes that will be marched.
@@ -243,7 +263,11 @@ fn plan_move(from: [Point], cue: Cue, band: Band, limits: Limits) -> Move {
     routes,
     collisions: hazards.find_collisions(routes.map(route => route.track()), limits.clearance),
     long_strides: hazards.find_long_strides(routes, own_limits.strides),
-    splits: if cue.to is some(formation) { matching.find_splits(formation, to) } else { [] },
+    splits: if cue.to is some(formation) {
+      matching.find_splits(formation, to, splits)
+    } else {
+      []
+    },
   }
 }
 

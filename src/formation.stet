@@ -22,7 +22,12 @@ pub data Group { marchers: List<Size>, chain: Chain }
 
 // The members of a section who should stand together, which leaves out its soloists. `interval` is
 // that of the shapes that the section stands on, or in a maneuver, those that it last stood on.
-pub data Cohort { section: Size, marchers: List<Size>, interval: F64 }
+pub data Cohort {
+  section: Size,
+  marchers: List<Size>,
+  interval: F64,
+  is_rigid: Bool,  // They slide or rotate, and no soloist has left or rejoined them.
+}
 
 // Those in squads have no spots yet, since where they end depends on where they set off from.
 pub data Formation {
@@ -67,7 +72,13 @@ spec fn has_no_maneuver(drawn: [Shape]) -> Bool {
 }
 
 // `intervals` holds that of the shapes that each section last stood on, and is brought up to date.
-pub fn lay_out(sketch: Sketch, band: Band, edit intervals: [F64]) -> Formation {
+// `before` holds the cohorts of the last formation.
+pub fn lay_out(
+  sketch: Sketch,
+  band: Band,
+  edit intervals: [F64],
+  before: [Cohort] = [],
+) -> Formation {
   claim if succeeds {
     result.can_seat(band.marchers.size) and result.pins == sketch.pins
   }
@@ -114,7 +125,9 @@ pub fn lay_out(sketch: Sketch, band: Band, edit intervals: [F64]) -> Formation {
     }
 
     for section, members in sections {
-      cohorts.push(Cohort { section, marchers: members, interval: intervals[section] })
+      is_rigid = shape.maneuver is some(:slide(_) | :rotate(_, _, _))
+        and before.any(cohort => cohort.marchers == members)
+      cohorts.push(Cohort { section, marchers: members, interval: intervals[section], is_rigid })
     }
   }
 

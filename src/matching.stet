@@ -87,10 +87,16 @@ fn trade(edit places: [Point], marcher: Size, spot: Point) {
   places.swap(marcher, places.find(spot) else never)
 }
 
-// Lists the sections that don't stand together. A soloist doesn't count.
-pub fn find_splits(formation: Formation, places: [Point]) -> List<Split> {
+// Lists the sections that don't stand together. A soloist doesn't count. `before` holds the last
+// formation's splits, which a rigid cohort keeps, since only rounding could change its count.
+pub fn find_splits(formation: Formation, places: [Point], before: [Split] = []) -> List<Split> {
   var splits = List<Split>()
   for cohort in formation.cohorts {
+    if cohort.is_rigid {
+      splits.extend(before.filter(split => split.section == cohort.section))
+      continue
+    }
+
     clusters = count_clusters(cohort.marchers.map(marcher => places[marcher]), hop(cohort.interval))
     if clusters > 1 { splits.push(Split { section: cohort.section, clusters }) }
   }

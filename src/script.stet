@@ -83,14 +83,15 @@ fn Reader.finish(self, last_line: Int) -> Show {
 
   var intervals = List.filled(@band.sections.size, 0.0)
   opening = formation.lay_out(first, @band, edit intervals)
-  var cues = List<Cue>()
+  var cues = List<Cue>(), cohorts = copy opening.cohorts
   for (beats, sketch) in @cues {
     to: Formation? = if sketch is some(drawn) {
-      formation.lay_out(drawn, @band, edit intervals)
+      formation.lay_out(drawn, @band, edit intervals, cohorts)
     } else {
       none
     }
 
+    if to is some(next) { cohorts = next.cohorts }
     cues.push(Cue { beats, to })
   }
 
