@@ -55,8 +55,6 @@ pub fn routes(squads: [Squad], places: [Point], beats: Count, band: Band) -> Lis
 
   var found = List<(Size, Route)>(), strays = List<(Size, Int)>()
   for done, squad in squads {
-    invariant if strays.is_empty() { found.map(each => each.0) == members_of(squads[..done]) }
-
     courses = squad.courses(places, beats)
     for i, marcher in squad.marchers {
       invariant if strays.is_empty() {

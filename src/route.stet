@@ -174,7 +174,6 @@ proof fn course_keeps_to_leg(route: Route, course: Course, i: Int, beat: Beat) {
   spec found = course.next(beat)
   checkpoints_are_in_order(course, i, course.checkpoints.size - 1)
   checkpoints_are_in_order(course, i, found - 1)
-  checkpoints_are_in_order(course, found, i - 1)
 
   // On the leg's first beat, it finds the leg before, which ends at the same place.
   prove found == if i > 0 and beat == leg.start { i - 1 } else { i }
