@@ -1,7 +1,9 @@
 # Notes
 
 ## Open questions
-None.
+1. Should a run wrap around a circle that's only one of several shapes for the same sections? For now a
+   run wraps only if those shapes, taken together, end where they begin, as one circle or a closed
+   outline does.
 
 ## Rules that must always hold
 1. Every spot of a formation has exactly one marcher, and every marcher has a spot.
@@ -56,8 +58,6 @@ None.
   search, so a split that another order avoids may remain, and is listed.
 - Unbroken runs are all or nothing. If no order mends every section on the same shapes, nobody walks
   further to mend some. Mingled sections aren't listed, unless one is split.
-- A run wraps around only if its shapes, taken together, end where they begin. So it does on one circle
-  or closed outline, but not on one of two circles that the same sections share.
 - "Groups in all" adds up every section's groups, and a section that stands together counts as one.
 - A section stands together if hops of five yards link all its members. If it's longer, a hop is its
   shapes' interval along the curve, however wide, plus half a step, which allows for rounding.
