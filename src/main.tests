@@ -684,3 +684,19 @@ test "a split section that rotates stays split, until soloists leave it" with sc
     """
   expect_report(show, "4 marchers, 3 sets, 24 beats", sets)
 }
+
+// test/print.py prints this show's cards.
+test "a file follows its leader through two long moves, cleanly" with scenarios {
+  show = """
+    section T 3 Trumpets
+    marcher T1 Ada Okafor
+    start A
+      line 8,10 to 0,10
+    move 48 to B
+      follow T1 to 50,10
+    move 32 to C
+      follow T1 to 50,40
+    """
+  sets = "Set 1, A\nSet 2, B: 48 beats\nSet 3, C: 32 beats"
+  expect_report(show, "3 marchers, 3 sets, 80 beats", sets)
+}
