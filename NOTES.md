@@ -1,10 +1,5 @@
 # Notes
 
-## Open questions
-1. Should a run wrap around a circle that's only one of several shapes for the same sections? For now a
-   run wraps only if those shapes, taken together, end where they begin, as one circle or a closed
-   outline does.
-
 ## Rules that must always hold
 1. Every spot of a formation has exactly one marcher, and every marcher has a spot.
 2. Everyone sets off from their last spot, and arrives on the final beat of the move.
@@ -31,62 +26,61 @@
 13. The same shapes, moved by whole quarter steps on one side of the 50, get the same spots, moved alike.
 
 ## Other rules
-- The field is the usual drill grid of 84 steps deep, though a real one is 85 1/3. Positions are
-  measured from the nearest sideline or hash, so the difference doesn't add up.
-- Points, spots, turns, checkpoints and a slide's distances are rounded to the nearest quarter step.
-  A tie goes away from 0.
+These are the rules that neither SPEC.md nor README.md gives.
+
+### Spots
+- The field is the usual drill grid, though a real one is 85 1/3 steps deep. Positions are measured from
+  the nearest sideline or hash, so the difference doesn't add up.
+- Points, turns, checkpoints and a slide's distances are rounded as spots are, with a tie going away
+  from 0.
+- Shapes that share a section have to list the same sections, and are spaced as one.
 - "Along the shapes" is the order that sections run in. A shape is taken from its far end if that's nearer
   the shape before it, or for the first shape, if that leaves it ending nearer the next. A tie between
   its own lines or arcs then goes to the one that's written last.
-- A `pin` has to name a spot exactly, and isn't moved to the nearest one.
-- A pin wins over a section, and a section over a stride. So a stride limit has no say in which
-  spots a section takes, and a stride that comes out overlong is listed.
-- Shapes are spaced first, even if that splits a section, as it does the mellophones in the example's
-  "Rolling hills".
-- A formation with two spots at one place is refused, and so is a move whose maneuvers end anyone where
-  someone else ends. Both give the line of the `start` or `move`. Spots that are only too close are a
-  collision.
-- Shapes that share a section have to list the same sections, and are spaced as one.
-- Numbers of beats, tempos and section sizes run from 1 to 65,535.
+
+### Who stands where
+- Shapes are spaced first, even if that splits a section. Then a pin wins over a section, and a section
+  over a stride. So a stride limit has no say in which spots a section takes.
 - The opening takes the sections and marchers in the order they're listed, unless a pin or a split
-  calls for another.
-- Each formation is matched from the one before, with no look ahead.
-- A redrawn picture slides only if its spots match exactly, after they're spaced and rounded.
-- To choose between a slide and runs, a section's groups are counted as the report would count them
-  in the new formation. People who slide may still be bent or delayed, to dodge someone else.
+  calls for another. Each later formation is matched from the one before, with no look ahead.
+- A run wraps only if its shapes, taken together, end where they begin, as one circle or a closed
+  outline does.
 - Up to twelve sections on the same shapes take the best of all their orders. More are ordered by a
-  search, so a split that another order avoids may remain, and is listed.
+  search, so a split that another order avoids may remain.
 - Unbroken runs are all or nothing. If no order mends every section on the same shapes, nobody walks
-  further to mend some. Mingled sections aren't listed, unless one is split.
-- "Groups in all" adds up every section's groups, and a section that stands together counts as one.
-- A section stands together if hops of five yards link all its members. If it's longer, a hop is its
-  shapes' interval along the curve, however wide, plus half a step, which allows for rounding.
-  Soloists don't count. A split section doesn't change the exit code, and isn't listed again for a hold.
-- A section in a maneuver keeps the hop of the shapes that any of its members last stood on, or five
-  yards if they've only been soloists. Splits are listed in the order that the shapes and maneuvers are
-  written, and those with no `for` come last.
-- Only the `slide` and `rotate` maneuvers keep a section's count of groups. On redrawn shapes it's counted
-  afresh, even if the picture only slides. A soloist who stays out neither leaves nor rejoins.
-- A rotation's center is a point, so it's on the field. A leader's path is refused if it begins with a
-  line of no length or a straight arc, as a `line` would be.
-- Only checkpoints have to be on the field, and not the exact curve between them. If several maneuvers
-  leave it, the line given is that of the first such marcher in the band.
-- If a section has two maneuvers, or a maneuver and shapes, the later line is given.
-- Unless the show says otherwise, a collision is two people less than one step (22.5 inches) apart,
-  and a stride is overlong if it's longer than 5 to 5 (36 inches).
-- A section's own stride limit also decides how its members share out their spots, and which bends and
-  delays they may take. So it can change paths and collisions, even those of other sections.
-- A `stride` line may name a section twice after `for`, as a shape may.
-- A pair count as one collision, however close they come and for however long. So dodging may trade
-  one pair for another, and two people whose spots are too close don't dodge each other at all.
+  further to mend some.
+- A redrawn picture slides only if its spots match exactly, after they're spaced and rounded.
+
+### Splits
+- A section is split if it stands in several groups, where a group is people who are linked by hops.
+  Soloists don't count, and mingling with another section isn't a split. A hop is five yards, or if it's
+  longer, half a step more than the interval, along the curve, of the shapes that any of the section last
+  stood on. Groups are counted afresh on shapes, even if the picture only slides. A soloist who stays
+  out of a slide or a rotation neither leaves nor rejoins. "Groups in all" adds up these counts for the
+  new formation, in which a section that stands together counts as one.
+- Splits are listed in the order that the shapes and maneuvers are written, and those with no `for` come
+  last. A split isn't listed again for a hold, and doesn't change the exit code.
+
+### Paths and collisions
 - A path has at most one delay, of up to 16 beats, and one turn, up to 12 steps aside and on the field.
-- Pinned marchers' paths can be bent or delayed. Those of marchers who are in a maneuver, who stay on
-  their spot, or whose straight path is already overlong, can't.
+- Anyone outside a maneuver may be bent or delayed, even if they're pinned or their picture only slides,
+  unless they stay on their spot or their straight path is already overlong.
+- A pair count as one collision, however close they come and for however long. So dodging may trade
+  one pair for another, and two people whose spots are too close collide, and don't dodge each other.
 - Beats count from 1 in each move. A collision on the very count is listed for that beat and the next.
-- A stride is rounded down to a tenth, so 4.99 to 5 reads as 4.9 to 5.
+
+### Mistakes
+- Numbers of beats, tempos and section sizes run from 1 to 65,535.
+- A `for` may name a section twice, on any kind of line.
+- A rotation's center has to be on the field, but the exact curve between checkpoints doesn't. A leader's
+  path is refused if it begins with a line of no length or a straight arc, as a `line` would be.
+- Two spots or ends of maneuvers at one place are refused with the line of the `start` or `move`. If a
+  section has two maneuvers, or a maneuver and shapes, the later line is given. If several maneuvers
+  leave the field, the line is that of the first such marcher in the band.
+
+### Saved files
+- Files are saved even if problems remain, and never replace the show.
 - The animation loops, and rests for four beats on the first and last sets. Colors repeat after twelve
   sections.
 - A long card repeats its heading, column names and key on each sheet, but not its chart. Chromium won't
   repeat a heading that's over a quarter of a sheet high, which takes a name of some 500 characters.
-- Files are saved even if problems remain. They replace those of an earlier run one at a time, and
-  never replace the show.
