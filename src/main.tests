@@ -2,6 +2,41 @@
 import server/scenarios { CommandResult, read_file, run_command, write_file }
 import ./samples
 
+// Runs a scene on a machine that has this text in the file "show".
+fn with_show(show: Str, scene: fn()) {
+  files: List<(Str, [u8])> = [("show", show)]
+  scenarios.run(main, autostart: false, files: files, scene)
+}
+
+// Expects the whole report of a show, and its exit code. `sets` is what it says of the sets.
+fn expect_report(
+  show: Str,
+  totals: Str,
+  sets: Str,
+  collisions: Int = 0,
+  overlong: Int = 0,
+  title: Str = "Drill",
+) {
+  pairs = collisions.with_noun("collision", "collisions")
+  strides = overlong.with_noun("overlong stride", "overlong strides")
+  with_show(show, () => {
+    expect run_command("show") == CommandResult {
+      exit_code: if collisions + overlong == 0 { 0 } else { 1 },
+      stdout: "{title}: {totals}\n\n{sets}\n\n{pairs} and {strides} remain.\n",
+    }
+  })
+}
+
+// Expects a mistake, which exits with 2 and saves nothing.
+fn expect_refusal(show: Str, message: Str) {
+  with_show(show, () => {
+    refusal = CommandResult { exit_code: 2, stderr: "drill: {message}\n" }
+    expect run_command("show") == refusal
+    expect run_command("show -o plans") == refusal
+    for output in Output.all { expect read_file("plans/{output.file}") is none }
+  })
+}
+
 const clean = """
   title Forward
   section T 2 Trumpets
@@ -27,36 +62,13 @@ const troubled = """
     line 0,10 to 0.75,10
   """
 
-const divided = "section T 4 Tubas\nstart Pairs\nline 0,0 to 2,0\nline 20,0 to 22,0\nhold 4"
-
-fn with_tool(scene: fn()) {
-  files: List<(Str, [u8])> = [
-    ("clean", clean),
-    ("troubled", troubled),
-    ("divided", divided),
-    ("wrong", "tempo fast"),
-  ]
-  scenarios.run(main, autostart: false, files: files, scene)
-}
-
 test "a clean drill exits with 0" with scenarios {
-  stdout = """
-    Forward: 2 marchers, 3 sets, 9 beats
-
-    Set 1, Front
-    Set 2, Back: 8 beats
-    Set 3, Hold: 1 beat
-
-    0 collisions and 0 overlong strides remain.
-
-    """
-  with_tool(() => { expect run_command("clean") == CommandResult { stdout } })
+  sets = "Set 1, Front\nSet 2, Back: 8 beats\nSet 3, Hold: 1 beat"
+  expect_report(clean, "2 marchers, 3 sets, 9 beats", sets, title: "Forward")
 }
 
 test "what remains is listed with its people and beats, and exits with 1" with scenarios {
-  stdout = """
-    Drill: 2 marchers, 3 sets, 11 beats
-
+  sets = """
     Set 1, Line
     Set 2, Swap: 3 beats
       Collision: T1 (Ada) and T2 on beat 2
@@ -64,13 +76,8 @@ test "what remains is listed with its people and beats, and exits with 1" with s
       Overlong stride: T2 on beats 1-3, at 2.6 to 5
     Set 3, Huddle: 8 beats
       Collision: T1 (Ada) and T2 on beat 8
-
-    2 collisions and 2 overlong strides remain.
-
     """
-  with_tool(() => {
-    expect run_command("troubled") == CommandResult { exit_code: 1, stdout }
-  })
+  expect_report(troubled, "2 marchers, 3 sets, 11 beats", sets, collisions: 2, overlong: 2)
 }
 
 test "a collision alone, or an overlong stride alone, exits with 1" with scenarios {
@@ -79,8 +86,7 @@ test "a collision alone, or an overlong stride alone, exits with 1" with scenari
     ("move 4 to Dash\nline 0,10 to 16,10", "0 collisions and 1 overlong stride"),
   )
   before = each("", "hold 4")
-  with_tool(() => {
-    write_file("show", "section T 2 Tubas\nstart A\nline 0,10 to 9,10\n{before}\n{trouble}")
+  with_show("section T 2 Tubas\nstart A\nline 0,10 to 9,10\n{before}\n{trouble}", () => {
     result = run_command("show")
     expect result.exit_code == 1
     expect result.stdout.ends_with("\n{remaining} remain.\n")
@@ -88,23 +94,9 @@ test "a collision alone, or an overlong stride alone, exits with 1" with scenari
 }
 
 test "a split section is listed, but isn't a failure" with scenarios {
-  with_tool(() => {
-    result = run_command("divided")
-    expect result.exit_code == 0
-    expect result.stdout.contains("Set 1, Pairs\n  Split section: Tubas, in 2 groups\n")
-  })
-}
-
-// Expects the whole report of a show with no collisions. `sets` is what it says of the sets.
-fn expect_report(show: Str, totals: Str, sets: Str, overlong: Int = 0) {
-  strides = overlong.with_noun("overlong stride", "overlong strides")
-  with_tool(() => {
-    write_file("show", show)
-    expect run_command("show") == CommandResult {
-      exit_code: if overlong == 0 { 0 } else { 1 },
-      stdout: "Drill: {totals}\n\n{sets}\n\n0 collisions and {strides} remain.\n",
-    }
-  })
+  show = "section T 4 Tubas\nstart Pairs\nline 0,0 to 2,0\nline 20,0 to 22,0\nhold 4"
+  sets = "Set 1, Pairs\n  Split section: Tubas, in 2 groups\nSet 2, Hold: 4 beats"
+  expect_report(show, "4 marchers, 2 sets, 4 beats", sets)
 }
 
 test "nobody moves when a block is written again as files, or back to front" with scenarios {
@@ -188,13 +180,13 @@ test "nobody swaps if there would still be an overlong stride" with scenarios {
 }
 
 test "a show that can't be read exits with 2" with scenarios {
-  with_tool(() => {
+  expect_refusal("tempo fast", "show:1: 'fast' isn't a whole number from 1 to 65535")
+}
+
+test "a show that's missing exits with 2" with scenarios {
+  with_show(clean, () => {
     expect run_command("missing")
       == CommandResult { exit_code: 2, stderr: "drill: missing: no such file or folder\n" }
-    expect run_command("wrong") == CommandResult {
-      exit_code: 2,
-      stderr: "drill: wrong:1: 'fast' isn't a whole number from 1 to 65535\n",
-    }
   })
 }
 
@@ -203,17 +195,12 @@ test "a second name or a second tempo exits with 2, and saves nothing" with scen
     ("section T 2 Tubas\nmarcher T1 Ada\nmarcher T1 Ben", "T1 already has a name, on line 2"),
     ("tempo 120\nsection T 2 Tubas\ntempo 120", "tempo is already set, on line 1"),
   )
-  with_tool(() => {
-    write_file("show", "{setup}\nstart A\nline 0,10 to 4,10\nhold 4\n")
-    expect run_command("show -o plans")
-      == CommandResult { exit_code: 2, stderr: "drill: show:3: {message}\n" }
-    for output in Output.all { expect read_file("plans/{output.file}") is none }
-  })
+  expect_refusal("{setup}\nstart A\nline 0,10 to 4,10\nhold 4\n", "show:3: {message}")
 }
 
 test "the files are saved, even if problems remain" with scenarios {
-  with_tool(() => {
-    result = run_command("troubled -o plans/new")
+  with_show(troubled, () => {
+    result = run_command("show -o plans/new")
     expect result.exit_code == 1
     expect read_file("plans/new/report.txt") == result.stdout
     expect read_file("plans/new/cards.txt")?.contains("T1 (Ada), Trumpets") == true
@@ -222,8 +209,8 @@ test "the files are saved, even if problems remain" with scenarios {
 
 test "each file holds the whole of what it's named for" with scenarios {
   planned = drill.plan(script.read(troubled))
-  with_tool(() => {
-    _ = run_command("troubled -o plans")
+  with_show(troubled, () => {
+    _ = run_command("show -o plans")
     expect read_file("plans/cards.txt") == cards.write(planned)
     expect read_file("plans/cards.html") == printable.write(planned)
     expect read_file("plans/drill.svg") == animation.write(planned)
@@ -231,7 +218,7 @@ test "each file holds the whole of what it's named for" with scenarios {
 }
 
 test "the show is never overwritten" with scenarios {
-  with_tool(() => {
+  with_show(clean, () => {
     write_file("cards.txt", clean)
     expect run_command("cards.txt -o .") == CommandResult {
       exit_code: 2,
@@ -243,16 +230,9 @@ test "the show is never overwritten" with scenarios {
 }
 
 test "a folder that can't be made exits with 3" with scenarios {
-  with_tool(() => { expect run_command("clean -o wrong").exit_code == 3 })
-}
-
-// Expects a mistake, which saves nothing.
-fn expect_refusal(show: Str, message: Str) {
-  with_tool(() => {
-    write_file("show", show)
-    expect run_command("show -o plans")
-      == CommandResult { exit_code: 2, stderr: "drill: {message}\n" }
-    for output in Output.all { expect read_file("plans/{output.file}") is none }
+  with_show(clean, () => {
+    write_file("taken", "a file")
+    expect run_command("show -o taken").exit_code == 3
   })
 }
 
@@ -267,20 +247,8 @@ test "a slide goes straight through people who mark time" with scenarios {
       slide 0,8 for T
       slide 0,0
     """
-  stdout = """
-    Drill: 4 marchers, 2 sets, 8 beats
-
-    Set 1, A
-    Set 2, Through: 8 beats
-      Collision: T1 and D1 on beats 4-6
-
-    1 collision and 0 overlong strides remain.
-
-    """
-  with_tool(() => {
-    write_file("show", show)
-    expect run_command("show") == CommandResult { exit_code: 1, stdout }
-  })
+  sets = "Set 1, A\nSet 2, Through: 8 beats\n  Collision: T1 and D1 on beats 4-6"
+  expect_report(show, "4 marchers, 2 sets, 8 beats", sets, collisions: 1)
 }
 
 test "a pin that a slide doesn't keep exits with 2, and saves nothing" with scenarios {
@@ -541,8 +509,7 @@ test "the report, the cards and the rings go by a pinned marcher's own limit" wi
       pin T1 at 0,22.5
       pin D2 at 12,22.5
     """
-  with_tool(() => {
-    write_file("show", show)
+  with_show(show, () => {
     result = run_command("show -o plans")
     expect result.exit_code == 1
     expect samples.pieces(result.stdout, "Overlong stride: ", "\n") == [
