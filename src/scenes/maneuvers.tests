@@ -121,3 +121,34 @@ test "a rotation that leaves the field exits with 2, and saves nothing" with sce
   show = "section T 3 Trumpets\nstart A\nline -8,6 to 8,6\nmove 32 to Wheel\nrotate 180 about 0,6\n"
   expect_refusal(show, "show:5: T1 would leave the field")
 }
+
+test "a section can't have both a maneuver and shapes" with scenarios {
+  show = """
+    section T 3 Trumpets
+    section D 2 Drums
+    start A
+      line 0,20 to 8,20 for T
+      line 0,40 to 4,40 for D
+    move 16 to B
+      slide 0,4 for T D
+      line 0,44 to 6,44 for D
+    """
+  expect_refusal(
+    show,
+    "show:8: this is for the same people as line 7, but a section in a maneuver can't have another, or shapes",
+  )
+}
+
+test "a slide can't end on someone else's spot" with scenarios {
+  show = """
+    section T 3 Trumpets
+    section D 2 Drums
+    start A
+      line 0,20 to 8,20 for T
+      line 0,40 to 4,40 for D
+    move 16 to B
+      slide 4,20 for T
+      line 4,40 to 4,44 for D
+    """
+  expect_refusal(show, "show:6: T1 and someone else would both end at 4,40")
+}

@@ -98,3 +98,43 @@ test "a pin doesn't mingle two sections, in the opening or after a move" with sc
   sets = "Set 1, A\nSet 2, B: 16 beats\nSet 3, C: 4 beats"
   expect_report(moved, "7 marchers, 3 sets, 20 beats", sets)
 }
+
+// The slide's pins say where people stood.
+test "a run wraps around a ring to take in its pins" with scenarios {
+  show = """
+    section T 3 Trumpets
+    section D 3 Drums
+    section F 2 Flutes
+    start Ring
+      circle 0,20 radius 8
+      pin T1 at -5.75,14.25
+      pin T3 at 5.75,14.25
+      pin F1 at 8,20
+    move 4 to Back
+      slide 0,4
+      pin T2 at 0,16
+      pin F2 at 5.75,29.75
+    """
+  sets = "Set 1, Ring\nSet 2, Back: 4 beats"
+  expect_report(show, "8 marchers, 2 sets, 4 beats", sets)
+}
+
+// The slide's pins say where people stood: T D D T T F F from the left.
+test "a wholly pinned section stands inside another, if no order mends them all" with scenarios {
+  show = """
+    section T 3 Trumpets
+    section D 2 Drums
+    section F 2 Flutes
+    start A
+      line 0,10 to 12,10
+      pin D1 at 2,10
+      pin D2 at 4,10
+    move 4 to B
+      slide 0,4
+      pin T1 at 0,14
+      pin T2 at 6,14
+      pin F2 at 12,14
+    """
+  sets = "Set 1, A\nSet 2, B: 4 beats"
+  expect_report(show, "7 marchers, 2 sets, 4 beats", sets)
+}

@@ -71,3 +71,66 @@ test "a soloist who joins a slide from afar splits their section" with scenarios
     """
   expect_report(show, "6 marchers, 4 sets, 28 beats", sets)
 }
+
+test "a section of soloists keeps its hop, and its split lasts through holds and slides"
+    with scenarios {
+  show = """
+    section T 3 Trumpets
+    section D 2 Drums
+    start Wide
+      line -20,20 to 20,20 for T
+      line 0,40 to 4,40 for D
+    move 8 to Solos
+      solo T1 at -20,24
+      solo T2 at 0,24
+      solo T3 at 20,24
+      solo D1 at -4,40
+      solo D2 at 8,40
+    hold 4
+    move 8 to Back
+      slide 0,4
+    hold 4
+    move 8 to Again
+      slide 0,4
+    """
+  sets = """
+    Set 1, Wide
+    Set 2, Solos: 8 beats
+    Set 3, Hold: 4 beats
+    Set 4, Back: 8 beats
+      Split section: Drums, in 2 groups
+    Set 5, Hold: 4 beats
+    Set 6, Again: 8 beats
+      Split section: Drums, in 2 groups
+    """
+  expect_report(show, "5 marchers, 6 sets, 32 beats", sets)
+}
+
+test "splits are listed in the order written, and those with no 'for' come last" with scenarios {
+  show = """
+    section T 2 Trumpets
+    section S 2 Sousaphones
+    section D 4 Drums
+    start A
+      solo T1 at 0,10
+      solo T2 at 12,10
+      solo S1 at 0,30
+      solo S2 at 12,30
+      line 0,50 to 2,50
+      line 20,50 to 22,50
+    move 8 to B
+      slide 0,4
+      line 0,54 to 2,54 for D
+      slide 0,-4 for S
+      line 20,54 to 22,54 for D
+    """
+  sets = """
+    Set 1, A
+      Split section: Drums, in 2 groups
+    Set 2, B: 8 beats
+      Split section: Drums, in 2 groups
+      Split section: Sousaphones, in 2 groups
+      Split section: Trumpets, in 2 groups
+    """
+  expect_report(show, "8 marchers, 2 sets, 8 beats", sets)
+}
