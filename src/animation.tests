@@ -4,9 +4,7 @@ import ./script
 fn film_of(show: Str) -> Text { write(drill.plan(script.read(show))) }
 
 // The values of each animation whose `values` follow this text.
-fn key_frames(svg: Str, after: Str) -> List<Text> {
-  svg.split_text("{after} values='").list()[1..].map(rest => rest.cut('\'').0)
-}
+fn key_frames(svg: Str, after: Str) -> List<Text> { pieces(svg, "{after} values='", "'") }
 
 const crash = """
   title </title><script> & "Co"

@@ -1,5 +1,5 @@
 import ./hazards
-import ./samples { Design }
+import ./samples { Design, read_beats }
 import ./script
 
 // Reads "2.5 inside" or "on" as hundredths of a step, counting the `negative` direction down.
@@ -50,7 +50,7 @@ test "following a card puts each marcher where the plan has them, on every row's
         expect row.set == "{move + 2} {planned.moves[move].name}"
       }
 
-      beat = row.beats.split('-').last()?.to_int() else panic("no beat")
+      beat = read_beats(row.beats).last() else panic("no beat")
       place = planned.moves[move].routes[marcher].at(beat)
       expect pace_out(row, :high_school) == (place.x, place.y)
     }
@@ -69,11 +69,6 @@ test "a card measures from the hashes that the show names" {
   expect rows(drill.plan(script.read(show)), 0).map(row => row.back) == [front, back]
 }
 
-fn first_and_last(range: Str) -> (Int, Int) {
-  ends = range.split('-').map(end => end.to_int() else panic("no beat"))
-  (ends[0], ends[ends.size - 1])
-}
-
 // Where a marcher is on each beat of each move, if they take even strides from each row to the
 // next.
 fn march(card: [Row], hashes: Hashes) -> List<List<(F64, F64)>> {
@@ -81,10 +76,10 @@ fn march(card: [Row], hashes: Hashes) -> List<List<(F64, F64)>> {
   var moves = List<List<(F64, F64)>>()
   for row in card[1..] {
     if row.set != "" { moves.push([(F64(x), F64(y))]) }
-    (first, last) = first_and_last(row.beats)
+    beats = read_beats(row.beats).size
     (to_x, to_y) = pace_out(row, hashes)
-    for beat in first..=last {
-      done = F64(beat - first + 1) / F64(last - first + 1)
+    for beat in 1..=beats {
+      done = F64(beat) / F64(beats)
       moves[moves.size - 1].push((F64(x) + F64(to_x - x) * done, F64(y) + F64(to_y - y) * done))
     }
 
@@ -138,10 +133,7 @@ fn warnings(card: [Row]) -> List<Text> {
       if note == "OVERLONG STRIDE" { found.push("set {set}, beats {row.beats}: overlong") }
       (other, some(ranges)) =
         (note.strip_prefix("COLLISION with ") else "").cut_text(" on ") else continue
-      for range in ranges.trim_prefix("beats ").trim_prefix("beat ").split_text(", ") {
-        (first, last) = first_and_last(range)
-        for beat in first..=last { found.push("set {set}, beat {beat}: {other}") }
-      }
+      for beat in read_beats(ranges) { found.push("set {set}, beat {beat}: {other}") }
     }
   }
 

@@ -1,5 +1,5 @@
 import random
-import ./samples { Design, Stride, at }
+import ./samples { Design, Stride, all_orders, at }
 import ./script
 
 // Two sections that are scattered over a small part of the field, and then form one shape. The seed
@@ -49,13 +49,6 @@ fn Gathering.move(self, beats: Int) -> Move {
     {if @has_pin { "pin T1 at 0,10" } else { "" }}
     """
   plan(script.read(text)).moves[0]
-}
-
-fn all_orders(spots: [Point]) -> List<List<Point>> {
-  if spots.is_empty() { return [[]] }
-  spots.flat_map(
-    first => all_orders(spots.filter(spot => spot != first)).map(rest => [first] + rest)
-  )
 }
 
 fn squared_trips(origins: [Point], spots: [Point]) -> List<Int> {

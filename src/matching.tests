@@ -1,6 +1,6 @@
 import random
 import ./drill as drills
-import ./samples { Design, at }
+import ./samples { Design, all_orders, at }
 import ./script
 import ./show { Show }
 
@@ -160,6 +160,18 @@ fn slow_clusters(points: [Point], hop: F64) -> Int {
   Set.of(numbers).size
 }
 
+// How many groups the sections stand in, in all, given the section on each of the chain's spots.
+fn slow_total_clusters(seating: [Size], chain: Chain) -> Int {
+  sections = List.filled_by(seating.size, i => i).group_by(i => seating[i]).values()
+  hop = max(800.0, chain.interval + 50.0)
+  sections.sum(positions => slow_clusters(positions.map(i => chain.spots[i]), hop))
+}
+
+// The section on each of these spots.
+fn sections_on(spots: [Point], band: Band, places: [Point]) -> List<Size> {
+  spots.map(spot => band.marchers[places.find(spot) else panic("a spot is empty")].section)
+}
+
 test "however people are shuffled, the splits are those that a slow count finds" (
   design: Design,
   seed: u16,
@@ -223,10 +235,7 @@ test "from anywhere, each section's unpinned members take consecutive spots" (fr
   places = place(Formation { ..drill.last(), pins: [pin] }, drill.band, unhurried(from.origins))
   expect fills(places, spots, [pin])
 
-  var sections = spots
-    .filter(spot => spot != pin.at)
-    .filter_map(spot => places.find(spot))
-    .map(marcher => drill.band.marchers[marcher].section)
+  var sections = sections_on(spots.filter(spot => spot != pin.at), drill.band, places)
   sections.dedup()
   wraps = from.is_ring and sections.first() == sections.last()
   expect sections.size == if wraps { 4 } else { 3 }
@@ -255,7 +264,7 @@ test "in any show, everyone ends up on their own shapes, where the search chose"
 // Every way to give three sections a run each of the unpinned spots, as the section on each spot.
 fn all_seatings(sizes: [Int], is_ring: Bool) -> List<List<Int>> {
   var seatings = List<List<Int>>()
-  for order in [[0, 1, 2], [0, 2, 1], [1, 0, 2], [1, 2, 0], [2, 0, 1], [2, 1, 0]] {
+  for order in all_orders([0, 1, 2]) {
     row = order.flat_map(section => List.filled(sizes[section], section))
     for turn in 0..=if is_ring { row.size } else { 0 } { seatings.push(row[turn..] + row[..turn]) }
   }
@@ -404,14 +413,6 @@ fn Slide.show(self, edit rng: random.Rng) -> Show {
     """)
 }
 
-// The block's interval is under five yards, so that's the length of a hop.
-fn slow_total_clusters(block: Group, band: Band, places: [Point]) -> Int {
-  [0, 1, 2].sum(section => {
-    members = block.marchers.filter(marcher => band.marchers[marcher].section == section)
-    slow_clusters(members.map(marcher => places[marcher]), 800.0)
-  })
-}
-
 test "however a picture is written, a slide leaves everyone their place, but for a pin or a split" (
   slide: Slide,
 ) {
@@ -446,8 +447,8 @@ test "however a picture is written, a slide leaves everyone their place, but for
     in_runs[marcher] = spot
   }
 
-  slid_groups = slow_total_clusters(block, drill.band, slid)
-  run_groups = slow_total_clusters(block, drill.band, in_runs)
+  slid_groups = slow_total_clusters(sections_on(block.chain.spots, drill.band, slid), block.chain)
+  run_groups = slow_total_clusters(sections_on(block.chain.spots, drill.band, in_runs), block.chain)
   places = place(formation, drill.band, unhurried(origins))
   if formation.pins.any(pin => pin.at != slid[pin.marcher]) {
     expect places == in_runs
@@ -487,7 +488,7 @@ fn Show.seating(self, pins: List<Pin>, edit rng: random.Rng) -> List<Size> {
   origins = @band.marchers.map(_ => at(rng.below(60) - 30, 20 + rng.below(40)))
   move = Departure { places: origins, beats: 8, limits: Limits {} }
   places = place(Formation { ..@opening, pins }, @band, if rng.below(3) == 0 { none } else { move })
-  @opening.spots().filter_map(spot => places.find(spot)).map(who => @band.marchers[who].section)
+  sections_on(@opening.spots(), @band, places)
 }
 
 // The section on each spot, if the sections stand in this order and are turned this far round.
@@ -496,13 +497,6 @@ fn Band.in_order(self, order: [Size], turn: Int) -> List<Size> {
     section => @marchers.map(each => each.section).filter(each => each == section)
   )
   row[turn..] + row[..turn]
-}
-
-fn all_orders(sections: [Size]) -> List<List<Size>> {
-  if sections.is_empty() { return [[]] }
-  sections.flat_map(
-    first => all_orders(sections.filter(other => other != first)).map(rest => [first] + rest)
-  )
 }
 
 test "whatever the pins, sections are unbroken if an order keeps the pins and splits no more" (
@@ -535,23 +529,10 @@ test "whatever the pins, sections are unbroken if an order keeps the pins and sp
   }
 
   chosen = drill.seating(pins, edit rng)
-  groups = drill.groups_in(chosen)
-  expect unbroken.has(chosen) or unbroken.all(seating => drill.groups_in(seating) > groups)
-}
-
-// How many groups the sections stand in, in all.
-fn Show.groups_in(self, seating: [Size]) -> Int {
-  chain = @opening.groups[0].chain
-  List
-    .filled_by(seating.size, i => i)
-    .group_by(i => seating[i])
-    .values()
-    .sum(
-      positions => slow_clusters(
-        positions.map(i => chain.spots[i]),
-        max(800.0, chain.interval + 50.0),
-      )
-    )
+  chain = drill.opening.groups[0].chain
+  groups = slow_total_clusters(chosen, chain)
+  expect unbroken.has(chosen)
+    or unbroken.all(seating => slow_total_clusters(seating, chain) > groups)
 }
 
 test "up to twelve sections are unbroken, if their pins were taken from an unbroken order" (

@@ -1,17 +1,6 @@
 import ./hazards
-import ./samples { Design, at }
+import ./samples { Design, at, read_beats }
 import ./script
-
-// Reads "beat 3" or "beats 2, 5-7" as a list of beats.
-fn read_beats(words: Str) -> List<Int> {
-  var beats = List<Int>()
-  for range in words.trim_prefix("beats ").trim_prefix("beat ").split_text(", ") {
-    ends = range.split('-').map(end => end.to_int() else panic("no beat"))
-    for beat in ends[0]..=ends[ends.size - 1] { beats.push(beat) }
-  }
-
-  beats
-}
 
 // The problems under each set's heading, with any beats spelled out.
 fn read_problems(report: Str) -> List<List<Text>> {

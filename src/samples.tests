@@ -14,6 +14,25 @@ pub fn pieces(text: Str, before: Str, after: Str) -> List<Text> {
   text.split_text(before).list()[1..].map(rest => rest.cut_text(after).0)
 }
 
+// Reads "3", "5-7", "beat 3" or "beats 2, 5-7" as a list of beats.
+pub fn read_beats(words: Str) -> List<Int> {
+  var beats = List<Int>()
+  for range in words.trim_prefix("beats ").trim_prefix("beat ").split_text(", ") {
+    ends = range.split('-').map(end => end.to_int() else panic("no beat"))
+    for beat in ends[0]..=ends[ends.size - 1] { beats.push(beat) }
+  }
+
+  beats
+}
+
+// Every order of some items that all differ.
+pub fn all_orders<T: Equal + Copy>(items: [T]) -> List<List<T>> {
+  if items.is_empty() { return [[]] }
+  items.flat_map(
+    first => all_orders(items.filter(other => other != first)).map(rest => [first] + rest)
+  )
+}
+
 // What the tests generate to get a small show. Every design makes one that's accepted.
 pub data Design {
   sections: [SectionSize; 3],
