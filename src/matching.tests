@@ -1,5 +1,5 @@
 import random
-import ./drill as drills
+import ./drill
 import ./samples { Design, all_orders, at }
 import ./script
 import ./show { Show }
@@ -46,15 +46,15 @@ fn roll(formation: Formation, band: Band, places: [Point]) -> Text {
 }
 
 fn roll_after(start: Str, to: Str) -> Text {
-  drill = octet(start, to)
-  roll(drill.last(), drill.band, drill.places())
+  drawn = octet(start, to)
+  roll(drawn.last(), drawn.band, drawn.places())
 }
 
 const front = "line 0,10 to 14,10"
 
 test "the band opens in the order that it's listed" {
-  drill = octet(each(front, "circle 0,20 radius 6", "line 0,0 to 6,0\nline 0,2 to 6,2"), front)
-  expect roll(drill.opening, drill.band, place(drill.opening, drill.band, none))
+  drawn = octet(each(front, "circle 0,20 radius 6", "line 0,0 to 6,0\nline 0,2 to 6,2"), front)
+  expect roll(drawn.opening, drawn.band, place(drawn.opening, drawn.band, none))
     == "T1 T2 T3 D1 D2 D3 S1 S2"
 }
 
@@ -69,11 +69,11 @@ test "a section stays together even where mixing would be shorter" {
 }
 
 test "a section may lie across the start of a ring" {
-  drill = octet(
+  drawn = octet(
     "line 0,10 to 7,17 to 0,24 to -7,17 to 0,10",
     "line 7,17 to 0,24 to -7,17 to 0,10 to 7,17",
   )
-  expect drill.places() == place(drill.opening, drill.band, none)
+  expect drawn.places() == place(drawn.opening, drawn.band, none)
 }
 
 test "thirteen sections keep their order when their formation only moves over" {
@@ -82,7 +82,7 @@ test "thirteen sections keep their order when their formation only moves over" {
     text.add("section {"ABCDEFGHIJKLM"[i..i + 1]} {size} Winds\n")
   }
 
-  drill = script.read("""
+  drawn = script.read("""
     {text}
     start A
       circle 0,42 radius 30
@@ -91,8 +91,8 @@ test "thirteen sections keep their order when their formation only moves over" {
       circle -16,42 radius 30
       circle -16,42 radius 20
     """)
-  expect roll(drill.last(), drill.band, drill.places())
-    == roll(drill.opening, drill.band, place(drill.opening, drill.band, none))
+  expect roll(drawn.last(), drawn.band, drawn.places())
+    == roll(drawn.opening, drawn.band, place(drawn.opening, drawn.band, none))
 }
 
 test "a section gathers around its pinned member" {
@@ -110,9 +110,9 @@ test "a pin at the end of a row, on someone who's already there, moves nobody" {
 }
 
 test "sections are reordered so that none is split between two shapes" {
-  drill = octet(front, "line 0,20 to 2,20\nline 30,20 to 40,20")
-  expect roll(drill.last(), drill.band, drill.places()) == "S1 S2 T1 T2 T3 D1 D2 D3"
-  expect find_splits(drill.last(), drill.places()) == []
+  drawn = octet(front, "line 0,20 to 2,20\nline 30,20 to 40,20")
+  expect roll(drawn.last(), drawn.band, drawn.places()) == "S1 S2 T1 T2 T3 D1 D2 D3"
+  expect find_splits(drawn.last(), drawn.places()) == []
 }
 
 test "a split that can't be helped is found, and a solo isn't one" {
@@ -125,8 +125,8 @@ test "a split that can't be helped is found, and a solo isn't one" {
 
 // The clusters of four tubas, who stand in two pairs.
 fn tuba_clusters(first: Str, second: Str) -> Int {
-  drill = script.read("section T 4 Tubas\nstart A\nline {first}\nline {second}\nhold 1")
-  splits = find_splits(drill.opening, place(drill.opening, drill.band, none))
+  drawn = script.read("section T 4 Tubas\nstart A\nline {first}\nline {second}\nhold 1")
+  splits = find_splits(drawn.opening, place(drawn.opening, drawn.band, none))
   splits.first()?.clusters else 1
 }
 
@@ -176,19 +176,19 @@ test "however people are shuffled, the splits are those that a slow count finds"
   design: Design,
   seed: u16,
 ) {
-  drill = script.read(design.text())
-  var rng = random.new(seed), places = drill.opening.spots()
+  drawn = script.read(design.text())
+  var rng = random.new(seed), places = drawn.opening.spots()
   rng.shuffle(edit places)
 
   var expected = List<Split>()
-  for section in 0..drill.band.sections.size {
+  for section in 0..drawn.band.sections.size {
     members = List.filled_by(places.size, i => Size(i)).filter(marcher => {
-      drill.band.marchers[marcher].section == section
-        and not drill.opening.pins.any(pin => pin.is_solo and pin.marcher == marcher)
+      drawn.band.marchers[marcher].section == section
+        and not drawn.opening.pins.any(pin => pin.is_solo and pin.marcher == marcher)
     })
 
     group =
-      drill.opening.groups.first_where(each => each.marchers.has(members[0])) else panic("no group")
+      drawn.opening.groups.first_where(each => each.marchers.has(members[0])) else panic("no group")
     clusters = slow_clusters(
       members.map(marcher => places[marcher]),
       max(800.0, group.chain.interval + 50.0),
@@ -196,7 +196,7 @@ test "however people are shuffled, the splits are those that a slow count finds"
     if clusters > 1 { expected.push(Split { section, clusters }) }
   }
 
-  expect find_splits(drill.opening, places).sorted_by(split => split.section) == expected
+  expect find_splits(drawn.opening, places).sorted_by(split => split.section) == expected
 }
 
 test "on one unbroken shape with no pins, no section is split" (
@@ -204,9 +204,9 @@ test "on one unbroken shape with no pins, no section is split" (
   origins: [Point; 12],
 ) {
   if design.opening.layout is :two_rows { return }
-  drill = script.read(design.text())
-  formation = Formation { ..drill.opening, pins: drill.opening.pins.filter(pin => pin.is_solo) }
-  places = place(formation, drill.band, unhurried(origins[..drill.band.marchers.size]))
+  drawn = script.read(design.text())
+  formation = Formation { ..drawn.opening, pins: drawn.opening.pins.filter(pin => pin.is_solo) }
+  places = place(formation, drawn.band, unhurried(origins[..drawn.band.marchers.size]))
   expect find_splits(formation, places) == []
 }
 
@@ -229,13 +229,13 @@ test "the check rejects a shared spot, an empty spot, a stray marcher and a brok
 type Scattered { origins: [Point; 8], pinned: u8, spot: u8, is_ring: Bool }
 
 test "from anywhere, each section's unpinned members take consecutive spots" (from: Scattered) {
-  drill = octet(front, if from.is_ring { "circle 0,20 radius 6" } else { front })
-  spots = drill.last().spots()
+  drawn = octet(front, if from.is_ring { "circle 0,20 radius 6" } else { front })
+  spots = drawn.last().spots()
   pin = Pin { line: 1, marcher: from.pinned % 8, at: spots[from.spot % 8], is_solo: false }
-  places = place(Formation { ..drill.last(), pins: [pin] }, drill.band, unhurried(from.origins))
+  places = place(Formation { ..drawn.last(), pins: [pin] }, drawn.band, unhurried(from.origins))
   expect fills(places, spots, [pin])
 
-  var sections = sections_on(spots.filter(spot => spot != pin.at), drill.band, places)
+  var sections = sections_on(spots.filter(spot => spot != pin.at), drawn.band, places)
   sections.dedup()
   wraps = from.is_ring and sections.first() == sections.last()
   expect sections.size == if wraps { 4 } else { 3 }
@@ -243,16 +243,16 @@ test "from anywhere, each section's unpinned members take consecutive spots" (fr
 
 // Trading would fill the spots even if the search chose badly, so its choices are checked here.
 test "in any show, everyone ends up on their own shapes, where the search chose" (design: Design) {
-  drill = script.read(design.text())
-  var before = in_band_order(drill.opening, drill.band)
-  for formation in [drill.opening] + drill.cues.filter_map(cue => cue.to) {
-    places = place(formation, drill.band, unhurried(before))
+  drawn = script.read(design.text())
+  var before = in_band_order(drawn.opening, drawn.band)
+  for formation in [drawn.opening] + drawn.cues.filter_map(cue => cue.to) {
+    places = place(formation, drawn.band, unhurried(before))
     expect fills(places, formation.spots(), formation.pins)
     for group in formation.groups {
       expect fills(group.marchers.map(marcher => places[marcher]), group.chain.spots, [])
       unpinned =
         group.marchers.filter(marcher => not formation.pins.any(pin => pin.marcher == marcher))
-      expect slide_or_take_runs(group, formation.pins, drill.band, before)
+      expect slide_or_take_runs(group, formation.pins, drawn.band, before)
           .sorted_by(choice => choice.0)
         == unpinned.map(marcher => (marcher, places[marcher]))
     }
@@ -276,9 +276,9 @@ test "sections take unbroken runs, and no other order of them has fewer splits" 
   design: Design,
   origins: [Point; 12],
 ) {
-  drill = script.read(design.text())
-  (formation, people) = (drill.opening, drill.band.marchers)
-  places = place(formation, drill.band, unhurried(origins[..people.size]))
+  drawn = script.read(design.text())
+  (formation, people) = (drawn.opening, drawn.band.marchers)
+  places = place(formation, drawn.band, unhurried(origins[..people.size]))
   for group in formation.groups {
     pins = formation.pins.filter(pin => group.marchers.has(pin.marcher))
     spots = group.chain.spots.filter(spot => not pins.any(pin => pin.at == spot))
@@ -331,8 +331,8 @@ test "a formation that's only moved or resized leaves everyone their spot in it"
     text.add("section {"A".repeat(i)} {2 + rng.below(4)} Winds\n")
   }
 
-  drill = script.read("{text}start A\n{repeat.pattern.shapes()}\nhold 1")
-  (formation, people, spots) = (drill.opening, drill.band.marchers, drill.opening.spots())
+  drawn = script.read("{text}start A\n{repeat.pattern.shapes()}\nhold 1")
+  (formation, people, spots) = (drawn.opening, drawn.band.marchers, drawn.opening.spots())
 
   var order = List.filled_by(repeat.sections, section => section)
   rng.shuffle(edit order)
@@ -350,9 +350,9 @@ test "a formation that's only moved or resized leaves everyone their spot in it"
 
   pinned = Set.of(repeat.pins.map(pick => Size(Int(pick) % people.size)))
   pins = pinned.map(marcher => Pin { line: 1, marcher, at: places[marcher], is_solo: false })
-  for drawn in [formation, Formation { ..formation, pins }] {
-    expect place(drawn, drill.band, unhurried(origins)) == places
-    expect places_in_runs(drawn, drill.band, origins) == places
+  for version in [formation, Formation { ..formation, pins }] {
+    expect place(version, drawn.band, unhurried(origins)) == places
+    expect places_in_runs(version, drawn.band, origins) == places
   }
 }
 
@@ -417,11 +417,11 @@ test "however a picture is written, a slide leaves everyone their place, but for
   slide: Slide,
 ) {
   var rng = random.new(slide.seed)
-  drill = slide.show(edit rng)
-  [.., square, block] = drill.opening.groups else panic("a group is missing")
+  drawn = slide.show(edit rng)
+  [.., square, block] = drawn.opening.groups else panic("a group is missing")
 
   // A soloist comes from somewhere else altogether.
-  var slid = in_band_order(drill.opening, drill.band), origins = List.filled(slid.size, at(-50, 0))
+  var slid = in_band_order(drawn.opening, drawn.band), origins = List.filled(slid.size, at(-50, 0))
   for (group, shift) in [(block, slide.block), (square, slide.square)] {
     var spots = copy group.chain.spots
     rng.shuffle(edit spots)
@@ -431,7 +431,7 @@ test "however a picture is written, a slide leaves everyone their place, but for
     }
   }
 
-  var formation = copy drill.opening
+  var formation = copy drawn.opening
   for (who, which) in slide.pins {
     marcher = block.marchers[Int(who) % block.marchers.size]
     spot = which.map(i => block.chain.spots[Int(i) % block.marchers.size]) else slid[marcher]
@@ -443,22 +443,17 @@ test "however a picture is written, a slide leaves everyone their place, but for
   // This is where everyone would be if only the block's sections took runs.
   var in_runs = copy slid
   for pin in formation.pins { in_runs[pin.marcher] = pin.at }
-  for (marcher, spot) in take_runs(block, formation.pins, drill.band, origins) {
+  for (marcher, spot) in take_runs(block, formation.pins, drawn.band, origins) {
     in_runs[marcher] = spot
   }
 
-  slid_groups = slow_total_clusters(sections_on(block.chain.spots, drill.band, slid), block.chain)
-  run_groups = slow_total_clusters(sections_on(block.chain.spots, drill.band, in_runs), block.chain)
-  places = place(formation, drill.band, unhurried(origins))
-  if formation.pins.any(pin => pin.at != slid[pin.marcher]) {
-    expect places == in_runs
-  } else if run_groups < slid_groups {
-    expect places == in_runs
-  } else if slid_groups > 3 {
-    expect places == slid  // A section is split, but runs would be no better.
-  } else {
-    expect places == slid
-  }
+  slid_groups = slow_total_clusters(sections_on(block.chain.spots, drawn.band, slid), block.chain)
+  run_groups = slow_total_clusters(sections_on(block.chain.spots, drawn.band, in_runs), block.chain)
+
+  // A slide only gives way to a pin that it would break, or to runs with fewer groups. So it stands
+  // even with a section split, if runs would be no better.
+  gives_way = formation.pins.any(pin => pin.at != slid[pin.marcher]) or run_groups < slid_groups
+  expect place(formation, drawn.band, unhurried(origins)) == if gives_way { in_runs } else { slid }
 }
 
 type Floor = line | ring | near_rows | far_rows
@@ -504,8 +499,8 @@ test "whatever the pins, sections are unbroken if an order keeps the pins and sp
   seed: u16,
 ) {
   var rng = random.new(seed)
-  drill = crowd(2 + rng.below(4), floor, edit rng)
-  (band, spots) = (drill.band, drill.opening.spots())
+  drawn = crowd(2 + rng.below(4), floor, edit rng)
+  (band, spots) = (drawn.band, drawn.opening.spots())
   var people = List.filled_by(spots.size, i => Size(i)), positions = copy people
   rng.shuffle(edit people)
   rng.shuffle(edit positions)
@@ -528,8 +523,8 @@ test "whatever the pins, sections are unbroken if an order keeps the pins and sp
     }
   }
 
-  chosen = drill.seating(pins, edit rng)
-  chain = drill.opening.groups[0].chain
+  chosen = drawn.seating(pins, edit rng)
+  chain = drawn.opening.groups[0].chain
   groups = slow_total_clusters(chosen, chain)
   expect unbroken.has(chosen)
     or unbroken.all(seating => slow_total_clusters(seating, chain) > groups)
@@ -540,8 +535,8 @@ test "up to twelve sections are unbroken, if their pins were taken from an unbro
   seed: u16,
 ) {
   var rng = random.new(seed)
-  drill = crowd(6 + rng.below(7), if is_ring { :ring } else { :line }, edit rng)
-  (band, spots) = (drill.band, drill.opening.spots())
+  drawn = crowd(6 + rng.below(7), if is_ring { :ring } else { :line }, edit rng)
+  (band, spots) = (drawn.band, drawn.opening.spots())
   var order = List.filled_by(band.sections.size, i => Size(i))
   rng.shuffle(edit order)
   planted = band.in_order(order, if is_ring { rng.below(spots.size) } else { 0 })
@@ -554,7 +549,7 @@ test "up to twelve sections are unbroken, if their pins were taken from an unbro
     pins.push(Pin { line: 1, marcher: waiting.remove(next), at: spots[i], is_solo: false })
   }
 
-  var runs = drill.seating(pins, edit rng)
+  var runs = drawn.seating(pins, edit rng)
   runs.dedup()
   wraps = is_ring and runs.first() == runs.last()
   expect runs.size == band.sections.size + Int(wraps)
@@ -562,10 +557,10 @@ test "up to twelve sections are unbroken, if their pins were taken from an unbro
 
 // The opening for T1 to T3, D1 and D2, and F1 and F2.
 fn septet(shapes: Str) -> Text {
-  drill = script.read(
+  drawn = script.read(
     "section T 3 Trumpets\nsection D 2 Drums\nsection F 2 Flutes\nstart A\n{shapes}\nhold 1"
   )
-  roll(drill.opening, drill.band, place(drill.opening, drill.band, none))
+  roll(drawn.opening, drawn.band, place(drawn.opening, drawn.band, none))
 }
 
 test "a section that's wholly pinned doesn't stand inside another" {
@@ -624,7 +619,7 @@ test "slides and rotations keep a section's groups, and after anything else they
   seed: u16,
 ) {
   drawn = script.read(parade(steps, seed))
-  planned = drills.plan(drawn) catch mistake {
+  planned = drill.plan(drawn) catch mistake {
     expect mistake.message.contains("would both end at") or mistake.message.contains("no length")
     return
   }
