@@ -2,11 +2,9 @@
 import ./band { Band }
 import ./field { Point }
 import ./maneuvers { Maneuver, Squad, members_of }
+import ./mistake { Mistake }
 import ./route { Route }
 import ./shapes { Chain, Figure }
-
-// Something wrong with a show, and the line of its file to look at.
-pub data Mistake { line: Int, message: Text }
 
 // With no sections, a shape is for every section that no other shape names. A maneuver stands in
 // place of a shape, and has no figures.

@@ -3,7 +3,7 @@
 import vectors { Vec2 }
 import ./band { Band }
 import ./field { Point }
-import ./formation { Mistake }
+import ./mistake { Mistake }
 import ./route { Checkpoint, Course, Role, Route }
 import ./shapes { Stroke, Trail }
 import ./show { Count }

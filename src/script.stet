@@ -3,8 +3,9 @@ import printf
 import vectors { Vec2 }
 import ./band { Band, Section }
 import ./field { Point, step }
-import ./formation { Formation, Mistake, Pin, Shape, Sketch }
+import ./formation { Formation, Pin, Shape, Sketch }
 import ./maneuvers { Degrees, Lead, Maneuver }
+import ./mistake { Mistake }
 import ./shapes { Stroke }
 import ./show { Clearance, Count, Cue, Settings, Show, ToFive }
 
