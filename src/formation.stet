@@ -6,14 +6,21 @@ import ./mistake { Mistake }
 import ./route { Route }
 import ./shapes { Chain, Figure }
 
-// With no sections, a shape is for every section that no other shape names. A maneuver stands in
-// place of a shape, and has no figures.
-pub data Shape { line: Int, figures: List<Figure>, sections: Set<Size>, maneuver: Maneuver? = none }
+// What a line of a formation tells some sections to do. With no sections, it's for every section
+// that no other instruction names.
+pub data Instruction { line: Int, sections: Set<Size>, task: Task }
+
+pub type Task = shapes(figures: List<Figure>) | maneuver(Maneuver)
 
 // A plain pin names a spot on a shape, and a solo makes a spot of its own.
 pub data Pin { line: Int, marcher: Size, at: Point, is_solo: Bool }
 
-pub data Sketch { line: Int, name: Text, shapes: List<Shape> = [], pins: List<Pin> = [] }
+pub data Sketch {
+  line: Int,
+  name: Text,
+  instructions: List<Instruction> = [],
+  pins: List<Pin> = [],
+}
 
 // Some marchers, in the band's order, and just as many spots for them.
 pub data Group { marchers: List<Size>, chain: Chain }
@@ -65,8 +72,24 @@ pub spec fn pins_differ(pins: [Pin]) -> Bool {
   }
 }
 
-spec fn has_no_maneuver(drawn: [Shape]) -> Bool {
-  every shape in drawn { shape.maneuver is none }
+spec fn has_no_maneuver(instructions: [Instruction]) -> Bool {
+  every instruction in instructions { not instruction.is_maneuver() }
+}
+
+// Nobody has anywhere to set off from in the opening, so it can't have a maneuver.
+pub fn lay_out_opening(sketch: Sketch, band: Band, edit intervals: [F64]) -> Formation {
+  claim if succeeds {
+    result.can_seat(band.marchers.size) and result.squads.is_empty()
+  }
+
+  if sketch.instructions.first_where(instruction => instruction.is_maneuver()) is some(early) {
+    fail Mistake {
+      line: early.line,
+      message: "a maneuver can't be in the start; begin a 'move' first",
+    }
+  }
+
+  lay_out(sketch, band, edit intervals)
 }
 
 // `intervals` holds that of the shapes that each section last stood on, and is brought up to date.
@@ -81,7 +104,7 @@ pub fn lay_out(
     result.can_seat(band.marchers.size) and result.pins == sketch.pins
   }
 
-  claim if succeeds and has_no_maneuver(sketch.shapes) { result.squads.is_empty() }
+  claim if succeeds and has_no_maneuver(sketch.instructions) { result.squads.is_empty() }
 
   check_pins_differ(sketch.pins, band)
 
@@ -101,29 +124,30 @@ pub fn lay_out(
   }
 
   var squads = List<Squad>(), cohorts = List<Cohort>()
-  for shape in merge_by_sections(sketch.shapes) {
+  for instruction in merge_by_sections(sketch.instructions) {
     invariant spots_of(groups).size + members_of(squads).size + waiting.size == band.marchers.size
     invariant every each in members_of(squads) { each < band.marchers.size }
-    invariant if has_no_maneuver(sketch.shapes) { squads.is_empty() }
+    invariant if has_no_maneuver(sketch.instructions) { squads.is_empty() }
     invariant every group in groups {
       every each in group.marchers { each < band.marchers.size }
     }
 
     spec waited = waiting.size
-    marchers = waiting.filter(marcher => shape.is_for(band.marchers[marcher].section))
-    waiting.retain(marcher => not shape.is_for(band.marchers[marcher].section))
+    marchers = waiting.filter(marcher => instruction.is_for(band.marchers[marcher].section))
+    waiting.retain(marcher => not instruction.is_for(band.marchers[marcher].section))
     prove marchers.size + waiting.size == waited
     sections = marchers.group_by(marcher => band.marchers[marcher].section)
-    if shape.maneuver is some(maneuver) {
-      squads.push(Squad(shape.line, maneuver, marchers, band))
-    } else {
-      chain = shape.space(marchers.size)
-      for section, _ in sections { intervals[section] = chain.interval }
-      groups.push(Group { marchers, chain })
+    match instruction.task {
+      :shapes(figures) => {
+        chain = space(figures, marchers.size, instruction.line)
+        for section, _ in sections { intervals[section] = chain.interval }
+        groups.push(Group { marchers, chain })
+      }
+      :maneuver(maneuver) => squads.push(Squad(instruction.line, maneuver, marchers, band))
     }
 
     for section, members in sections {
-      is_rigid = shape.maneuver is some(:slide(_) | :rotate(_, _, _))
+      is_rigid = instruction.task is :maneuver(:slide(_) | :rotate(_, _, _))
         and before.any(cohort => cohort.marchers == members)
       cohorts.push(Cohort { section, marchers: members, interval: intervals[section], is_rigid })
     }
@@ -231,53 +255,64 @@ pub spec fn pins_to(pins: [Pin], marcher: Size, place: Point) -> Bool {
   any pin in pins { pin.marcher == marcher and pin.at == place }
 }
 
-fn Shape.is_for(self, section: Size) -> Bool { @sections.is_empty() or @sections.has(section) }
+fn Instruction.is_for(self, section: Size) -> Bool {
+  @sections.is_empty() or @sections.has(section)
+}
+
+fn Instruction.is_maneuver(self) -> Bool { @task is :maneuver(_) }
 
 // A maneuver has its sections to itself.
-fn Shape.excludes(self, other: Shape) -> Bool {
-  (@maneuver is not none or other.maneuver is not none)
+fn Instruction.excludes(self, other: Instruction) -> Bool {
+  (@is_maneuver() or other.is_maneuver())
     and (@sections == other.sections or @sections.has_any(other.sections))
 }
 
-fn Shape.space(self, count: Int) -> Chain {
+fn space(figures: [Figure], count: Int, line: Int) -> Chain {
   claim if succeeds { result.spots.size == count }
 
-  shapes.space(@figures, count) catch e {
+  shapes.space(figures, count) catch e {
     message: Text = match e {
       :too_few(needed) => "the ends and corners need {needed.with_noun("marcher", "marchers")}, but these shapes get {count}"
       :off_field => "this shape, or a later one for the same sections, leaves the field"
     }
 
-    fail Mistake { line: @line, message }
+    fail Mistake { line, message }
   }
 }
 
 // Shapes for the same sections are spaced as one. Those that name no section come last.
-fn merge_by_sections(drawn: [Shape]) -> List<Shape> {
-  claim if succeeds and has_no_maneuver(drawn) { has_no_maneuver(result) }
+fn merge_by_sections(written: [Instruction]) -> List<Instruction> {
+  claim if succeeds and has_no_maneuver(written) { has_no_maneuver(result) }
 
-  var merged = List<Shape>()
-  for shape in drawn {
-    if merged.first_where(other => other.excludes(shape)) is some(other) {
-      fail Mistake {
-        line: shape.line,
-        message: "this is for the same people as line {other.line}, but a section in a maneuver can't have another, or shapes",
-      }
-    }
-
-    if merged.find_where(other => other.sections == shape.sections) is some(same) {
-      merged[same].figures.extend(shape.figures)
-    } else if merged.first_where(other => other.sections.has_any(shape.sections)) is some(other) {
-      fail Mistake {
-        line: shape.line,
-        message: "this shares a section with line {other.line}, so both must list the same sections",
-      }
+  var merged = List<Instruction>()
+  for next in written {
+    if next.task is :shapes(more)
+        and merged.find_where(other => other.sections == next.sections) is some(same)
+        and edit merged[same].task is :shapes(figures) {
+      figures.extend(more)
     } else {
-      merged.push(shape)
+      check_sections_are_free(next, merged)
+      merged.push(next)
     }
   }
 
-  merged.sorted_by(shape => shape.sections.is_empty())
+  merged.sorted_by(instruction => instruction.sections.is_empty())
+}
+
+fn check_sections_are_free(next: Instruction, earlier: [Instruction]) {
+  if earlier.first_where(other => other.excludes(next)) is some(other) {
+    fail Mistake {
+      line: next.line,
+      message: "this is for the same people as line {other.line}, but a section in a maneuver can't have another, or shapes",
+    }
+  }
+
+  if earlier.first_where(other => other.sections.has_any(next.sections)) is some(other) {
+    fail Mistake {
+      line: next.line,
+      message: "this shares a section with line {other.line}, so both must list the same sections",
+    }
+  }
 }
 
 fn check_pins_differ(pins: [Pin], band: Band) {

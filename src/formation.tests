@@ -10,18 +10,18 @@ fn quintet() -> Band {
 }
 
 // A shape across the field, from 0,y to 8,y. It's written on line y.
-fn row(y: Int, sections: [Size] = []) -> Shape {
+fn row(y: Int, sections: [Size] = []) -> Instruction {
   stroke = shapes.line(at(0, y), at(8, y)) else panic("the row has no length")
-  Shape { line: y, figures: [[stroke]], sections: Set.of(sections) }
+  Instruction { line: y, sections: Set.of(sections), task: :shapes([[stroke]]) }
 }
 
 fn pin(marcher: Size, place: Point, is_solo: Bool = false) -> Pin {
   Pin { line: 20 + marcher, marcher, at: place, is_solo }
 }
 
-fn outcome(drawn: List<Shape>, pins: List<Pin> = []) -> Text {
+fn outcome(instructions: List<Instruction>, pins: List<Pin> = []) -> Text {
   var intervals = [0.0, 0.0]
-  sketch = Sketch { line: 1, name: "Rows", shapes: drawn, pins }
+  sketch = Sketch { line: 1, name: "Rows", instructions, pins }
   formation = lay_out(sketch, quintet(), edit intervals) catch e { return "{e.line}: {e.message}" }
 
   formation.groups

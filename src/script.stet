@@ -3,10 +3,10 @@ import printf
 import vectors { Vec2 }
 import ./band { Band, Section }
 import ./field { Point, step }
-import ./formation { Formation, Pin, Shape, Sketch }
+import ./formation { Formation, Instruction, Pin, Sketch }
 import ./maneuvers { Degrees, Lead, Maneuver }
 import ./mistake { Mistake }
-import ./shapes { Stroke }
+import ./shapes { Figure, Stroke }
 import ./show { Clearance, Count, Cue, Settings, Show, ToFive }
 
 table Command | usage: Str                               | is_setup: Bool           | is_setting: Bool {
@@ -75,15 +75,8 @@ fn Reader.finish(self, last_line: Int) -> Show {
     fail Mistake { line: last_line, message: "a show needs a start, and then a move or a hold" }
   }
 
-  if first.shapes.first_where(shape => shape.maneuver is not none) is some(early) {
-    fail Mistake {
-      line: early.line,
-      message: "a maneuver can't be in the start; begin a 'move' first",
-    }
-  }
-
   var intervals = List.filled(@band.sections.size, 0.0)
-  opening = formation.lay_out(first, @band, edit intervals)
+  opening = formation.lay_out_opening(first, @band, edit intervals)
   var cues = List<Cue>(), cohorts = copy opening.cohorts
   for (beats, sketch) in @cues {
     to: Formation? = if sketch is some(drawn) {
@@ -137,9 +130,20 @@ fn Reader.read_line(edit self, line: Int, words: [Text]) {
     ["move", beats, "to", _, ..] =>
       @cues.push((read_count(beats), Sketch { line, name: words[3..].join(" ") }))
     ["hold", beats] => @cues.push((read_count(beats), none))
-    ["line" | "arc" | "circle" | "slide" | "rotate" | "follow", ..] => {
-      shape = @read_shape(line, command, words[1..])
-      @sketch().shapes.push(shape)
+    ["line" | "arc" | "circle", ..] => {
+      (shape, sections) = @cut_sections(command, words[1..])
+      instruction = Instruction { line, sections, task: :shapes([read_figure(command, shape)]) }
+      @sketch().instructions.push(instruction)
+    }
+    ["slide" | "rotate" | "follow", ..] => {
+      (maneuver, sections) = @cut_sections(command, words[1..])
+      instruction = Instruction {
+        line,
+        sections,
+        task: :maneuver(@read_maneuver(command, maneuver)),
+      }
+
+      @sketch().instructions.push(instruction)
     }
     ["pin" | "solo", label, "at", place] => {
       pin = Pin { line, marcher: @marcher(label), at: read_point(place), is_solo: command == :solo }
@@ -222,22 +226,19 @@ fn Reader.sections(self, words: [Text]) -> Set<Size> {
   sections
 }
 
-fn Reader.read_shape(self, line: Int, command: Command, words: [Text]) -> Shape {
-  end = words.find("for") else words.size
+// Returns the words before any `for`, and the sections that are named after it.
+fn Reader.cut_sections(self, command: Command, words: [Text]) -> ([Text], Set<Size>) {
+  end = words.find("for") else return (words, Set())
   if end + 1 == words.size { fail command.misused() }
-  sections = if end == words.size { Set<Size>() } else { @sections(words[end + 1..]) }
+  (words[..end], @sections(words[end + 1..]))
+}
 
-  if command is :slide | :rotate | :follow {
-    return Shape { line, figures: [], sections, maneuver: @read_maneuver(command, words[..end]) }
-  }
-
-  strokes: List<Stroke> = match (command, words[..end]) {
+fn read_figure(command: Command, words: [Text]) -> Figure {
+  match (command, words) {
     (:circle, [center, "radius", radius]) => [read_circle(center, radius)]
-    (:line | :arc, [_, _, ..]) => read_path(command, words[..end])
+    (:line | :arc, [_, _, ..]) => read_path(command, words)
     else => fail command.misused()
   }
-
-  Shape { line, figures: [strokes], sections }
 }
 
 fn Reader.read_maneuver(self, command: Command, words: [Text]) -> Maneuver {
