@@ -67,7 +67,7 @@ spec fn obeys(move: Move, from: [Point], cue: Cue, band: Band) -> Bool {
   formation = cue.to
     else return every route in move.routes { route.to == route.from and route.course is none }
   fixed = maneuvers.routes(formation.squads, from, cue.beats, band) catch _ { return false }
-  spots = spots_of(formation.groups) + fixed.map(each => each.1.to)
+  spots = spots_of(formation.pools) + fixed.map(each => each.1.to)
   stands_in(move.routes.map(route => route.to), spots, formation.pins)
     and takes_routes(move.routes, fixed)
 }
@@ -115,7 +115,7 @@ pub fn plan(show: Show) -> Drill {
 
   // The opening, and the end of each move, fill their formations and keep their pins.
   claim if succeeds {
-    stands_in(result.opening.places, spots_of(show.opening.groups), show.opening.pins)
+    stands_in(result.opening.places, spots_of(show.opening.pools), show.opening.pins)
   }
 
   claim if succeeds {

@@ -131,8 +131,8 @@ test "however hurried a show is, everyone stands on their own shapes" (design: D
   drawn = script.read(design.text())
   for i, move in plan(drawn).moves {
     formation = drawn.cues[i].to else continue
-    for group in formation.groups {
-      expect group.marchers.all(marcher => group.chain.spots.has(move.routes[marcher].to))
+    for pool in formation.pools {
+      expect pool.marchers.all(marcher => pool.chain.spots.has(move.routes[marcher].to))
     }
   }
 }
@@ -153,8 +153,8 @@ test "in any show, people in a maneuver keep their checkpoints, and only they ha
         and course.checkpoints.all(each => track[each.beat] == each.at)
     }
 
-    for group in formation.groups {
-      expect group.marchers.all(marcher => group.chain.spots.has(move.routes[marcher].to))
+    for pool in formation.pools {
+      expect pool.marchers.all(marcher => pool.chain.spots.has(move.routes[marcher].to))
     }
   }
 }

@@ -22,8 +22,9 @@ pub data Sketch {
   pins: List<Pin> = [],
 }
 
-// Some marchers, in the band's order, and just as many spots for them.
-pub data Group { marchers: List<Size>, chain: Chain }
+// The marchers who share some shapes, in the band's order, and just as many spots for them. A
+// soloist is a pool of one.
+pub data Pool { marchers: List<Size>, chain: Chain }
 
 // The members of a section who should stand together, which leaves out its soloists. `interval` is
 // that of the shapes that the section stands on, or in a maneuver, those that it last stood on.
@@ -38,28 +39,28 @@ pub data Cohort {
 pub data Formation {
   line: Int,
   name: Text,
-  groups: List<Group>,
+  pools: List<Pool>,
   squads: List<Squad>,
   cohorts: List<Cohort>,
   pins: List<Pin>,
 }
 
-pub spec fn spots_of(groups: [Group]) -> [Point] { groups.flat_map(group => group.chain.spots) }
+pub spec fn spots_of(pools: [Pool]) -> [Point] { pools.flat_map(pool => pool.chain.spots) }
 
 pub fn Formation.spots(self) -> List<Point> {
-  claim result == spots_of(@groups)
+  claim result == spots_of(@pools)
 
-  @groups.flat_map(group => group.chain.spots)
+  @pools.flat_map(pool => pool.chain.spots)
 }
 
 // There's a spot or a maneuver for everyone, no two spots are at one place, and all the pins can be
 // kept at once.
 pub spec fn Formation.can_seat(self, marchers: Int) -> Bool {
-  spots_of(@groups).size + members_of(@squads).size == marchers
-    and spots_of(@groups).all_distinct(spot => spot)
+  spots_of(@pools).size + members_of(@squads).size == marchers
+    and spots_of(@pools).all_distinct(spot => spot)
     and every pin in @pins {
       pin.marcher < marchers
-        and (spots_of(@groups).has(pin.at) or members_of(@squads).has(pin.marcher))
+        and (spots_of(@pools).has(pin.at) or members_of(@squads).has(pin.marcher))
     }
     and pins_differ(@pins)
 }
@@ -108,16 +109,16 @@ pub fn lay_out(
 
   check_pins_differ(sketch.pins, band)
 
-  var groups = List<Group>()
+  var pools = List<Pool>()
   var waiting = List<Size>()
   for marcher in 0..band.marchers.size {
     // Everyone so far has a spot, or is waiting for one.
-    invariant spots_of(groups).size + waiting.size == marcher
+    invariant spots_of(pools).size + waiting.size == marcher
     invariant every each in waiting { each < marcher }
 
     if sketch.pins.first_where(pin => pin.is_solo and pin.marcher == marcher) is some(solo) {
       chain = Chain { spots: [solo.at], is_ring: false, interval: 0.0 }
-      groups.push(Group { marchers: [marcher], chain })
+      pools.push(Pool { marchers: [marcher], chain })
     } else {
       waiting.push(marcher)
     }
@@ -125,11 +126,11 @@ pub fn lay_out(
 
   var squads = List<Squad>(), cohorts = List<Cohort>()
   for instruction in merge_by_sections(sketch.instructions) {
-    invariant spots_of(groups).size + members_of(squads).size + waiting.size == band.marchers.size
+    invariant spots_of(pools).size + members_of(squads).size + waiting.size == band.marchers.size
     invariant every each in members_of(squads) { each < band.marchers.size }
     invariant if has_no_maneuver(sketch.instructions) { squads.is_empty() }
-    invariant every group in groups {
-      every each in group.marchers { each < band.marchers.size }
+    invariant every pool in pools {
+      every each in pool.marchers { each < band.marchers.size }
     }
 
     spec waited = waiting.size
@@ -141,7 +142,7 @@ pub fn lay_out(
       :shapes(figures) => {
         chain = space(figures, marchers.size, instruction.line)
         for section, _ in sections { intervals[section] = chain.interval }
-        groups.push(Group { marchers, chain })
+        pools.push(Pool { marchers, chain })
       }
       :maneuver(maneuver) => squads.push(Squad(instruction.line, maneuver, marchers, band))
     }
@@ -161,7 +162,7 @@ pub fn lay_out(
   formation = Formation {
     line: sketch.line,
     name: sketch.name,
-    groups,
+    pools,
     squads,
     cohorts,
     pins: sketch.pins,
@@ -172,12 +173,12 @@ pub fn lay_out(
   for i, pin in sketch.pins {
     invariant every j in 0..i {
       sketch.pins[j].marcher < band.marchers.size
-        and (spots_of(groups).has(sketch.pins[j].at)
+        and (spots_of(pools).has(sketch.pins[j].at)
           or members_of(squads).has(sketch.pins[j].marcher))
     }
 
     if not squads.any(squad => squad.marchers.has(pin.marcher)) {
-      check_pin_is_on_a_spot(pin, groups, band)
+      check_pin_is_on_a_spot(pin, pools, band)
     }
   }
 
@@ -192,7 +193,7 @@ pub fn Formation.with_ends(self, routes: [(Size, Route)], band: Band) -> Formati
   claim if succeeds {
     result.can_seat(band.marchers.size)
       and result.squads.is_empty()
-      and spots_of(result.groups) == spots_of(@groups) + routes.map(each => each.1.to)
+      and spots_of(result.pools) == spots_of(@pools) + routes.map(each => each.1.to)
   }
 
   // No pin is lost.
@@ -217,9 +218,9 @@ pub fn Formation.with_ends(self, routes: [(Size, Route)], band: Band) -> Formati
       pins[i].marcher == routes[i].0 < band.marchers.size and pins[i].at == routes[i].1.to
     }
 
-    invariant every spot in spots_of(@groups) { taken.has(spot) }
+    invariant every spot in spots_of(@pools) { taken.has(spot) }
     invariant every i in 0..done { taken.has(routes[i].1.to) }
-    invariant (spots_of(@groups) + routes[..done].map(each => each.1.to)).all_distinct(spot => spot)
+    invariant (spots_of(@pools) + routes[..done].map(each => each.1.to)).all_distinct(spot => spot)
 
     label = band.marchers[marcher].label
     if not taken.add(route.to) {
@@ -230,7 +231,7 @@ pub fn Formation.with_ends(self, routes: [(Size, Route)], band: Band) -> Formati
     pins.push(Pin { line: @line, marcher, at: route.to, is_solo: false })
   }
 
-  spec spots = spots_of(@groups) + routes.map(each => each.1.to)
+  spec spots = spots_of(@pools) + routes.map(each => each.1.to)
   for pin in @pins {
     invariant every each in pins { each.marcher < band.marchers.size and spots.has(each.at) }
     invariant pins.size >= routes.size and every i in 0..routes.size {
@@ -247,8 +248,8 @@ pub fn Formation.with_ends(self, routes: [(Size, Route)], band: Band) -> Formati
 
   check_pins_differ(pins, band)
   chain = Chain { spots: routes.map(each => each.1.to), is_ring: false, interval: 0.0 }
-  ends = Group { marchers: routes.map(each => each.0).sorted(), chain }
-  Formation { ..self, groups: @groups + [ends], squads: [], pins }
+  ends = Pool { marchers: routes.map(each => each.0).sorted(), chain }
+  Formation { ..self, pools: @pools + [ends], squads: [], pins }
 }
 
 pub spec fn pins_to(pins: [Pin], marcher: Size, place: Point) -> Bool {
@@ -330,7 +331,7 @@ fn check_pins_differ(pins: [Pin], band: Band) {
 }
 
 fn check_spots_differ(formation: Formation, line: Int) {
-  claim succeeds == spots_of(formation.groups).all_distinct(spot => spot)
+  claim succeeds == spots_of(formation.pools).all_distinct(spot => spot)
 
   var seen = Set<Point>()
   for spot in formation.spots() {
@@ -341,17 +342,17 @@ fn check_spots_differ(formation: Formation, line: Int) {
   }
 }
 
-fn check_pin_is_on_a_spot(pin: Pin, groups: [Group], band: Band) {
+fn check_pin_is_on_a_spot(pin: Pin, pools: [Pool], band: Band) {
   claim if succeeds {
-    any group in groups {
-      group.marchers.has(pin.marcher) and group.chain.spots.has(pin.at)
+    any pool in pools {
+      pool.marchers.has(pin.marcher) and pool.chain.spots.has(pin.at)
     }
   }
 
-  group =
-    groups.first_where(each => each.marchers.has(pin.marcher)) else panic("a marcher has no group")
-  nearest = group.chain.spots.min_by(spot => spot.squared_distance(pin.at))
-    else panic("a group has no spots")
+  pool =
+    pools.first_where(each => each.marchers.has(pin.marcher)) else panic("a marcher has no pool")
+  nearest =
+    pool.chain.spots.min_by(spot => spot.squared_distance(pin.at)) else panic("a pool has no spots")
   if nearest != pin.at {
     label = band.marchers[pin.marcher].label
     message = "{label}'s shapes have no spot at {pin.at.coordinates()}; the nearest is {nearest.coordinates()}"

@@ -24,10 +24,8 @@ fn outcome(instructions: List<Instruction>, pins: List<Pin> = []) -> Text {
   sketch = Sketch { line: 1, name: "Rows", instructions, pins }
   formation = lay_out(sketch, quintet(), edit intervals) catch e { return "{e.line}: {e.message}" }
 
-  formation.groups
-    .map(
-      group => "{group.marchers} on {group.chain.spots.map(spot => spot.coordinates()).join(" ")}"
-    )
+  formation.pools
+    .map(pool => "{pool.marchers} on {pool.chain.spots.map(spot => spot.coordinates()).join(" ")}")
     .join("; ")
 }
 

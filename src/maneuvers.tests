@@ -110,7 +110,7 @@ test "a pin has to name the place where the maneuver ends" {
 fn splits(moves: Str) -> List<(Text, Int)> {
   show = planned(moves)
   show.moves[show.moves.size - 1].splits.map(
-    split => (show.band.sections[split.section].letters, split.clusters)
+    split => (show.band.sections[split.section].letters, split.groups)
   )
 }
 

@@ -4,7 +4,7 @@
 import graph
 import ./band { Band }
 import ./field { Point, five_yards, step }
-import ./formation { Formation, Group, Pin, spots_of }
+import ./formation { Formation, Pool, Pin, spots_of }
 import ./ordering { Cost }
 import ./shapes { Chain }
 import ./show { Count, Limits }
@@ -14,7 +14,7 @@ import ./swapping
 // Where everyone stands before a move, and what limits how far they can go in it.
 pub data Departure { places: List<Point>, beats: Count, limits: Limits }
 
-// The members of one section within a group.
+// The members of one section within a pool.
 data Party {
   free: List<Size>,      // Those who aren't pinned.
   origins: List<Point>,  // Where they come from.
@@ -27,8 +27,8 @@ data Anchor { at: Point, beside: List<Point> }
 // An order of the parties along the unpinned spots, and the spot at which the first one starts.
 data Lineup { order: List<Size>, start: Size, cost: Cost }
 
-// A section whose members stand in several clusters.
-pub data Split { section: Size, clusters: Int }
+// A section whose members stand in several groups.
+pub data Split { section: Size, groups: Int }
 
 // Every marcher is on a spot, and every spot has exactly one marcher.
 pub spec fn fills_spots(places: [Point], spots: [Point]) -> Bool {
@@ -49,22 +49,22 @@ pub fn place(formation: Formation, band: Band, departure: Departure?) -> List<Po
   proved require formation.can_seat(band.marchers.size) and formation.squads.is_empty()
 
   claim result.size == band.marchers.size
-  claim fills_spots(result, spots_of(formation.groups))
+  claim fills_spots(result, spots_of(formation.pools))
   claim keeps_pins(result, formation.pins)
 
   var places = formation.spots()
-  for group in formation.groups {
+  for pool in formation.pools {
     choices = match departure {
       some(move) =>
-        shorten_strides(slide_or_take_runs(group, formation.pins, band, move.places), band, move)
-      none => take_runs(group, formation.pins, band, in_band_order(formation, band))
+        shorten_strides(slide_or_take_runs(pool, formation.pins, band, move.places), band, move)
+      none => take_runs(pool, formation.pins, band, in_band_order(formation, band))
     }
 
     for (marcher, spot) in choices { trade(edit places, marcher, spot) }
   }
 
   for done, pin in formation.pins {
-    invariant is_permutation(places, spots_of(formation.groups))
+    invariant is_permutation(places, spots_of(formation.pools))
 
     // No two pins share a marcher or a spot, so a trade never undoes an earlier pin.
     invariant every i in 0..done { places[formation.pins[i].marcher] == formation.pins[i].at }
@@ -97,31 +97,29 @@ pub fn find_splits(formation: Formation, places: [Point], before: [Split] = []) 
       continue
     }
 
-    clusters = count_clusters(cohort.marchers.map(marcher => places[marcher]), hop(cohort.interval))
-    if clusters > 1 { splits.push(Split { section: cohort.section, clusters }) }
+    groups = count_groups(cohort.marchers.map(marcher => places[marcher]), hop_for(cohort.interval))
+    if groups > 1 { splits.push(Split { section: cohort.section, groups }) }
   }
 
   splits
 }
 
 // People this close stand together. The half step allows for spots being rounded to the grid.
-fn hop(interval: F64) -> F64 { max(F64(five_yards), interval + F64(step / 2)) }
+fn hop_for(interval: F64) -> F64 { max(F64(five_yards), interval + F64(step / 2)) }
 
-fn reach(group: Group) -> F64 { hop(group.chain.interval) }
-
-fn count_clusters(points: [Point], within: F64) -> Int {
-  var unvisited = copy points, clusters = 0
+fn count_groups(points: [Point], hop: F64) -> Int {
+  var unvisited = copy points, groups = 0
   while unvisited.pop() is some(seed) {
-    clusters += 1
+    groups += 1
     var frontier: List<Point> = [seed]
     while frontier.pop() is some(point) {
       for i in reverse 0..unvisited.size {
-        if point.distance(unvisited[i]) <= within { frontier.push(unvisited.swap_remove(i)) }
+        if point.distance(unvisited[i]) <= hop { frontier.push(unvisited.swap_remove(i)) }
       }
     }
   }
 
-  clusters
+  groups
 }
 
 // Lets the members of each section swap their chosen spots, if then none has an overlong stride.
@@ -142,42 +140,42 @@ fn shorten_strides(choices: [(Size, Point)], band: Band, move: Departure) -> Lis
   shared
 }
 
-// Chooses a spot for each of the group's marchers who isn't pinned. A slide gives way to a pin, and
-// to runs that leave the sections in fewer clusters.
+// Chooses a spot for each of the pool's marchers who isn't pinned. A slide gives way to a pin, and
+// to runs that leave the sections in fewer groups.
 fn slide_or_take_runs(
-  group: Group,
+  pool: Pool,
   pins: [Pin],
   band: Band,
   origins: [Point],
 ) -> List<(Size, Point)> {
-  claim every choice in result { group.chain.spots.has(choice.1) }
+  claim every choice in result { pool.chain.spots.has(choice.1) }
 
-  in_runs = take_runs(group, pins, band, origins)
-  moved = sliding.slide(group.marchers.map(marcher => origins[marcher]), group.chain.spots)
+  in_runs = take_runs(pool, pins, band, origins)
+  moved = sliding.slide(pool.marchers.map(marcher => origins[marcher]), pool.chain.spots)
     else return in_runs
-  slid = List.filled_by(moved.size, i => (group.marchers[i], moved[i]))
-  pinned = pins.filter(pin => group.marchers.has(pin.marcher)).map(pin => (pin.marcher, pin.at))
+  slid = List.filled_by(moved.size, i => (pool.marchers[i], moved[i]))
+  pinned = pins.filter(pin => pool.marchers.has(pin.marcher)).map(pin => (pin.marcher, pin.at))
   if pinned.any(choice => not slid.has(choice)) { return in_runs }
-  if total_clusters(in_runs + pinned, group, band) < total_clusters(slid, group, band) {
-    return in_runs
-  }
+  if total_groups(in_runs + pinned, pool, band) < total_groups(slid, pool, band) { return in_runs }
 
   slid.filter(choice => not pinned.has(choice))
 }
 
-fn total_clusters(choices: [(Size, Point)], group: Group, band: Band) -> Int {
+fn total_groups(choices: [(Size, Point)], pool: Pool, band: Band) -> Int {
   sections = choices.group_by(choice => band.marchers[choice.0].section).values()
-  sections.sum(members => count_clusters(members.map(choice => choice.1), reach(group)))
+  sections.sum(
+    members => count_groups(members.map(choice => choice.1), hop_for(pool.chain.interval))
+  )
 }
 
-// Chooses a spot in their section's run for each of the group's marchers who isn't pinned.
-fn take_runs(group: Group, pins: [Pin], band: Band, origins: [Point]) -> List<(Size, Point)> {
-  claim every choice in result { group.chain.spots.has(choice.1) }
+// Chooses a spot in their section's run for each of the pool's marchers who isn't pinned.
+fn take_runs(pool: Pool, pins: [Pin], band: Band, origins: [Point]) -> List<(Size, Point)> {
+  claim every choice in result { pool.chain.spots.has(choice.1) }
 
-  spots = group.chain.spots.filter(spot => not pins.any(pin => pin.at == spot))
-  parties = gather_parties(group, spots, pins, band, origins)
+  spots = pool.chain.spots.filter(spot => not pins.any(pin => pin.at == spot))
+  parties = gather_parties(pool, spots, pins, band, origins)
   if parties.is_empty() { return [] }
-  lineup = order_parties(parties, spots, group, wholly_pinned(group, pins, band))
+  lineup = order_parties(parties, spots, pool, wholly_pinned(pool, pins, band))
   var choices = List<(Size, Point)>(), start = lineup.start
   for party in lineup.order {
     run = run_of(spots, start, parties[party].free.size)
@@ -194,8 +192,8 @@ fn take_runs(group: Group, pins: [Pin], band: Band, origins: [Point]) -> List<(S
 // The opening formation is matched as if the band had lined up along it in the order it's listed.
 fn in_band_order(formation: Formation, band: Band) -> List<Point> {
   var places = List.filled(band.marchers.size, Point { x: 0, y: 0 })
-  for group in formation.groups {
-    for i, marcher in group.marchers { places[marcher] = group.chain.spots[i] }
+  for pool in formation.pools {
+    for i, marcher in pool.marchers { places[marcher] = pool.chain.spots[i] }
   }
 
   places
@@ -203,14 +201,14 @@ fn in_band_order(formation: Formation, band: Band) -> List<Point> {
 
 // Leaves out a section whose members are all pinned.
 fn gather_parties(
-  group: Group,
+  pool: Pool,
   spots: [Point],
   pins: [Pin],
   band: Band,
   origins: [Point],
 ) -> List<Party> {
   var parties = List<Party>()
-  for _, members in group.marchers.group_by(marcher => band.marchers[marcher].section) {
+  for _, members in pool.marchers.group_by(marcher => band.marchers[marcher].section) {
     free = members.filter(marcher => not pins.any(pin => pin.marcher == marcher))
     if free.is_empty() { continue }
     parties.push(Party {
@@ -218,7 +216,7 @@ fn gather_parties(
       origins: free.map(marcher => origins[marcher]),
       pinned: pins
         .filter(pin => members.has(pin.marcher))
-        .map(pin => Anchor(pin.at, spots, group.chain)),
+        .map(pin => Anchor(pin.at, spots, pool.chain)),
     })
   }
 
@@ -226,9 +224,9 @@ fn gather_parties(
 }
 
 // The spots of each section whose members are all pinned.
-fn wholly_pinned(group: Group, pins: [Pin], band: Band) -> List<List<Point>> {
+fn wholly_pinned(pool: Pool, pins: [Pin], band: Band) -> List<List<Point>> {
   var sections = List<List<Point>>()
-  for _, members in group.marchers.group_by(marcher => band.marchers[marcher].section) {
+  for _, members in pool.marchers.group_by(marcher => band.marchers[marcher].section) {
     spots = pins.filter(pin => members.has(pin.marcher)).map(pin => pin.at)
     if spots.size == members.size { sections.push(spots) }
   }
@@ -279,26 +277,26 @@ fn is_run(points: [Point], chain: Chain) -> Bool {
 // Takes the cheapest order, unless pins leave a section broken in it. Then it takes the cheapest
 // that breaks none, if there is one with no more splits. `fixed` holds the spots of the sections
 // that have no party.
-fn order_parties(parties: [Party], spots: [Point], group: Group, fixed: [List<Point>]) -> Lineup {
+fn order_parties(parties: [Party], spots: [Point], pool: Pool, fixed: [List<Point>]) -> Lineup {
   homes = find_homes(parties, spots)
   var prices = parties.map(
     party => List.filled_by(
       spots.size,
-      start => party.price(run_of(spots, start, party.free.size), reach(group)),
+      start => party.price(run_of(spots, start, party.free.size), hop_for(pool.chain.interval)),
     )
   )
 
-  cheapest = line_up(parties, homes, prices, group.chain)
-  if not cheapest.breaks_any(parties, spots, group.chain) { return cheapest }
-  if not fixed.all(section => is_run(section, group.chain)) { return cheapest }
+  cheapest = line_up(parties, homes, prices, pool.chain)
+  if not cheapest.breaks_any(parties, spots, pool.chain) { return cheapest }
+  if not fixed.all(section => is_run(section, pool.chain)) { return cheapest }
 
   for i, party in parties {
     for start in 0..spots.size {
-      prices[i][start].breaks = Int(party.is_broken(spots, start, group.chain))
+      prices[i][start].breaks = Int(party.is_broken(spots, start, pool.chain))
     }
   }
 
-  mended = line_up(parties, homes, prices, group.chain)
+  mended = line_up(parties, homes, prices, pool.chain)
   if mended.cost.breaks == 0 and mended.cost.splits <= cheapest.cost.splits {
     mended
   } else {
@@ -341,8 +339,8 @@ fn Party.is_broken(self, spots: [Point], start: Size, chain: Chain) -> Bool {
   not is_run(run_of(spots, start, @free.size) + @pinned.map(pin => pin.at), chain)
 }
 
-// The position along the spots that each party would be nearest to, if the whole group were first
-// moved and stretched to lie over them. Otherwise a group that has far to go would all be nearest
+// The position along the spots that each party would be nearest to, if the whole pool were first
+// moved and stretched to lie over them. Otherwise a pool that has far to go would all be nearest
 // to the same few spots.
 fn find_homes(parties: [Party], spots: [Point]) -> List<Size> {
   origins = parties.flat_map(party => party.origins)
@@ -363,12 +361,12 @@ fn rank<T: Ordered>(value: T, sorted: [T]) -> Int {
   (sorted.partition_point(each => each < value) + sorted.partition_point(each => each <= value)) / 2
 }
 
-fn Party.price(self, run: [Point], within: F64) -> Cost {
+fn Party.price(self, run: [Point], hop: F64) -> Cost {
   // A gap beside a pinned member costs as much as if the whole party had to walk it several times,
   // so the party comes to its pin.
   gaps = @pinned.sum(pin => pin.gap(run))
   Cost {
-    splits: count_clusters(run + @pinned.map(pin => pin.at), within) - 1,
+    splits: count_groups(run + @pinned.map(pin => pin.at), hop) - 1,
     effort: estimate_effort(@origins, run) + 16 * run.size * gaps,
   }
 }

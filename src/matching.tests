@@ -28,10 +28,8 @@ fn Show.places(self) -> List<Point> {
 fn places_in_runs(formation: Formation, band: Band, origins: [Point]) -> List<Point> {
   var places = copy origins
   for pin in formation.pins { places[pin.marcher] = pin.at }
-  for group in formation.groups {
-    for (marcher, spot) in take_runs(group, formation.pins, band, origins) {
-      places[marcher] = spot
-    }
+  for pool in formation.pools {
+    for (marcher, spot) in take_runs(pool, formation.pins, band, origins) { places[marcher] = spot }
   }
 
   places
@@ -117,21 +115,21 @@ test "sections are reordered so that none is split between two shapes" {
 
 test "a split that can't be helped is found, and a solo isn't one" {
   pinned = octet(front, "line 0,20 to 28,20\npin S1 at 0,20\npin S2 at 28,20")
-  expect find_splits(pinned.last(), pinned.places()) == [Split { section: 2, clusters: 2 }]
+  expect find_splits(pinned.last(), pinned.places()) == [Split { section: 2, groups: 2 }]
   solo = octet(front, "{front}\nsolo T2 at 60,60")
   expect solo.places()[1] == at(60, 60)
   expect find_splits(solo.last(), solo.places()) == []
 }
 
-// The clusters of four tubas, who stand in two pairs.
-fn tuba_clusters(first: Str, second: Str) -> Int {
+// The groups of four tubas, who stand in two pairs.
+fn tuba_groups(first: Str, second: Str) -> Int {
   drawn = script.read("section T 4 Tubas\nstart A\nline {first}\nline {second}\nhold 1")
   splits = find_splits(drawn.opening, place(drawn.opening, drawn.band, none))
-  splits.first()?.clusters else 1
+  splits.first()?.groups else 1
 }
 
 // Five yards is eight steps, in any direction.
-test tuba_clusters {
+test tuba_groups {
   "0,0 to 2,0", "10,0 to 12,0"        => 1
   "0,0 to 2,0", "10.25,0 to 12,0"     => 2
   "0,0 to 2,0", "0,8 to 2,8"          => 1
@@ -141,13 +139,13 @@ test tuba_clusters {
 }
 
 test "on shapes that are spaced wider than five yards, a hop is their interval and half a step" {
-  expect tuba_clusters("0,0 to 12,0", "24.5,0 to 26,0") == 1
-  expect tuba_clusters("0,0 to 12,0", "24.75,0 to 26,0") == 2
-  expect tuba_clusters("0,0 to 2,0", "14.5,0 to 26.5,0") == 1
+  expect tuba_groups("0,0 to 12,0", "24.5,0 to 26,0") == 1
+  expect tuba_groups("0,0 to 12,0", "24.75,0 to 26,0") == 2
+  expect tuba_groups("0,0 to 2,0", "14.5,0 to 26.5,0") == 1
 }
 
 // Gives everyone the lowest number of anyone they can hop to, until that must have spread.
-fn slow_clusters(points: [Point], hop: F64) -> Int {
+fn slow_groups(points: [Point], hop: F64) -> Int {
   var numbers = List.filled_by(points.size, i => i)
   for _ in points {
     for i, a in points {
@@ -161,10 +159,10 @@ fn slow_clusters(points: [Point], hop: F64) -> Int {
 }
 
 // How many groups the sections stand in, in all, given the section on each of the chain's spots.
-fn slow_total_clusters(seating: [Size], chain: Chain) -> Int {
+fn slow_total_groups(seating: [Size], chain: Chain) -> Int {
   sections = List.filled_by(seating.size, i => i).group_by(i => seating[i]).values()
   hop = max(800.0, chain.interval + 50.0)
-  sections.sum(positions => slow_clusters(positions.map(i => chain.spots[i]), hop))
+  sections.sum(positions => slow_groups(positions.map(i => chain.spots[i]), hop))
 }
 
 // The section on each of these spots.
@@ -187,13 +185,11 @@ test "however people are shuffled, the splits are those that a slow count finds"
         and not drawn.opening.pins.any(pin => pin.is_solo and pin.marcher == marcher)
     })
 
-    group =
-      drawn.opening.groups.first_where(each => each.marchers.has(members[0])) else panic("no group")
-    clusters = slow_clusters(
-      members.map(marcher => places[marcher]),
-      max(800.0, group.chain.interval + 50.0),
-    )
-    if clusters > 1 { expected.push(Split { section, clusters }) }
+    pool =
+      drawn.opening.pools.first_where(each => each.marchers.has(members[0])) else panic("no pool")
+    groups =
+      slow_groups(members.map(marcher => places[marcher]), max(800.0, pool.chain.interval + 50.0))
+    if groups > 1 { expected.push(Split { section, groups }) }
   }
 
   expect find_splits(drawn.opening, places).sorted_by(split => split.section) == expected
@@ -248,11 +244,11 @@ test "in any show, everyone ends up on their own shapes, where the search chose"
   for formation in [drawn.opening] + drawn.cues.filter_map(cue => cue.to) {
     places = place(formation, drawn.band, unhurried(before))
     expect fills(places, formation.spots(), formation.pins)
-    for group in formation.groups {
-      expect fills(group.marchers.map(marcher => places[marcher]), group.chain.spots, [])
+    for pool in formation.pools {
+      expect fills(pool.marchers.map(marcher => places[marcher]), pool.chain.spots, [])
       unpinned =
-        group.marchers.filter(marcher => not formation.pins.any(pin => pin.marcher == marcher))
-      expect slide_or_take_runs(group, formation.pins, drawn.band, before)
+        pool.marchers.filter(marcher => not formation.pins.any(pin => pin.marcher == marcher))
+      expect slide_or_take_runs(pool, formation.pins, drawn.band, before)
           .sorted_by(choice => choice.0)
         == unpinned.map(marcher => (marcher, places[marcher]))
     }
@@ -279,28 +275,28 @@ test "sections take unbroken runs, and no other order of them has fewer splits" 
   drawn = script.read(design.text())
   (formation, people) = (drawn.opening, drawn.band.marchers)
   places = place(formation, drawn.band, unhurried(origins[..people.size]))
-  for group in formation.groups {
-    pins = formation.pins.filter(pin => group.marchers.has(pin.marcher))
-    spots = group.chain.spots.filter(spot => not pins.any(pin => pin.at == spot))
+  for pool in formation.pools {
+    pins = formation.pins.filter(pin => pool.marchers.has(pin.marcher))
+    spots = pool.chain.spots.filter(spot => not pins.any(pin => pin.at == spot))
     chosen =
       spots.filter_map(spot => places.find(spot)).map(marcher => Int(people[marcher].section))
     seatings = all_seatings(
       [0, 1, 2].map(section => chosen.count(each => each == section)),
-      group.chain.is_ring,
+      pool.chain.is_ring,
     )
     index = seatings.find(chosen)
     expect index is not none
 
-    clusters = seatings.map(seating => [0, 1, 2].sum(section => {
+    groups = seatings.map(seating => [0, 1, 2].sum(section => {
       var members = pins.filter(pin => people[pin.marcher].section == section).map(pin => pin.at)
       for i, spot in spots {
         if seating[i] == section { members.push(spot) }
       }
 
-      count_clusters(members, reach(group))
+      count_groups(members, hop_for(pool.chain.interval))
     }))
 
-    expect index.map(i => clusters[i]) == clusters.min()
+    expect index.map(i => groups[i]) == groups.min()
   }
 }
 
@@ -418,14 +414,14 @@ test "however a picture is written, a slide leaves everyone their place, but for
 ) {
   var rng = random.new(slide.seed)
   drawn = slide.show(edit rng)
-  [.., square, block] = drawn.opening.groups else panic("a group is missing")
+  [.., square, block] = drawn.opening.pools else panic("a pool is missing")
 
   // A soloist comes from somewhere else altogether.
   var slid = in_band_order(drawn.opening, drawn.band), origins = List.filled(slid.size, at(-50, 0))
-  for (group, shift) in [(block, slide.block), (square, slide.square)] {
-    var spots = copy group.chain.spots
+  for (pool, shift) in [(block, slide.block), (square, slide.square)] {
+    var spots = copy pool.chain.spots
     rng.shuffle(edit spots)
-    for i, marcher in group.marchers {
+    for i, marcher in pool.marchers {
       slid[marcher] = spots[i]
       origins[marcher] = shift.undo(spots[i])
     }
@@ -447,8 +443,8 @@ test "however a picture is written, a slide leaves everyone their place, but for
     in_runs[marcher] = spot
   }
 
-  slid_groups = slow_total_clusters(sections_on(block.chain.spots, drawn.band, slid), block.chain)
-  run_groups = slow_total_clusters(sections_on(block.chain.spots, drawn.band, in_runs), block.chain)
+  slid_groups = slow_total_groups(sections_on(block.chain.spots, drawn.band, slid), block.chain)
+  run_groups = slow_total_groups(sections_on(block.chain.spots, drawn.band, in_runs), block.chain)
 
   // A slide only gives way to a pin that it would break, or to runs with fewer groups. So it stands
   // even with a section split, if runs would be no better.
@@ -524,10 +520,9 @@ test "whatever the pins, sections are unbroken if an order keeps the pins and sp
   }
 
   chosen = drawn.seating(pins, edit rng)
-  chain = drawn.opening.groups[0].chain
-  groups = slow_total_clusters(chosen, chain)
-  expect unbroken.has(chosen)
-    or unbroken.all(seating => slow_total_clusters(seating, chain) > groups)
+  chain = drawn.opening.pools[0].chain
+  groups = slow_total_groups(chosen, chain)
+  expect unbroken.has(chosen) or unbroken.all(seating => slow_total_groups(seating, chain) > groups)
 }
 
 test "up to twelve sections are unbroken, if their pins were taken from an unbroken order" (
@@ -633,7 +628,7 @@ test "slides and rotations keep a section's groups, and after anything else they
       is_disturbed = cohort.section == 0 and (steps[i] is :follow or soloist != had_soloist)
       if steps[i] is :redraw or is_disturbed {
         places = cohort.marchers.map(marcher => move.routes[marcher].to)
-        groups[cohort.section] = slow_clusters(places, max(800.0, cohort.interval + 50.0))
+        groups[cohort.section] = slow_groups(places, max(800.0, cohort.interval + 50.0))
       }
     }
 
@@ -642,5 +637,5 @@ test "slides and rotations keep a section's groups, and after anything else they
 }
 
 fn groups_of(section: Size, splits: [Split]) -> Int {
-  splits.first_where(split => split.section == section)?.clusters else 1
+  splits.first_where(split => split.section == section)?.groups else 1
 }

@@ -60,7 +60,7 @@ fn name_own_limit(section: Size, limits: Limits) -> Text {
 fn split_lines(splits: [Split], band: Band) -> Text {
   splits
     .map(
-      split => "  Split section: {band.sections[split.section].name}, in {split.clusters} groups\n"
+      split => "  Split section: {band.sections[split.section].name}, in {split.groups} groups\n"
     )
     .join("")
 }

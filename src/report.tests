@@ -22,7 +22,7 @@ fn spell_out(problem: Str) -> Text {
 
 fn expected_splits(splits: [Split]) -> List<Text> {
   names = ["Trumpets", "Drums", "Sousas"]
-  splits.map(split => "Split section: {names[split.section]}, in {split.clusters} groups")
+  splits.map(split => "Split section: {names[split.section]}, in {split.groups} groups")
 }
 
 test "every problem of any show is listed under its own set, and nothing else is" (design: Design) {

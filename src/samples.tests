@@ -155,9 +155,8 @@ fn Picture.text(self, center: Int, setup: Str) -> Text {
   var pinned = Set.of(show.opening.pins.map(pin => pin.marcher)), taken = Set<Point>()
   for (who, which) in @pins {
     marcher = Size(Int(who) % show.band.marchers.size)
-    group =
-      show.opening.groups.first_where(each => each.marchers.has(marcher)) else panic("no group")
-    spot = group.chain.spots[Int(which) % group.chain.spots.size]
+    pool = show.opening.pools.first_where(each => each.marchers.has(marcher)) else panic("no pool")
+    spot = pool.chain.spots[Int(which) % pool.chain.spots.size]
     if pinned.add(marcher) and taken.add(spot) {
       text.add("pin {show.band.marchers[marcher].label} at {spot.coordinates()}\n")
     }
