@@ -4,9 +4,10 @@ import ./field { Point }
 import ./formation { Pin, spots_of }
 import ./hazards { Collision, LongStride }
 import ./maneuvers
-import ./matching { Departure, Split }
+import ./matching { Departure }
 import ./route { Route, track_of }
 import ./show { Count, Cue, Limits, Settings, Show, ToFive }
+import ./splits { Split, find_splits }
 import ./untangle
 
 // A move, and the set that it leads to. There's a route for each marcher.
@@ -131,13 +132,13 @@ pub fn plan(show: Show) -> Drill {
 
   // Splits are found from the places where people end up, and those of the formation before.
   claim if succeeds {
-    result.opening.splits == matching.find_splits(show.opening, result.opening.places)
+    result.opening.splits == find_splits(show.opening, result.opening.places)
   }
 
   claim if succeeds {
     every i in 0..show.cues.size {
       if show.cues[i].to is some(formation) {
-        result.moves[i].splits == matching.find_splits(
+        result.moves[i].splits == find_splits(
           formation,
           result.moves[i].routes.map(route => route.to),
           splits_before(result.opening, result.moves, show.cues, i),
@@ -179,7 +180,7 @@ pub fn plan(show: Show) -> Drill {
   }
 
   var places = matching.place(show.opening, show.band, none)
-  var splits = matching.find_splits(show.opening, places)
+  var splits = find_splits(show.opening, places)
   opening = Opening { name: show.opening.name, places, splits }
 
   var moves = List<Move>()
@@ -236,7 +237,7 @@ fn plan_move(from: [Point], splits: [Split], cue: Cue, band: Band, limits: Limit
   }
 
   claim if succeeds and cue.to is some(formation) {
-    result.splits == matching.find_splits(formation, result.routes.map(route => route.to), splits)
+    result.splits == find_splits(formation, result.routes.map(route => route.to), splits)
   }
 
   // The hazards are those of the routes that will be marched.
@@ -263,11 +264,7 @@ fn plan_move(from: [Point], splits: [Split], cue: Cue, band: Band, limits: Limit
     routes,
     collisions: hazards.find_collisions(routes.map(route => route.track()), limits.clearance),
     long_strides: hazards.find_long_strides(routes, own_limits.strides),
-    splits: if cue.to is some(formation) {
-      matching.find_splits(formation, to, splits)
-    } else {
-      []
-    },
+    splits: if cue.to is some(formation) { find_splits(formation, to, splits) } else { [] },
   }
 }
 

@@ -3,12 +3,13 @@
 // suits the sections best, and then people are matched within each run.
 import graph
 import ./band { Band }
-import ./field { Point, five_yards, step }
+import ./field { Point }
 import ./formation { Formation, Pool, Pin, spots_of }
 import ./ordering { Cost }
 import ./shapes { Chain }
 import ./show { Count, Limits }
 import ./sliding
+import ./splits { count_groups, hop_for }
 import ./swapping
 
 // Where everyone stands before a move, and what limits how far they can go in it.
@@ -26,9 +27,6 @@ data Anchor { at: Point, beside: List<Point> }
 
 // An order of the parties along the unpinned spots, and the spot at which the first one starts.
 data Lineup { order: List<Size>, start: Size, cost: Cost }
-
-// A section whose members stand in several groups.
-pub data Split { section: Size, groups: Int }
 
 // Every marcher is on a spot, and every spot has exactly one marcher.
 pub spec fn fills_spots(places: [Point], spots: [Point]) -> Bool {
@@ -85,41 +83,6 @@ fn trade(edit places: [Point], marcher: Size, spot: Point) {
   }
 
   places.swap(marcher, places.find(spot) else never)
-}
-
-// Lists the sections that don't stand together. A soloist doesn't count. `before` holds the last
-// formation's splits, which a rigid cohort keeps, since only rounding could change its count.
-pub fn find_splits(formation: Formation, places: [Point], before: [Split] = []) -> List<Split> {
-  var splits = List<Split>()
-  for cohort in formation.cohorts {
-    if cohort.is_rigid {
-      splits.extend(before.filter(split => split.section == cohort.section))
-      continue
-    }
-
-    groups = count_groups(cohort.marchers.map(marcher => places[marcher]), hop_for(cohort.interval))
-    if groups > 1 { splits.push(Split { section: cohort.section, groups }) }
-  }
-
-  splits
-}
-
-// People this close stand together. The half step allows for spots being rounded to the grid.
-fn hop_for(interval: F64) -> F64 { max(F64(five_yards), interval + F64(step / 2)) }
-
-fn count_groups(points: [Point], hop: F64) -> Int {
-  var unvisited = copy points, groups = 0
-  while unvisited.pop() is some(seed) {
-    groups += 1
-    var frontier: List<Point> = [seed]
-    while frontier.pop() is some(point) {
-      for i in reverse 0..unvisited.size {
-        if point.distance(unvisited[i]) <= hop { frontier.push(unvisited.swap_remove(i)) }
-      }
-    }
-  }
-
-  groups
 }
 
 // Lets the members of each section swap their chosen spots, if then none has an overlong stride.

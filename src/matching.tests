@@ -1,26 +1,27 @@
 import random
-import ./drill
+import ./field { step }
 import ./samples { Design, all_orders, at }
 import ./script
 import ./show { Show }
+import ./splits { find_splits, slow_total_groups }
 
 // A show of one move, for T1 to T3, D1 to D3, and S1 and S2.
-fn octet(start: Str, to: Str) -> Show {
+pub fn octet(start: Str, to: Str) -> Show {
   script.read(
     "section T 3 Trumpets\nsection D 3 Drums\nsection S 2 Sousas\nstart A\n{start}\nmove 8 to B\n{to}"
   )
 }
 
-fn Show.last(self) -> Formation { @cues[0].to else panic("the show has no move") }
+pub fn second_set(drawn: Show) -> Formation { drawn.cues[0].to else panic("the show has no move") }
 
 // With this many beats, no stride is overlong.
 fn unhurried(places: [Point]) -> Departure { Departure { places, beats: 1000, limits: Limits {} } }
 
 // In these shows, a slide and the runs have to agree.
-fn Show.places(self) -> List<Point> {
-  before = place(@opening, @band, none)
-  places = place(@last(), @band, unhurried(before))
-  expect places_in_runs(@last(), @band, before) == places
+pub fn second_places(drawn: Show) -> List<Point> {
+  before = place(drawn.opening, drawn.band, none)
+  places = place(second_set(drawn), drawn.band, unhurried(before))
+  expect places_in_runs(second_set(drawn), drawn.band, before) == places
   places
 }
 
@@ -45,10 +46,10 @@ fn roll(formation: Formation, band: Band, places: [Point]) -> Text {
 
 fn roll_after(start: Str, to: Str) -> Text {
   drawn = octet(start, to)
-  roll(drawn.last(), drawn.band, drawn.places())
+  roll(second_set(drawn), drawn.band, second_places(drawn))
 }
 
-const front = "line 0,10 to 14,10"
+pub const front = "line 0,10 to 14,10"
 
 test "the band opens in the order that it's listed" {
   drawn = octet(each(front, "circle 0,20 radius 6", "line 0,0 to 6,0\nline 0,2 to 6,2"), front)
@@ -71,7 +72,7 @@ test "a section may lie across the start of a ring" {
     "line 0,10 to 7,17 to 0,24 to -7,17 to 0,10",
     "line 7,17 to 0,24 to -7,17 to 0,10 to 7,17",
   )
-  expect drawn.places() == place(drawn.opening, drawn.band, none)
+  expect second_places(drawn) == place(drawn.opening, drawn.band, none)
 }
 
 test "thirteen sections keep their order when their formation only moves over" {
@@ -89,7 +90,7 @@ test "thirteen sections keep their order when their formation only moves over" {
       circle -16,42 radius 30
       circle -16,42 radius 20
     """)
-  expect roll(drawn.last(), drawn.band, drawn.places())
+  expect roll(second_set(drawn), drawn.band, second_places(drawn))
     == roll(drawn.opening, drawn.band, place(drawn.opening, drawn.band, none))
 }
 
@@ -109,90 +110,13 @@ test "a pin at the end of a row, on someone who's already there, moves nobody" {
 
 test "sections are reordered so that none is split between two shapes" {
   drawn = octet(front, "line 0,20 to 2,20\nline 30,20 to 40,20")
-  expect roll(drawn.last(), drawn.band, drawn.places()) == "S1 S2 T1 T2 T3 D1 D2 D3"
-  expect find_splits(drawn.last(), drawn.places()) == []
-}
-
-test "a split that can't be helped is found, and a solo isn't one" {
-  pinned = octet(front, "line 0,20 to 28,20\npin S1 at 0,20\npin S2 at 28,20")
-  expect find_splits(pinned.last(), pinned.places()) == [Split { section: 2, groups: 2 }]
-  solo = octet(front, "{front}\nsolo T2 at 60,60")
-  expect solo.places()[1] == at(60, 60)
-  expect find_splits(solo.last(), solo.places()) == []
-}
-
-// The groups of four tubas, who stand in two pairs.
-fn tuba_groups(first: Str, second: Str) -> Int {
-  drawn = script.read("section T 4 Tubas\nstart A\nline {first}\nline {second}\nhold 1")
-  splits = find_splits(drawn.opening, place(drawn.opening, drawn.band, none))
-  splits.first()?.groups else 1
-}
-
-// Five yards is eight steps, in any direction.
-test tuba_groups {
-  "0,0 to 2,0", "10,0 to 12,0"        => 1
-  "0,0 to 2,0", "10.25,0 to 12,0"     => 2
-  "0,0 to 2,0", "0,8 to 2,8"          => 1
-  "0,0 to 2,0", "0,8.25 to 2,8.25"    => 2
-  "0,0 to 2,0", "7.5,5.75 to 9,5.75"  => 1
-  "0,0 to 2,0", "7.75,5.75 to 9,5.75" => 2
-}
-
-test "on shapes that are spaced wider than five yards, a hop is their interval and half a step" {
-  expect tuba_groups("0,0 to 12,0", "24.5,0 to 26,0") == 1
-  expect tuba_groups("0,0 to 12,0", "24.75,0 to 26,0") == 2
-  expect tuba_groups("0,0 to 2,0", "14.5,0 to 26.5,0") == 1
-}
-
-// Gives everyone the lowest number of anyone they can hop to, until that must have spread.
-fn slow_groups(points: [Point], hop: F64) -> Int {
-  var numbers = List.filled_by(points.size, i => i)
-  for _ in points {
-    for i, a in points {
-      for j, b in points {
-        if F64(a.x - b.x).hypot(F64(a.y - b.y)) <= hop { numbers[i] = min(numbers[i], numbers[j]) }
-      }
-    }
-  }
-
-  Set.of(numbers).size
-}
-
-// How many groups the sections stand in, in all, given the section on each of the chain's spots.
-fn slow_total_groups(seating: [Size], chain: Chain) -> Int {
-  sections = List.filled_by(seating.size, i => i).group_by(i => seating[i]).values()
-  hop = max(800.0, chain.interval + 50.0)
-  sections.sum(positions => slow_groups(positions.map(i => chain.spots[i]), hop))
+  expect roll(second_set(drawn), drawn.band, second_places(drawn)) == "S1 S2 T1 T2 T3 D1 D2 D3"
+  expect find_splits(second_set(drawn), second_places(drawn)) == []
 }
 
 // The section on each of these spots.
 fn sections_on(spots: [Point], band: Band, places: [Point]) -> List<Size> {
   spots.map(spot => band.marchers[places.find(spot) else panic("a spot is empty")].section)
-}
-
-test "however people are shuffled, the splits are those that a slow count finds" (
-  design: Design,
-  seed: u16,
-) {
-  drawn = script.read(design.text())
-  var rng = random.new(seed), places = drawn.opening.spots()
-  rng.shuffle(edit places)
-
-  var expected = List<Split>()
-  for section in 0..drawn.band.sections.size {
-    members = List.filled_by(places.size, i => Size(i)).filter(marcher => {
-      drawn.band.marchers[marcher].section == section
-        and not drawn.opening.pins.any(pin => pin.is_solo and pin.marcher == marcher)
-    })
-
-    pool =
-      drawn.opening.pools.first_where(each => each.marchers.has(members[0])) else panic("no pool")
-    groups =
-      slow_groups(members.map(marcher => places[marcher]), max(800.0, pool.chain.interval + 50.0))
-    if groups > 1 { expected.push(Split { section, groups }) }
-  }
-
-  expect find_splits(drawn.opening, places).sorted_by(split => split.section) == expected
 }
 
 test "on one unbroken shape with no pins, no section is split" (
@@ -226,9 +150,10 @@ type Scattered { origins: [Point; 8], pinned: u8, spot: u8, is_ring: Bool }
 
 test "from anywhere, each section's unpinned members take consecutive spots" (from: Scattered) {
   drawn = octet(front, if from.is_ring { "circle 0,20 radius 6" } else { front })
-  spots = drawn.last().spots()
+  spots = second_set(drawn).spots()
   pin = Pin { line: 1, marcher: from.pinned % 8, at: spots[from.spot % 8], is_solo: false }
-  places = place(Formation { ..drawn.last(), pins: [pin] }, drawn.band, unhurried(from.origins))
+  places =
+    place(Formation { ..second_set(drawn), pins: [pin] }, drawn.band, unhurried(from.origins))
   expect fills(places, spots, [pin])
 
   var sections = sections_on(spots.filter(spot => spot != pin.at), drawn.band, places)
@@ -571,71 +496,4 @@ test "sections stay mingled if no order would mend them all" {
 
 test "sections stay mingled if the unbroken order would split one" {
   expect septet("line 0,10 to 8,10\nline 30,10 to 32,10\npin D1 at 4,10") == "T1 T2 D1 T3 D2 F1 F2"
-}
-
-type Step = slide | rotate | hold | follow | solo_one | solo_two | rejoin | redraw
-
-// Two sections whose gaps are near their hops, so that rounding often tips a count. The seed picks
-// the sizes and the angles. A soloist stays out until another takes their place, or they rejoin.
-fn parade(steps: [Step], seed: u16) -> Text {
-  var rng = random.new(seed), solo = 0
-  (half, gap) = (F64(80 + rng.below(20)) / 4.0, F64(30 + rng.below(5)) / 4.0)
-  shapes = """
-    line {-half},42 to {half},42 for G
-    line -2,38 to 0,38 for D
-    line {gap},39 to {gap + 2.0},39 for D
-    """
-  var text = "clearance 0.01\nsection G 6 Guard\nsection D 4 Drums\nstart A\n{shapes}\n"
-  for i, kind in steps {
-    solo = match kind {
-      :solo_one => 1
-      :solo_two => 2
-      :rejoin => 0
-      else => solo
-    }
-
-    lines: Text = match kind {
-      :hold => ""
-      :redraw => shapes
-      :slide => "slide {rng.below(3) - 1},0"
-      :follow => "follow G6 to {i},{66 + i} for G\nrotate 10 about 0,42"
-      else => "rotate {1 + rng.below(45)} about 0,42"
-    }
-
-    text.add(if kind is :hold { "hold 1\n" } else { "move 1 to Next\n{lines}\n" })
-    if solo > 0 and kind is not :hold { text.add("solo G{solo} at {i},{60 + solo}\n") }
-  }
-
-  text
-}
-
-test "slides and rotations keep a section's groups, and after anything else they're counted" (
-  steps: [Step; 8],
-  seed: u16,
-) {
-  drawn = script.read(parade(steps, seed))
-  planned = drill.plan(drawn) catch mistake {
-    expect mistake.message.contains("would both end at") or mistake.message.contains("no length")
-    return
-  }
-
-  var groups = [0, 1].map(section => groups_of(section, planned.opening.splits))
-  var soloist: Size? = none
-  for i, move in planned.moves {
-    formation = drawn.cues[i].to else continue
-    had_soloist = replace(edit soloist, formation.pins.first()?.marcher)
-    for cohort in formation.cohorts {
-      is_disturbed = cohort.section == 0 and (steps[i] is :follow or soloist != had_soloist)
-      if steps[i] is :redraw or is_disturbed {
-        places = cohort.marchers.map(marcher => move.routes[marcher].to)
-        groups[cohort.section] = slow_groups(places, max(800.0, cohort.interval + 50.0))
-      }
-    }
-
-    expect [0, 1].map(section => groups_of(section, move.splits)) == groups
-  }
-}
-
-fn groups_of(section: Size, splits: [Split]) -> Int {
-  splits.first_where(split => split.section == section)?.groups else 1
 }

@@ -1,9 +1,9 @@
 // The director's report: each set, and whatever is still wrong with it.
 import ./band { Band }
 import ./drill { Drill, Move }
-import ./matching { Split }
 import ./route
 import ./show { Limits }
+import ./splits { Split }
 
 pub fn write(planned: Drill) -> Text {
   marchers = planned.band.marchers.size.with_noun("marcher", "marchers")
