@@ -7,7 +7,7 @@ import ./maneuvers
 import ./matching { Departure }
 import ./route { Route, track_of }
 import ./show { Count, Cue, Limits, Settings, Show, ToFive }
-import ./splits { Split, find_splits }
+import ./splits { Census }
 import ./untangle
 
 // A move, and the set that it leads to. There's a route for each marcher.
@@ -17,10 +17,10 @@ pub data Move {
   routes: List<Route>,
   collisions: List<Collision>,
   long_strides: List<LongStride>,
-  splits: List<Split>,
+  census: Census,
 }
 
-pub data Opening { name: Text, places: List<Point>, splits: List<Split> }
+pub data Opening { name: Text, places: List<Point>, census: Census }
 
 pub data Drill { settings: Settings, band: Band, opening: Opening, moves: List<Move> }
 
@@ -42,19 +42,8 @@ spec fn places_before(opening: Opening, moves: [Move], move: Int) -> [Point] {
   if move == 0 { opening.places } else { moves[move - 1].routes.map(route => route.to) }
 }
 
-// How many of the cues are left once any holds are dropped from the end of the first `count`.
-spec fn without_last_holds(cues: [Cue], count: Size) -> Size {
-  require count <= cues.size
-
-  claim result <= count
-
-  if count > 0 and cues[count - 1].to is none { without_last_holds(cues, count - 1) } else { count }
-}
-
-// The splits of the last set before this move that isn't a hold.
-spec fn splits_before(opening: Opening, moves: [Move], cues: [Cue], move: Size) -> [Split] {
-  last = without_last_holds(cues, move)
-  if last == 0 { opening.splits } else { moves[last - 1].splits }
+spec fn census_before(opening: Opening, moves: [Move], move: Int) -> Census {
+  if move == 0 { opening.census } else { moves[move - 1].census }
 }
 
 // Every spot has exactly one marcher, everyone has a spot, and pinned marchers have theirs.
@@ -130,20 +119,25 @@ pub fn plan(show: Show) -> Drill {
     }
   }
 
-  // Splits are found from the places where people end up, and those of the formation before.
+  // Splits are found from the places where people end up, and how they stood in the set before.
   claim if succeeds {
-    result.opening.splits == find_splits(show.opening, result.opening.places)
+    identical(
+      result.opening.census,
+      Census.of_opening(show.opening, result.opening.places, show.band),
+    )
   }
 
   claim if succeeds {
     every i in 0..show.cues.size {
-      if show.cues[i].to is some(formation) {
-        result.moves[i].splits == find_splits(
-          formation,
-          result.moves[i].routes.map(route => route.to),
-          splits_before(result.opening, result.moves, show.cues, i),
-        )
-      }
+      identical(
+        result.moves[i].census,
+        if show.cues[i].to is some(formation) {
+          census_before(result.opening, result.moves, i)
+            .after_move(formation, result.moves[i].routes.map(route => route.to))
+        } else {
+          census_before(result.opening, result.moves, i).after_hold()
+        },
+      )
     }
   }
 
@@ -180,18 +174,18 @@ pub fn plan(show: Show) -> Drill {
   }
 
   var places = matching.place(show.opening, show.band, none)
-  var splits = find_splits(show.opening, places)
-  opening = Opening { name: show.opening.name, places, splits }
+  var census = Census.of_opening(show.opening, places, show.band)
+  opening = Opening { name: show.opening.name, places, census }
 
   var moves = List<Move>()
   for done, cue in show.cues {
     invariant moves.size == done and places.size == show.band.marchers.size
     invariant places == places_before(opening, moves, done)
-    invariant splits == splits_before(opening, moves, show.cues, done)
+    invariant identical(census, census_before(opening, moves, done))
 
-    move = plan_move(places, splits, cue, show.band, show.settings.limits)
+    move = plan_move(places, census, cue, show.band, show.settings.limits)
     places = move.places()
-    if cue.to is not none { splits = move.splits }
+    census = move.census
     moves.push(move)
   }
 
@@ -202,7 +196,7 @@ fn departure(from: [Point], cue: Cue, limits: Limits) -> Departure {
   Departure { places: from, beats: cue.beats, limits }
 }
 
-fn plan_move(from: [Point], splits: [Split], cue: Cue, band: Band, limits: Limits) -> Move {
+fn plan_move(from: [Point], census: Census, cue: Cue, band: Band, limits: Limits) -> Move {
   require from.size == band.marchers.size
   proved require if cue.to is some(formation) { formation.can_seat(band.marchers.size) }
 
@@ -236,8 +230,15 @@ fn plan_move(from: [Point], splits: [Split], cue: Cue, band: Band, limits: Limit
     every i, route in result.routes { is_direct_or_marchable(route, strides[i]) }
   }
 
-  claim if succeeds and cue.to is some(formation) {
-    result.splits == find_splits(formation, result.routes.map(route => route.to), splits)
+  claim if succeeds {
+    identical(
+      result.census,
+      if cue.to is some(formation) {
+        census.after_move(formation, result.routes.map(route => route.to))
+      } else {
+        census.after_hold()
+      },
+    )
   }
 
   // The hazards are those of the routes that will be marched.
@@ -264,7 +265,11 @@ fn plan_move(from: [Point], splits: [Split], cue: Cue, band: Band, limits: Limit
     routes,
     collisions: hazards.find_collisions(routes.map(route => route.track()), limits.clearance),
     long_strides: hazards.find_long_strides(routes, own_limits.strides),
-    splits: if cue.to is some(formation) { find_splits(formation, to, splits) } else { [] },
+    census: if cue.to is some(formation) {
+      census.after_move(formation, to)
+    } else {
+      census.after_hold()
+    },
   }
 }
 

@@ -26,14 +26,11 @@ pub data Sketch {
 // soloist is a pool of one.
 pub data Pool { marchers: List<Size>, chain: Chain }
 
-// The members of a section who should stand together, which leaves out its soloists. `interval` is
-// that of the shapes that the section stands on, or in a maneuver, those that it last stood on.
-pub data Cohort {
-  section: Size,
-  marchers: List<Size>,
-  interval: F64,
-  is_rigid: Bool,  // They slide or rotate, and no soloist has left or rejoined them.
-}
+// The members of a section who should stand together, which leaves out its soloists.
+pub data Cohort { section: Size, marchers: List<Size>, footing: Footing }
+
+// How a cohort comes to its places: on shapes, by a slide or a rotation, or behind a leader.
+pub type Footing = on_shapes(interval: F64) | rigid | following
 
 // Those in squads have no spots yet, since where they end depends on where they set off from.
 pub data Formation {
@@ -78,7 +75,7 @@ spec fn has_no_maneuver(instructions: [Instruction]) -> Bool {
 }
 
 // Nobody has anywhere to set off from in the opening, so it can't have a maneuver.
-pub fn lay_out_opening(sketch: Sketch, band: Band, edit intervals: [F64]) -> Formation {
+pub fn lay_out_opening(sketch: Sketch, band: Band) -> Formation {
   claim if succeeds {
     result.can_seat(band.marchers.size) and result.squads.is_empty()
   }
@@ -90,17 +87,10 @@ pub fn lay_out_opening(sketch: Sketch, band: Band, edit intervals: [F64]) -> For
     }
   }
 
-  lay_out(sketch, band, edit intervals)
+  lay_out(sketch, band)
 }
 
-// `intervals` holds that of the shapes that each section last stood on, and is brought up to date.
-// `before` holds the cohorts of the last formation.
-pub fn lay_out(
-  sketch: Sketch,
-  band: Band,
-  edit intervals: [F64],
-  before: [Cohort] = [],
-) -> Formation {
+pub fn lay_out(sketch: Sketch, band: Band) -> Formation {
   claim if succeeds {
     result.can_seat(band.marchers.size) and result.pins == sketch.pins
   }
@@ -137,20 +127,20 @@ pub fn lay_out(
     marchers = waiting.filter(marcher => instruction.is_for(band.marchers[marcher].section))
     waiting.retain(marcher => not instruction.is_for(band.marchers[marcher].section))
     prove marchers.size + waiting.size == waited
-    sections = marchers.group_by(marcher => band.marchers[marcher].section)
-    match instruction.task {
+    footing: Footing = match instruction.task {
       :shapes(figures) => {
         chain = space(figures, marchers.size, instruction.line)
-        for section, _ in sections { intervals[section] = chain.interval }
         pools.push(Pool { marchers, chain })
+        :on_shapes(chain.interval)
       }
-      :maneuver(maneuver) => squads.push(Squad(instruction.line, maneuver, marchers, band))
+      :maneuver(maneuver) => {
+        squads.push(Squad(instruction.line, maneuver, marchers, band))
+        if maneuver.is_rigid() { :rigid } else { :following }
+      }
     }
 
-    for section, members in sections {
-      is_rigid = instruction.task is :maneuver(:slide(_) | :rotate(_, _, _))
-        and before.any(cohort => cohort.marchers == members)
-      cohorts.push(Cohort { section, marchers: members, interval: intervals[section], is_rigid })
+    for section, members in marchers.group_by(marcher => band.marchers[marcher].section) {
+      cohorts.push(Cohort { section, marchers: members, footing })
     }
   }
 

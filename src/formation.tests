@@ -20,9 +20,8 @@ fn pin(marcher: Size, place: Point, is_solo: Bool = false) -> Pin {
 }
 
 fn outcome(instructions: List<Instruction>, pins: List<Pin> = []) -> Text {
-  var intervals = [0.0, 0.0]
   sketch = Sketch { line: 1, name: "Rows", instructions, pins }
-  formation = lay_out(sketch, quintet(), edit intervals) catch e { return "{e.line}: {e.message}" }
+  formation = lay_out(sketch, quintet()) catch e { return "{e.line}: {e.message}" }
 
   formation.pools
     .map(pool => "{pool.marchers} on {pool.chain.spots.map(spot => spot.coordinates()).join(" ")}")

@@ -19,6 +19,9 @@ pub type Maneuver =
   | rotate(degrees: Degrees, center: Point, spacing: Count)
   | follow(leader: Size, path: Lead, spacing: Count)
 
+// Whether its people keep their distances from each other.
+pub fn Maneuver.is_rigid(self) -> Bool { self is :slide(_) | :rotate(_, _, _) }
+
 // A leader's path. Its first stroke can't be drawn until it's known where they stand.
 pub data Lead { through: Point?, to: Point, rest: List<Stroke> }
 

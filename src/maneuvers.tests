@@ -109,7 +109,7 @@ test "a pin has to name the place where the maneuver ends" {
 // The sections that are split after the last move, each with its number of groups.
 fn splits(moves: Str) -> List<(Text, Int)> {
   show = planned(moves)
-  show.moves[show.moves.size - 1].splits.map(
+  show.moves[show.moves.size - 1].census.splits.map(
     split => (show.band.sections[split.section].letters, split.groups)
   )
 }
@@ -133,7 +133,7 @@ test "a section in a maneuver keeps the hop of the shapes that it last stood on"
 test "a section that has never stood on shapes has a hop of five yards" {
   (x, count) = each(("8", 0), ("8.25", 1))
   text = "section T 2 Tubas\nstart A\nsolo T1 at 0,0\nsolo T2 at {x},0\nmove 4 to B\nslide 0,4"
-  expect drill.plan(script.read(text)).moves[0].splits.size == count
+  expect drill.plan(script.read(text)).moves[0].census.splits.size == count
 }
 
 test "splits are listed in the order written, and a soloist doesn't count" {

@@ -3,7 +3,7 @@ import ./field { step }
 import ./samples { Design, all_orders, at }
 import ./script
 import ./show { Show }
-import ./splits { find_splits, slow_total_groups }
+import ./splits { slow_total_groups, splits_in }
 
 // A show of one move, for T1 to T3, D1 to D3, and S1 and S2.
 pub fn octet(start: Str, to: Str) -> Show {
@@ -111,7 +111,7 @@ test "a pin at the end of a row, on someone who's already there, moves nobody" {
 test "sections are reordered so that none is split between two shapes" {
   drawn = octet(front, "line 0,20 to 2,20\nline 30,20 to 40,20")
   expect roll(second_set(drawn), drawn.band, second_places(drawn)) == "S1 S2 T1 T2 T3 D1 D2 D3"
-  expect find_splits(second_set(drawn), second_places(drawn)) == []
+  expect splits_in(second_set(drawn), drawn.band, second_places(drawn)) == []
 }
 
 // The section on each of these spots.
@@ -127,7 +127,7 @@ test "on one unbroken shape with no pins, no section is split" (
   drawn = script.read(design.text())
   formation = Formation { ..drawn.opening, pins: drawn.opening.pins.filter(pin => pin.is_solo) }
   places = place(formation, drawn.band, unhurried(origins[..drawn.band.marchers.size]))
-  expect find_splits(formation, places) == []
+  expect splits_in(formation, drawn.band, places) == []
 }
 
 fn fills(places: [Point], spots: [Point], pins: [Pin]) -> Bool {
@@ -262,7 +262,7 @@ test "a formation that's only moved or resized leaves everyone their spot in it"
   places = people.map(
     marcher => spots[(turn + (lineup.find(marcher) else panic("not lined up"))) % spots.size]
   )
-  if not find_splits(formation, places).is_empty() { return }
+  if not splits_in(formation, drawn.band, places).is_empty() { return }
 
   origins = places.map(spot => Point {
     x: spot.x * repeat.fifths / 5 + repeat.across * step,

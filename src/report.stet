@@ -9,13 +9,13 @@ pub fn write(planned: Drill) -> Text {
   marchers = planned.band.marchers.size.with_noun("marcher", "marchers")
   var out = "{planned.settings.title}: {marchers}, {planned.moves.size + 1} sets, {count_beats(planned.beats())}\n\n"
   out.add("Set 1, {planned.opening.name}\n")
-  out.add(split_lines(planned.opening.splits, planned.band))
+  out.add(split_lines(planned.opening.census.splits, planned.band))
   for i, move in planned.moves {
     out.add(
       "Set {drill.set_number(i)}, {move.name}: {count_beats(move.beats)}{count_detours(move)}\n"
     )
     out.add(hazard_lines(move, planned.band, planned.settings.limits))
-    out.add(split_lines(move.splits, planned.band))
+    out.add(split_lines(move.census.splits, planned.band))
   }
 
   collisions = planned.moves.sum(move => move.collisions.size).with_noun("collision", "collisions")

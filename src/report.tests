@@ -28,7 +28,7 @@ fn expected_splits(splits: [Split]) -> List<Text> {
 test "every problem of any show is listed under its own set, and nothing else is" (design: Design) {
   planned = drill.plan(script.read(each(design.texts())))
   labels = planned.band.marchers.map(marcher => marcher.label)
-  var expected: List<List<Text>> = [expected_splits(planned.opening.splits)]
+  var expected: List<List<Text>> = [expected_splits(planned.opening.census.splits)]
   for move in planned.moves {
     collisions: List<Text> = move.collisions.map(
       each => "Collision: {labels[each.first]} and {labels[each.second]} {each.beats}"
@@ -48,7 +48,7 @@ test "every problem of any show is listed under its own set, and nothing else is
       "Overlong stride: {labels[long.marcher]} {beats}{longest.stride()}{ending}"
     })
 
-    expected.push(collisions + strides + expected_splits(move.splits))
+    expected.push(collisions + strides + expected_splits(move.census.splits))
   }
 
   report = write(planned)

@@ -75,17 +75,10 @@ fn Reader.finish(self, last_line: Int) -> Show {
     fail Mistake { line: last_line, message: "a show needs a start, and then a move or a hold" }
   }
 
-  var intervals = List.filled(@band.sections.size, 0.0)
-  opening = formation.lay_out_opening(first, @band, edit intervals)
-  var cues = List<Cue>(), cohorts = copy opening.cohorts
+  opening = formation.lay_out_opening(first, @band)
+  var cues = List<Cue>()
   for (beats, sketch) in @cues {
-    to: Formation? = if sketch is some(drawn) {
-      formation.lay_out(drawn, @band, edit intervals, cohorts)
-    } else {
-      none
-    }
-
-    if to is some(next) { cohorts = next.cohorts }
+    to: Formation? = if sketch is some(drawn) { formation.lay_out(drawn, @band) } else { none }
     cues.push(Cue { beats, to })
   }
 

@@ -5,18 +5,24 @@ import ./samples { Design, at }
 import ./script
 import ./shapes { Chain }
 
+// The splits of a formation, if it were the opening.
+pub fn splits_in(formation: Formation, band: Band, places: [Point]) -> List<Split> {
+  Census.of_opening(formation, places, band).splits
+}
+
 test "a split that can't be helped is found, and a solo isn't one" {
   pinned = octet(front, "line 0,20 to 28,20\npin S1 at 0,20\npin S2 at 28,20")
-  expect find_splits(second_set(pinned), second_places(pinned)) == [Split { section: 2, groups: 2 }]
+  expect splits_in(second_set(pinned), pinned.band, second_places(pinned))
+    == [Split { section: 2, groups: 2 }]
   solo = octet(front, "{front}\nsolo T2 at 60,60")
   expect second_places(solo)[1] == at(60, 60)
-  expect find_splits(second_set(solo), second_places(solo)) == []
+  expect splits_in(second_set(solo), solo.band, second_places(solo)) == []
 }
 
 // The groups of four tubas, who stand in two pairs.
 fn tuba_groups(first: Str, second: Str) -> Int {
   drawn = script.read("section T 4 Tubas\nstart A\nline {first}\nline {second}\nhold 1")
-  splits = find_splits(drawn.opening, place(drawn.opening, drawn.band, none))
+  splits = splits_in(drawn.opening, drawn.band, place(drawn.opening, drawn.band, none))
   splits.first()?.groups else 1
 }
 
@@ -79,7 +85,7 @@ test "however people are shuffled, the splits are those that a slow count finds"
     if groups > 1 { expected.push(Split { section, groups }) }
   }
 
-  expect find_splits(drawn.opening, places).sorted_by(split => split.section) == expected
+  expect splits_in(drawn.opening, drawn.band, places).sorted_by(split => split.section) == expected
 }
 
 type Step = slide | rotate | hold | follow | solo_one | solo_two | rejoin | redraw
@@ -128,20 +134,23 @@ test "slides and rotations keep a section's groups, and after anything else they
     return
   }
 
-  var groups = [0, 1].map(section => groups_of(section, planned.opening.splits))
-  var soloist: Size? = none
+  var groups = [0, 1].map(section => groups_of(section, planned.opening.census.splits))
+  var soloist: Size? = none, last_shapes = copy drawn.opening.pools
   for i, move in planned.moves {
     formation = drawn.cues[i].to else continue
     had_soloist = replace(edit soloist, formation.pins.first()?.marcher)
+    if steps[i] is :redraw { last_shapes = formation.pools }
     for cohort in formation.cohorts {
       is_disturbed = cohort.section == 0 and (steps[i] is :follow or soloist != had_soloist)
       if steps[i] is :redraw or is_disturbed {
         places = cohort.marchers.map(marcher => move.routes[marcher].to)
-        groups[cohort.section] = slow_groups(places, max(800.0, cohort.interval + 50.0))
+        never_solo = cohort.marchers[cohort.marchers.size - 1]
+        pool = last_shapes.first_where(each => each.marchers.has(never_solo)) else panic("no pool")
+        groups[cohort.section] = slow_groups(places, max(800.0, pool.chain.interval + 50.0))
       }
     }
 
-    expect [0, 1].map(section => groups_of(section, move.splits)) == groups
+    expect [0, 1].map(section => groups_of(section, move.census.splits)) == groups
   }
 }
 
