@@ -36,10 +36,10 @@ pub type Footing = on_shapes(interval: F64) | rigid | following
 pub data Formation {
   line: Int,
   name: Text,
-  pools: List<Pool>,
-  squads: List<Squad>,
-  cohorts: List<Cohort>,
   pins: List<Pin>,
+  pools: List<Pool> = [],
+  squads: List<Squad> = [],
+  cohorts: List<Cohort> = [],
 }
 
 pub spec fn spots_of(pools: [Pool]) -> [Point] { pools.flat_map(pool => pool.chain.spots) }
@@ -50,10 +50,20 @@ pub fn Formation.spots(self) -> List<Point> {
   @pools.flat_map(pool => pool.chain.spots)
 }
 
+// How many people there's a spot or a maneuver for.
+pub spec fn Formation.headcount(self) -> Int { spots_of(@pools).size + members_of(@squads).size }
+
+// Everyone in its pools and squads is one of this many marchers.
+spec fn Formation.is_within(self, marchers: Int) -> Bool {
+  every each in members_of(@squads) { each < marchers } and every pool in @pools {
+    every each in pool.marchers { each < marchers }
+  }
+}
+
 // There's a spot or a maneuver for everyone, no two spots are at one place, and all the pins can be
 // kept at once.
 pub spec fn Formation.can_seat(self, marchers: Int) -> Bool {
-  spots_of(@pools).size + members_of(@squads).size == marchers
+  @headcount() == marchers
     and spots_of(@pools).all_distinct(spot => spot)
     and every pin in @pins {
       pin.marcher < marchers
@@ -98,50 +108,15 @@ pub fn lay_out(sketch: Sketch, band: Band) -> Formation {
   claim if succeeds and has_no_maneuver(sketch.instructions) { result.squads.is_empty() }
 
   check_pins_differ(sketch.pins, band)
-
-  var pools = List<Pool>()
-  var waiting = List<Size>()
-  for marcher in 0..band.marchers.size {
-    // Everyone so far has a spot, or is waiting for one.
-    invariant spots_of(pools).size + waiting.size == marcher
-    invariant every each in waiting { each < marcher }
-
-    if sketch.pins.first_where(pin => pin.is_solo and pin.marcher == marcher) is some(solo) {
-      chain = Chain { spots: [solo.at], is_ring: false, interval: 0.0 }
-      pools.push(Pool { marchers: [marcher], chain })
-    } else {
-      waiting.push(marcher)
-    }
-  }
-
-  var squads = List<Squad>(), cohorts = List<Cohort>()
+  var formation = Formation { line: sketch.line, name: sketch.name, pins: sketch.pins }
+  var waiting = formation.seat_soloists(band)
   for instruction in merge_by_sections(sketch.instructions) {
-    invariant spots_of(pools).size + members_of(squads).size + waiting.size == band.marchers.size
-    invariant every each in members_of(squads) { each < band.marchers.size }
-    invariant if has_no_maneuver(sketch.instructions) { squads.is_empty() }
-    invariant every pool in pools {
-      every each in pool.marchers { each < band.marchers.size }
-    }
+    invariant formation.headcount() + waiting.size == band.marchers.size
+    invariant formation.pins == sketch.pins and formation.is_within(band.marchers.size)
+    invariant every each in waiting { each < band.marchers.size }
+    invariant if has_no_maneuver(sketch.instructions) { formation.squads.is_empty() }
 
-    spec waited = waiting.size
-    marchers = waiting.filter(marcher => instruction.is_for(band.marchers[marcher].section))
-    waiting.retain(marcher => not instruction.is_for(band.marchers[marcher].section))
-    prove marchers.size + waiting.size == waited
-    footing: Footing = match instruction.task {
-      :shapes(figures) => {
-        chain = space(figures, marchers.size, instruction.line)
-        pools.push(Pool { marchers, chain })
-        :on_shapes(chain.interval)
-      }
-      :maneuver(maneuver) => {
-        squads.push(Squad(instruction.line, maneuver, marchers, band))
-        if maneuver.is_rigid() { :rigid } else { :following }
-      }
-    }
-
-    for section, members in marchers.group_by(marcher => band.marchers[marcher].section) {
-      cohorts.push(Cohort { section, marchers: members, footing })
-    }
+    formation.add(instruction, call_up(edit waiting, instruction, band), band)
   }
 
   if waiting.first() is some(marcher) {
@@ -149,30 +124,56 @@ pub fn lay_out(sketch: Sketch, band: Band) -> Formation {
     fail Mistake { line: sketch.line, message: "this formation has no shape for {section.name}" }
   }
 
-  formation = Formation {
-    line: sketch.line,
-    name: sketch.name,
-    pools,
-    squads,
-    cohorts,
-    pins: sketch.pins,
-  }
-
-  check_spots_differ(formation, sketch.line)
-
-  for i, pin in sketch.pins {
-    invariant every j in 0..i {
-      sketch.pins[j].marcher < band.marchers.size
-        and (spots_of(pools).has(sketch.pins[j].at)
-          or members_of(squads).has(sketch.pins[j].marcher))
-    }
-
-    if not squads.any(squad => squad.marchers.has(pin.marcher)) {
-      check_pin_is_on_a_spot(pin, pools, band)
-    }
-  }
-
+  check_spots_differ(formation)
+  check_pins_are_on_spots(formation, band)
   formation
+}
+
+// Gives each soloist a pool of their own, and returns everyone else.
+fn Formation.seat_soloists(edit self, band: Band) -> List<Size> {
+  var waiting = List<Size>()
+  for marcher in 0..band.marchers.size {
+    // Everyone so far has a spot, or is waiting for one.
+    invariant @headcount() + waiting.size == (old self).headcount() + marcher
+    invariant every each in waiting { each < marcher }
+
+    if @pins.first_where(pin => pin.is_solo and pin.marcher == marcher) is some(solo) {
+      chain = Chain { spots: [solo.at], is_ring: false, interval: 0.0 }
+      @pools.push(Pool { marchers: [marcher], chain })
+    } else {
+      waiting.push(marcher)
+    }
+  }
+
+  waiting
+}
+
+// Takes the people that an instruction is for out of those who are waiting.
+fn call_up(edit waiting: List<Size>, instruction: Instruction, band: Band) -> List<Size> {
+  claim result.size + waiting.size == (old waiting).size
+
+  called = waiting.filter(marcher => instruction.is_for(band.marchers[marcher].section))
+  waiting.retain(marcher => not instruction.is_for(band.marchers[marcher].section))
+  called
+}
+
+// Makes a pool or a squad of an instruction's people, and a cohort of each section among them.
+fn Formation.add(edit self, instruction: Instruction, marchers: [Size], band: Band) {
+  footing: Footing = match instruction.task {
+    :shapes(figures) => {
+      chain = space(figures, marchers.size, instruction.line)
+      @pools.push(Pool { marchers, chain })
+      :on_shapes(chain.interval)
+    }
+    :maneuver(maneuver) => {
+      @squads.push(Squad(instruction.line, maneuver, marchers, band))
+      if maneuver.is_rigid() { :rigid } else { :following }
+    }
+  }
+
+  for section, members in marchers.group_by(marcher => band.marchers[marcher].section) {
+    @cohorts.push(Cohort { section, marchers: members, footing })
+  }
 }
 
 // Gives each member of the squads a spot at the end of their route, and pins them to it.
@@ -320,14 +321,32 @@ fn check_pins_differ(pins: [Pin], band: Band) {
   }
 }
 
-fn check_spots_differ(formation: Formation, line: Int) {
+fn check_spots_differ(formation: Formation) {
   claim succeeds == spots_of(formation.pools).all_distinct(spot => spot)
 
   var seen = Set<Point>()
   for spot in formation.spots() {
     if not seen.add(spot) {
       message = "this formation has two spots at {spot.coordinates()}; move a shape, or if shapes for the same sections cross there, end them there"
-      fail Mistake { line, message }
+      fail Mistake { line: formation.line, message }
+    }
+  }
+}
+
+// A pin on someone in a squad has to wait until it's known where they end.
+fn check_pins_are_on_spots(formation: Formation, band: Band) {
+  proved require formation.is_within(band.marchers.size)
+
+  claim if succeeds {
+    every pin in formation.pins {
+      pin.marcher < band.marchers.size
+        and (spots_of(formation.pools).has(pin.at) or members_of(formation.squads).has(pin.marcher))
+    }
+  }
+
+  for pin in formation.pins {
+    if not formation.squads.any(squad => squad.marchers.has(pin.marcher)) {
+      check_pin_is_on_a_spot(pin, formation.pools, band)
     }
   }
 }
