@@ -211,9 +211,10 @@ fn plan_move(from: [Point], census: Census, cue: Cue, band: Band, limits: Limits
     result.places()
       == if cue.to is some(formation) {
         matching.place(
-          formation.with_ends(maneuvers.routes(formation.squads, from, cue.beats, band), band),
+          formation,
           band,
           departure(from, cue, limits),
+          maneuvers.routes(formation.squads, from, cue.beats, band),
         )
       } else {
         from
@@ -251,7 +252,8 @@ fn plan_move(from: [Point], census: Census, cue: Cue, band: Band, limits: Limits
   var to = copy from, fixed = List<(Size, Route)>()
   if cue.to is some(formation) {
     fixed = maneuvers.routes(formation.squads, from, cue.beats, band)
-    to = matching.place(formation.with_ends(fixed, band), band, departure(from, cue, limits))
+    formation.check_ends(fixed, band)
+    to = matching.place(formation, band, departure(from, cue, limits), fixed)
   }
 
   straight = routes_before_dodging(from, to, cue.beats, fixed)

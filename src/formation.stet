@@ -60,16 +60,36 @@ spec fn Formation.is_within(self, marchers: Int) -> Bool {
   }
 }
 
-// There's a spot or a maneuver for everyone, no two spots are at one place, and all the pins can be
-// kept at once.
+// There's a spot or a maneuver for everyone, no two spots are at one place, nobody is in two
+// squads, and all the pins can be kept at once.
 pub spec fn Formation.can_seat(self, marchers: Int) -> Bool {
   @headcount() == marchers
     and spots_of(@pools).all_distinct(spot => spot)
+    and members_of(@squads).all_distinct(member => member)
+    and every member in members_of(@squads) { member < marchers }
     and every pin in @pins {
       pin.marcher < marchers
         and (spots_of(@pools).has(pin.at) or members_of(@squads).has(pin.marcher))
     }
     and pins_differ(@pins)
+}
+
+pub spec fn ends_of(fixed: [(Size, Route)]) -> [Point] { fixed.map(each => each.1.to) }
+
+// The spots and the ends of the squads' routes make a place for everyone. All the routes and all
+// the pins can be kept at once.
+pub spec fn Formation.can_seat_with(self, fixed: [(Size, Route)], marchers: Int) -> Bool {
+  places = spots_of(@pools) + ends_of(fixed)
+  places.size == marchers
+    and places.all_distinct(place => place)
+    and fixed.all_distinct(each => each.0)
+    and every each in fixed { each.0 < marchers }
+    and pins_differ(@pins)
+    and every pin in @pins {
+      pin.marcher < marchers
+        and places.has(pin.at)
+        and every each in fixed { (pin.marcher == each.0) == (pin.at == each.1.to) }
+    }
 }
 
 pub spec fn pins_differ(pins: [Pin]) -> Bool {
@@ -114,6 +134,7 @@ pub fn lay_out(sketch: Sketch, band: Band) -> Formation {
     invariant formation.headcount() + waiting.size == band.marchers.size
     invariant formation.pins == sketch.pins and formation.is_within(band.marchers.size)
     invariant every each in waiting { each < band.marchers.size }
+    invariant (members_of(formation.squads) + waiting).all_distinct(each => each)
     invariant if has_no_maneuver(sketch.instructions) { formation.squads.is_empty() }
 
     formation.add(instruction, call_up(edit waiting, instruction, band), band)
@@ -176,75 +197,35 @@ fn Formation.add(edit self, instruction: Instruction, marchers: [Size], band: Ba
   }
 }
 
-// Gives each member of the squads a spot at the end of their route, and pins them to it.
-pub fn Formation.with_ends(self, routes: [(Size, Route)], band: Band) -> Formation {
+// Refuses the squads' routes if one ends where someone else does, or anywhere but on its marcher's
+// pin.
+pub fn Formation.check_ends(self, fixed: [(Size, Route)], band: Band) {
   proved require @can_seat(band.marchers.size)
-  proved require routes.map(each => each.0) == members_of(@squads)
+  proved require fixed.map(each => each.0) == members_of(@squads)
 
-  claim if succeeds {
-    result.can_seat(band.marchers.size)
-      and result.squads.is_empty()
-      and spots_of(result.pools) == spots_of(@pools) + routes.map(each => each.1.to)
-  }
-
-  // No pin is lost.
-  claim if succeeds {
-    every pin in @pins { pins_to(result.pins, pin.marcher, pin.at) }
-      and every each in routes { pins_to(result.pins, each.0, each.1.to) }
-  }
-
-  // Nobody has two routes.
-  claim if succeeds {
-    every i in 0..routes.size {
-      every j in 0..i { routes[j].0 != routes[i].0 }
-    }
-  }
-
+  claim if succeeds { @can_seat_with(fixed, band.marchers.size) }
   claim if @squads.is_empty() { succeeds }
 
-  if @squads.is_empty() { return self }
-  var taken = Set.of(@spots()), pins = List<Pin>()
-  for done, (marcher, route) in routes {
-    invariant pins.size == done and every i in 0..done {
-      pins[i].marcher == routes[i].0 < band.marchers.size and pins[i].at == routes[i].1.to
-    }
-
+  if @squads.is_empty() { return }
+  var taken = Set.of(@spots())
+  for done, (marcher, route) in fixed {
     invariant every spot in spots_of(@pools) { taken.has(spot) }
-    invariant every i in 0..done { taken.has(routes[i].1.to) }
-    invariant (spots_of(@pools) + routes[..done].map(each => each.1.to)).all_distinct(spot => spot)
+    invariant every i in 0..done { taken.has(fixed[i].1.to) }
+    invariant (spots_of(@pools) + ends_of(fixed[..done])).all_distinct(spot => spot)
 
-    label = band.marchers[marcher].label
     if not taken.add(route.to) {
+      label = band.marchers[marcher].label
       message = "{label} and someone else would both end at {route.to.coordinates()}"
       fail Mistake { line: @line, message }
     }
-
-    pins.push(Pin { line: @line, marcher, at: route.to, is_solo: false })
   }
 
-  spec spots = spots_of(@pools) + routes.map(each => each.1.to)
   for pin in @pins {
-    invariant every each in pins { each.marcher < band.marchers.size and spots.has(each.at) }
-    invariant pins.size >= routes.size and every i in 0..routes.size {
-      pins[i].marcher == routes[i].0 and pins[i].at == routes[i].1.to
-    }
-
-    end = routes.first_where(each => each.0 == pin.marcher).map(each => each.1.to)
-    if end is none { pins.push(pin) }
-    if end is some(place) and place != pin.at {
-      message = "{band.marchers[pin.marcher].label} ends this move at {place.coordinates()}"
+    if fixed.first_where(each => each.0 == pin.marcher) is some((_, route)) and route.to != pin.at {
+      message = "{band.marchers[pin.marcher].label} ends this move at {route.to.coordinates()}"
       fail Mistake { line: pin.line, message }
     }
   }
-
-  check_pins_differ(pins, band)
-  chain = Chain { spots: routes.map(each => each.1.to), is_ring: false, interval: 0.0 }
-  ends = Pool { marchers: routes.map(each => each.0).sorted(), chain }
-  Formation { ..self, pools: @pools + [ends], squads: [], pins }
-}
-
-pub spec fn pins_to(pins: [Pin], marcher: Size, place: Point) -> Bool {
-  any pin in pins { pin.marcher == marcher and pin.at == place }
 }
 
 fn Instruction.is_for(self, section: Size) -> Bool {

@@ -4,8 +4,9 @@
 import graph
 import ./band { Band }
 import ./field { Point }
-import ./formation { Formation, Pool, Pin, spots_of }
+import ./formation { Formation, Pool, Pin, ends_of, spots_of }
 import ./ordering { Cost }
+import ./route { Route }
 import ./shapes { Chain }
 import ./show { Count, Limits }
 import ./sliding
@@ -39,18 +40,29 @@ pub spec fn keeps_pins(places: [Point], pins: [Pin]) -> Bool {
   every pin in pins { places.get(pin.marcher) == pin.at }
 }
 
-// Returns each marcher's place. The opening formation has no departure.
+// Those in maneuvers are where their routes end.
+pub spec fn keeps_ends(places: [Point], fixed: [(Size, Route)]) -> Bool {
+  every each in fixed { places.get(each.0) == each.1.to }
+}
+
+// Returns each marcher's place. `fixed` holds the routes of those in maneuvers. The opening
+// formation has none, and no departure.
 //
-// Everyone begins on some spot and then only trades with others, so no choice that the search
-// makes can leave a spot empty or shared.
-pub fn place(formation: Formation, band: Band, departure: Departure?) -> List<Point> {
-  proved require formation.can_seat(band.marchers.size) and formation.squads.is_empty()
+// Everyone begins on some spot or end, and then only trades with others, so no choice that the
+// search makes can leave one empty or shared.
+pub fn place(
+  formation: Formation,
+  band: Band,
+  departure: Departure?,
+  fixed: [(Size, Route)] = [],
+) -> List<Point> {
+  proved require formation.can_seat_with(fixed, band.marchers.size)
 
   claim result.size == band.marchers.size
-  claim fills_spots(result, spots_of(formation.pools))
-  claim keeps_pins(result, formation.pins)
+  claim fills_spots(result, spots_of(formation.pools) + ends_of(fixed))
+  claim keeps_pins(result, formation.pins) and keeps_ends(result, fixed)
 
-  var places = formation.spots()
+  var places = formation.spots() + fixed.map(each => each.1.to)
   for pool in formation.pools {
     choices = match departure {
       some(move) =>
@@ -61,8 +73,16 @@ pub fn place(formation: Formation, band: Band, departure: Departure?) -> List<Po
     for (marcher, spot) in choices { trade(edit places, marcher, spot) }
   }
 
+  for done, (marcher, route) in fixed {
+    invariant is_permutation(places, spots_of(formation.pools) + ends_of(fixed))
+    invariant every i in 0..done { places[fixed[i].0] == fixed[i].1.to }
+
+    trade(edit places, marcher, route.to)
+  }
+
   for done, pin in formation.pins {
-    invariant is_permutation(places, spots_of(formation.pools))
+    invariant is_permutation(places, spots_of(formation.pools) + ends_of(fixed))
+    invariant keeps_ends(places, fixed)
 
     // No two pins share a marcher or a spot, so a trade never undoes an earlier pin.
     invariant every i in 0..done { places[formation.pins[i].marcher] == formation.pins[i].at }
