@@ -4,7 +4,7 @@ import ./band { Band }
 import ./field { Point }
 import ./formation { Formation, Pool, Pin, ends_of, spots_of }
 import ./route { Route }
-import ./runs { take_runs }
+import ./runs { Roster }
 import ./show { Count, Limits }
 import ./sliding
 import ./splits { count_groups, hop_for }
@@ -51,7 +51,7 @@ pub fn place(
     choices = match departure {
       some(move) =>
         shorten_strides(slide_or_take_runs(pool, formation.pins, band, move.places), band, move)
-      none => take_runs(pool, formation.pins, band, in_band_order(formation, band))
+      none => Roster(pool, formation.pins, band, in_band_order(formation, band)).take_runs()
     }
 
     for (marcher, spot) in choices { trade(edit places, marcher, spot) }
@@ -117,11 +117,12 @@ fn slide_or_take_runs(
 ) -> List<(Size, Point)> {
   claim every choice in result { pool.chain.spots.has(choice.1) }
 
-  in_runs = take_runs(pool, pins, band, origins)
+  roster = Roster(pool, pins, band, origins)
+  in_runs = roster.take_runs()
   moved = sliding.slide(pool.marchers.map(marcher => origins[marcher]), pool.chain.spots)
     else return in_runs
   slid = List.filled_by(moved.size, i => (pool.marchers[i], moved[i]))
-  pinned = pins.filter(pin => pool.marchers.has(pin.marcher)).map(pin => (pin.marcher, pin.at))
+  pinned = roster.pinned()
   if pinned.any(choice => not slid.has(choice)) { return in_runs }
   if total_groups(in_runs + pinned, pool, band) < total_groups(slid, pool, band) { return in_runs }
 

@@ -32,7 +32,9 @@ fn places_in_runs(formation: Formation, band: Band, origins: [Point]) -> List<Po
   var places = copy origins
   for pin in formation.pins { places[pin.marcher] = pin.at }
   for pool in formation.pools {
-    for (marcher, spot) in take_runs(pool, formation.pins, band, origins) { places[marcher] = spot }
+    for (marcher, spot) in Roster(pool, formation.pins, band, origins).take_runs() {
+      places[marcher] = spot
+    }
   }
 
   places
@@ -220,7 +222,7 @@ test "however a picture is written, a slide leaves everyone their place, but for
   // This is where everyone would be if only the block's sections took runs.
   var in_runs = copy slid
   for pin in formation.pins { in_runs[pin.marcher] = pin.at }
-  for (marcher, spot) in take_runs(block, formation.pins, drawn.band, origins) {
+  for (marcher, spot) in Roster(block, formation.pins, drawn.band, origins).take_runs() {
     in_runs[marcher] = spot
   }
 

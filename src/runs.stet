@@ -9,30 +9,74 @@ import ./ordering { Cost }
 import ./shapes { Chain }
 import ./splits { count_groups, hop_for }
 
+// A pool, sorted out by who and what is pinned.
+pub type Roster {
+  pub readonly chain: Chain,
+  open: List<Point>,  // The spots that aren't pinned, in order.
+  parties: List<Party>,
+}
+  claim every spot in @open { @chain.spots.has(spot) }
+
 // The members of one section within a pool.
 data Party {
-  free: List<Size>,      // Those who aren't pinned.
+  free: List<Size>,      // Those who aren't pinned, if any.
   origins: List<Point>,  // Where they come from.
-  pinned: List<Anchor>,  // Where the others must stand.
+  pinned: List<Anchor>,  // The others.
 }
 
-// A pinned spot, and the unpinned ones that come just before and just after it along the shapes.
-data Anchor { at: Point, beside: List<Point> }
+// A pinned marcher, their spot, and the open ones just before and just after it along the shapes.
+data Anchor { marcher: Size, at: Point, beside: List<Point> }
 
-// An order of the parties along the unpinned spots, and the spot at which the first one starts.
+// An order of the parties along the open spots, and the spot at which the first one starts.
 data Lineup { order: List<Size>, start: Size, cost: Cost }
 
-// Chooses a spot in their section's run for each of the pool's marchers who isn't pinned.
-pub fn take_runs(pool: Pool, pins: [Pin], band: Band, origins: [Point]) -> List<(Size, Point)> {
-  claim every choice in result { pool.chain.spots.has(choice.1) }
+// `origins` says where the whole band comes from.
+pub fn Roster.new(pool: Pool, pins: [Pin], band: Band, origins: [Point]) -> Roster {
+  claim result.chain.spots == pool.chain.spots
 
-  spots = pool.chain.spots.filter(spot => not pins.any(pin => pin.at == spot))
-  parties = gather_parties(pool, spots, pins, band, origins)
-  if parties.is_empty() { return [] }
-  lineup = order_parties(parties, spots, pool, wholly_pinned(pool, pins, band))
+  pinned_to =
+    Map.of(pins.filter(pin => pool.marchers.has(pin.marcher)), pin => (pin.at, pin.marcher))
+  open = pool.chain.spots.filter(spot => not pinned_to.has(spot))
+  var anchors = Map<Size, Anchor>(), next = 0
+  for spot in pool.chain.spots {
+    if pinned_to.get(spot) is some(marcher) {
+      beside = [next - 1, next].filter_map(i => along(open, i, pool.chain.is_ring))
+      anchors[marcher] = Anchor { marcher, at: spot, beside }
+    } else {
+      next += 1
+    }
+  }
+
+  sections = pool.marchers.group_by(marcher => band.marchers[marcher].section).values()
+  parties = sections.map(members => {
+    free = members.filter(marcher => not anchors.has(marcher))
+    Party {
+      free,
+      origins: free.map(marcher => origins[marcher]),
+      pinned: members.filter_map(marcher => anchors.get(marcher)),
+    }
+  })
+
+  Roster { chain: pool.chain, open, parties }
+}
+
+// Each pinned marcher, with their spot.
+pub fn Roster.pinned(self) -> List<(Size, Point)> {
+  @parties.flat_map(party => party.pinned.map(pin => (pin.marcher, pin.at)))
+}
+
+// Chooses a spot in their section's run for each marcher who isn't pinned.
+pub fn Roster.take_runs(self) -> List<(Size, Point)> {
+  claim every choice in result { @chain.spots.has(choice.1) }
+
+  if @open.is_empty() { return [] }
+  parties = @parties.filter(party => not party.free.is_empty())
+  fixed =
+    @parties.filter(party => party.free.is_empty()).map(party => party.pinned.map(pin => pin.at))
+  lineup = order_parties(parties, @open, @chain, fixed)
   var choices = List<(Size, Point)>(), start = lineup.start
   for party in lineup.order {
-    run = run_of(spots, start, parties[party].free.size)
+    run = run_of(@open, start, parties[party].free.size)
     for i, spot in assign(parties[party].origins, run) {
       choices.push((parties[party].free[i], spot))
     }
@@ -43,48 +87,11 @@ pub fn take_runs(pool: Pool, pins: [Pin], band: Band, origins: [Point]) -> List<
   choices
 }
 
-// Leaves out a section whose members are all pinned.
-fn gather_parties(
-  pool: Pool,
-  spots: [Point],
-  pins: [Pin],
-  band: Band,
-  origins: [Point],
-) -> List<Party> {
-  var parties = List<Party>()
-  for _, members in pool.marchers.group_by(marcher => band.marchers[marcher].section) {
-    free = members.filter(marcher => not pins.any(pin => pin.marcher == marcher))
-    if free.is_empty() { continue }
-    parties.push(Party {
-      free,
-      origins: free.map(marcher => origins[marcher]),
-      pinned: pins
-        .filter(pin => members.has(pin.marcher))
-        .map(pin => Anchor(pin.at, spots, pool.chain)),
-    })
-  }
-
-  parties
-}
-
-// The spots of each section whose members are all pinned.
-fn wholly_pinned(pool: Pool, pins: [Pin], band: Band) -> List<List<Point>> {
-  var sections = List<List<Point>>()
-  for _, members in pool.marchers.group_by(marcher => band.marchers[marcher].section) {
-    spots = pins.filter(pin => members.has(pin.marcher)).map(pin => pin.at)
-    if spots.size == members.size { sections.push(spots) }
-  }
-
-  sections
-}
-
-fn Anchor.new(at: Point, unpinned: [Point], chain: Chain) -> Anchor {
-  position = chain.spots.find(at) else panic("a pin is off its marcher's shapes")
-  next = chain.spots[..position].count(spot => unpinned.has(spot))
-  beside = [next - 1, next].filter_map(
-    i => unpinned.get(if chain.is_ring { i.floor_mod(unpinned.size) } else { i })
+// The spot at this position, which may be past either end. Only a ring has one there.
+fn along(spots: [Point], position: Int, is_ring: Bool) -> Point? {
+  spots.get(
+    if is_ring and not spots.is_empty() { position.floor_mod(spots.size) } else { position }
   )
-  Anchor { at, beside }
 }
 
 // The square of the gap to a run. There's none if the run leads up to the pin, even from the next
@@ -108,8 +115,7 @@ fn is_run(points: [Point], chain: Chain) -> Bool {
   for direction in [-1, 1] {
     var next = position + direction
     while reached < points.size {
-      spot = chain.spots.get(if chain.is_ring { next.floor_mod(chain.spots.size) } else { next })
-      if spot is not some(at) or not points.has(at) { break }
+      if along(chain.spots, next, chain.is_ring) is not some(at) or not points.has(at) { break }
       reached += 1
       next += direction
     }
@@ -121,26 +127,26 @@ fn is_run(points: [Point], chain: Chain) -> Bool {
 // Takes the cheapest order, unless pins leave a section broken in it. Then it takes the cheapest
 // that breaks none, if there is one with no more splits. `fixed` holds the spots of the sections
 // that have no party.
-fn order_parties(parties: [Party], spots: [Point], pool: Pool, fixed: [List<Point>]) -> Lineup {
+fn order_parties(parties: [Party], spots: [Point], chain: Chain, fixed: [List<Point>]) -> Lineup {
   homes = find_homes(parties, spots)
   var prices = parties.map(
     party => List.filled_by(
       spots.size,
-      start => party.price(run_of(spots, start, party.free.size), hop_for(pool.chain.interval)),
+      start => party.price(run_of(spots, start, party.free.size), hop_for(chain.interval)),
     )
   )
 
-  cheapest = line_up(parties, homes, prices, pool.chain)
-  if not cheapest.breaks_any(parties, spots, pool.chain) { return cheapest }
-  if not fixed.all(section => is_run(section, pool.chain)) { return cheapest }
+  cheapest = line_up(parties, homes, prices, chain)
+  if not cheapest.breaks_any(parties, spots, chain) { return cheapest }
+  if not fixed.all(section => is_run(section, chain)) { return cheapest }
 
   for i, party in parties {
     for start in 0..spots.size {
-      prices[i][start].breaks = Int(party.is_broken(spots, start, pool.chain))
+      prices[i][start].breaks = Int(party.is_broken(spots, start, chain))
     }
   }
 
-  mended = line_up(parties, homes, prices, pool.chain)
+  mended = line_up(parties, homes, prices, chain)
   if mended.cost.breaks == 0 and mended.cost.splits <= cheapest.cost.splits {
     mended
   } else {
