@@ -27,8 +27,15 @@ data Party {
 // A pinned marcher, their spot, and the open ones just before and just after it along the shapes.
 data Anchor { marcher: Size, at: Point, beside: List<Point> }
 
-// An order of the parties along the open spots, and the spot at which the first one starts.
-data Lineup { order: List<Size>, start: Size, cost: Cost }
+// What a party's run would cost if it started at each open spot. `home` is the spot that the party
+// is nearest to.
+data Bid { party: Size, size: Size, home: Size, prices: List<Cost> }
+
+// The open spot at which a party's run starts.
+data Turn { party: Size, start: Size }
+
+// One order of the runs.
+data Lineup { turns: List<Turn>, cost: Cost }
 
 // `origins` says where the whole band comes from.
 pub fn Roster.new(pool: Pool, pins: [Pin], band: Band, origins: [Point]) -> Roster {
@@ -70,21 +77,99 @@ pub fn Roster.take_runs(self) -> List<(Size, Point)> {
   claim every choice in result { @chain.spots.has(choice.1) }
 
   if @open.is_empty() { return [] }
-  parties = @parties.filter(party => not party.free.is_empty())
-  fixed =
-    @parties.filter(party => party.free.is_empty()).map(party => party.pinned.map(pin => pin.at))
-  lineup = order_parties(parties, @open, @chain, fixed)
-  var choices = List<(Size, Point)>(), start = lineup.start
-  for party in lineup.order {
-    run = run_of(@open, start, parties[party].free.size)
-    for i, spot in assign(parties[party].origins, run) {
-      choices.push((parties[party].free[i], spot))
+  var choices = List<(Size, Point)>()
+  for turn in @choose_lineup().turns {
+    party = @parties[turn.party]
+    for i, spot in assign(party.origins, @run(party, turn.start)) {
+      choices.push((party.free[i], spot))
     }
-
-    start += run.size
   }
 
   choices
+}
+
+// Takes the cheapest order. If pins leave a section broken in it, the cheapest order that breaks
+// none is taken instead, so long as that has no more splits.
+fn Roster.choose_lineup(self) -> Lineup {
+  bids = @bids()
+  cheapest = @line_up(bids)
+  if cheapest.turns.any(turn => @is_broken(@parties[turn.party], turn.start))
+      and @line_up_unbroken(bids) is some(unbroken)
+      and unbroken.cost.splits <= cheapest.cost.splits {
+    return unbroken
+  }
+
+  cheapest
+}
+
+// A party that's wholly pinned has no run to take, and so no bid.
+fn Roster.bids(self) -> List<Bid> {
+  (homes, hop) = (find_homes(@parties, @open), hop_for(@chain.interval))
+  var bids = List<Bid>()
+  for i, party in @parties {
+    home = homes[i] else continue
+    prices = List.filled_by(@open.size, start => party.price(@run(party, start), hop))
+    bids.push(Bid { party: i, size: party.free.size, home, prices })
+  }
+
+  bids
+}
+
+// Finds the order that's cheapest at these prices.
+fn Roster.line_up(self, bids: [Bid]) -> Lineup {
+  sizes: List<Size> = bids.map(bid => bid.size)
+  longest = sizes.max() else panic("there's no bid")
+  spots = @open.size
+
+  // However the runs lie on a ring, one of them starts within the longest one's length of the top.
+  rotations = if @chain.is_ring { longest } else { 1 }
+  arrangements = List.filled_by(rotations, rotation => {
+    guess = List
+      .filled_by(bids.size, i => Size(i))
+      .sorted_by(i => (bids[i].home - rotation).floor_mod(spots))
+    ordering.arrange(sizes, guess, (i, start) => bids[i].prices[(rotation + start) % spots])
+  })
+
+  best = arrangements.find_min_by(arrangement => arrangement.cost) else panic("no order was tried")
+  var turns = List<Turn>(), start = best
+  for i in arrangements[best].order {
+    turns.push(Turn { party: bids[i].party, start })
+    start += sizes[i]
+  }
+
+  Lineup { turns, cost: arrangements[best].cost }
+}
+
+// Finds the cheapest order with a break counted against each run that has one. Returns none if a
+// section is still broken in it.
+fn Roster.line_up_unbroken(self, bids: [Bid]) -> Lineup? {
+  // No order can mend a party that's wholly pinned.
+  if @parties.any(party => party.free.is_empty() and @is_broken(party, 0)) { return none }
+
+  lineup = @line_up(bids.map(bid => @with_breaks(bid)))
+  if lineup.cost.breaks == 0 { lineup } else { none }
+}
+
+fn Roster.with_breaks(self, bid: Bid) -> Bid {
+  prices = List.filled_by(bid.prices.size, start => Cost {
+    ..bid.prices[start],
+    breaks: Int(@is_broken(@parties[bid.party], start)),
+  })
+
+  Bid { ..bid, prices }
+}
+
+// Whether someone else would stand among the party, pinned members included, if its run started
+// there.
+fn Roster.is_broken(self, party: Party, start: Size) -> Bool {
+  not is_run(@run(party, start) + party.pinned.map(pin => pin.at), @chain)
+}
+
+// The open spots that a party takes, if it starts there. A run only wraps around on a ring.
+fn Roster.run(self, party: Party, start: Size) -> List<Point> {
+  claim every spot in result { @open.has(spot) }
+
+  List.filled_by(party.free.size, i => @open[(start + i) % @open.size])
 }
 
 // The spot at this position, which may be past either end. Only a ring has one there.
@@ -92,20 +177,6 @@ fn along(spots: [Point], position: Int, is_ring: Bool) -> Point? {
   spots.get(
     if is_ring and not spots.is_empty() { position.floor_mod(spots.size) } else { position }
   )
-}
-
-// The square of the gap to a run. There's none if the run leads up to the pin, even from the next
-// row, since the section would stand just so without the pin.
-fn Anchor.gap(self, run: [Point]) -> Int {
-  if @beside.any(spot => run.has(spot)) { return 0 }
-  run.map(spot => spot.squared_distance(@at)).min() else panic("a run is empty")
-}
-
-// A run only wraps around on a ring.
-fn run_of(spots: [Point], start: Size, size: Size) -> List<Point> {
-  claim every spot in result { spots.has(spot) }
-
-  List.filled_by(size, i => spots[(start + i) % spots.size])
 }
 
 // Whether these are consecutive spots of the chain, in any order. On a ring, they may wrap around.
@@ -124,75 +195,10 @@ fn is_run(points: [Point], chain: Chain) -> Bool {
   reached == points.size
 }
 
-// Takes the cheapest order, unless pins leave a section broken in it. Then it takes the cheapest
-// that breaks none, if there is one with no more splits. `fixed` holds the spots of the sections
-// that have no party.
-fn order_parties(parties: [Party], spots: [Point], chain: Chain, fixed: [List<Point>]) -> Lineup {
-  homes = find_homes(parties, spots)
-  var prices = parties.map(
-    party => List.filled_by(
-      spots.size,
-      start => party.price(run_of(spots, start, party.free.size), hop_for(chain.interval)),
-    )
-  )
-
-  cheapest = line_up(parties, homes, prices, chain)
-  if not cheapest.breaks_any(parties, spots, chain) { return cheapest }
-  if not fixed.all(section => is_run(section, chain)) { return cheapest }
-
-  for i, party in parties {
-    for start in 0..spots.size {
-      prices[i][start].breaks = Int(party.is_broken(spots, start, chain))
-    }
-  }
-
-  mended = line_up(parties, homes, prices, chain)
-  if mended.cost.breaks == 0 and mended.cost.splits <= cheapest.cost.splits {
-    mended
-  } else {
-    cheapest
-  }
-}
-
-// Finds the cheapest order. Each party has a price for starting at each unpinned spot.
-fn line_up(parties: [Party], homes: [Size], prices: [List<Cost>], chain: Chain) -> Lineup {
-  sizes: List<Size> = parties.map(party => party.free.size)
-  longest = sizes.max() else panic("there's no party")
-  spots = sizes.sum()
-
-  // However the runs lie on a ring, one of them starts within the longest one's length of the top.
-  rotations = if chain.is_ring { longest } else { 1 }
-  arrangements = List.filled_by(rotations, rotation => {
-    guess = List
-      .filled_by(parties.size, party => Size(party))
-      .sorted_by(party => (homes[party] - rotation).floor_mod(spots))
-    ordering.arrange(sizes, guess, (party, start) => prices[party][(rotation + start) % spots])
-  })
-
-  best = arrangements.find_min_by(arrangement => arrangement.cost) else panic("no order was tried")
-  Lineup { order: arrangements[best].order, start: best, cost: arrangements[best].cost }
-}
-
-fn Lineup.breaks_any(self, parties: [Party], spots: [Point], chain: Chain) -> Bool {
-  var start = @start
-  for party in @order {
-    if parties[party].is_broken(spots, start, chain) { return true }
-    start += parties[party].free.size
-  }
-
-  false
-}
-
-// Whether someone else would stand among the section, pinned members included, if its run of the
-// unpinned spots started there.
-fn Party.is_broken(self, spots: [Point], start: Size, chain: Chain) -> Bool {
-  not is_run(run_of(spots, start, @free.size) + @pinned.map(pin => pin.at), chain)
-}
-
 // The position along the spots that each party would be nearest to, if the whole pool were first
 // moved and stretched to lie over them. Otherwise a pool that has far to go would all be nearest
-// to the same few spots.
-fn find_homes(parties: [Party], spots: [Point]) -> List<Size> {
+// to the same few spots. A party that's wholly pinned has none.
+fn find_homes(parties: [Party], spots: [Point]) -> List<Size?> {
   origins = parties.flat_map(party => party.origins)
   (from_x, to_x) = (origins.map(point => point.x).sorted(), spots.map(point => point.x).sorted())
   (from_y, to_y) = (origins.map(point => point.y).sorted(), spots.map(point => point.y).sorted())
@@ -202,7 +208,7 @@ fn find_homes(parties: [Party], spots: [Point]) -> List<Size> {
       spots.find_min_by(spot => spot.squared_distance(moved)) else panic("a party has no spots")
     })
 
-    nearest.sorted()[nearest.size / 2]
+    nearest.sorted().get(nearest.size / 2)
   })
 }
 
@@ -219,6 +225,13 @@ fn Party.price(self, run: [Point], hop: F64) -> Cost {
     splits: count_groups(run + @pinned.map(pin => pin.at), hop) - 1,
     effort: estimate_effort(@origins, run) + 16 * run.size * gaps,
   }
+}
+
+// The square of the gap to a run. There's none if the run leads up to the pin, even from the next
+// row, since the section would stand just so without the pin.
+fn Anchor.gap(self, run: [Point]) -> Int {
+  if @beside.any(spot => run.has(spot)) { return 0 }
+  run.map(spot => spot.squared_distance(@at)).min() else panic("a run is empty")
 }
 
 // Estimates the sum of the squared trips in the best matching, which is too slow to find for every
