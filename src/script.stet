@@ -9,25 +9,25 @@ import ./mistake { Mistake }
 import ./shapes { Figure, Stroke }
 import ./show { Clearance, Count, Cue, Settings, Show, ToFive }
 
-table Command | usage: Str                               | is_setup: Bool           | is_setting: Bool {
-  title       | "title Harvest Moon"                     | true                     | true
-  tempo       | "tempo 132"                              | true                     | true
-  hashes      | "hashes college, or hashes high school"  | true                     | true
-  clearance   | "clearance 1.25"                         | true                     | true
-  stride      | "stride 5 to 5"                          | true                     | true
-  section     | "section T 12 Trumpets"                  | true                     | false
-  marcher     | "marcher T1 Ada Okafor"                  | true                     | false
-  start       | "start Opening block"                    | true                     | false
-  move        | "move 16 to Big star"                    | false                    | false
-  hold        | "hold 8"                                 | false                    | false
-  line        | "line -20,8 to 0,24 to 20,8 for T M"     | false                    | false
-  arc         | "arc -20,8 through 0,24 to 20,8 for T M" | false                    | false
-  circle      | "circle 0,28 radius 12 for T M"          | false                    | false
-  slide       | "slide 8,-4 for T M"                     | false                    | false
-  rotate      | "rotate 90 about 0,42 every 4 for T M"   | false                    | false
-  follow      | "follow T1 to 12,20 through 16,24 to 12,28 every 2 for T M" | false | false
-  pin         | "pin T1 at -20,8"                        | false                    | false
-  solo        | "solo T1 at 0,4"                         | false                    | false
+table Command | usage: Str                               | is_setup: Bool {
+  title       | "title Harvest Moon"                     | true
+  tempo       | "tempo 132"                              | true
+  hashes      | "hashes college, or hashes high school"  | true
+  clearance   | "clearance 1.25"                         | true
+  stride      | "stride 5 to 5"                          | true
+  section     | "section T 12 Trumpets"                  | true
+  marcher     | "marcher T1 Ada Okafor"                  | true
+  start       | "start Opening block"                    | true
+  move        | "move 16 to Big star"                    | false
+  hold        | "hold 8"                                 | false
+  line        | "line -20,8 to 0,24 to 20,8 for T M"     | false
+  arc         | "arc -20,8 through 0,24 to 20,8 for T M" | false
+  circle      | "circle 0,28 radius 12 for T M"          | false
+  slide       | "slide 8,-4 for T M"                     | false
+  rotate      | "rotate 90 about 0,42 every 4 for T M"   | false
+  follow      | "follow T1 to 12,20 through 16,24 to 12,28 every 2 for T M" | false
+  pin         | "pin T1 at -20,8"                        | false
+  solo        | "solo T1 at 0,4"                         | false
 }
 
 type Tenths = Decimal(1)
@@ -36,14 +36,15 @@ type Hundredths = Decimal(2)
 // Something wrong with the line that's being read.
 type Slip { message: Text }
 
+// Something that a show may only say once.
+type Topic = setting(Command) | name(marcher: Size) | own_stride(section: Size)
+
 type Reader {
   settings: Settings = Settings {},
   band: Band = Band.new(),
   opening: Sketch? = none,
   cues: List<(Count, Sketch?)> = [],
-  setting_lines: Map<Command, Int> = Map(),
-  name_lines: Map<Size, Int> = Map(),    // The key is the marcher.
-  stride_lines: Map<Size, Int> = Map(),  // The key is the section.
+  first_lines: Map<Topic, Int> = Map(),
 }
 
 pub fn read(text: Str) -> Show {
@@ -100,15 +101,11 @@ fn Reader.read_line(edit self, line: Int, words: [Text]) {
   }
 
   match words {
-    ["title", _, ..] => @settings.title = words[1..].join(" ")
-    ["tempo", tempo] => @settings.tempo = read_count(tempo)
-    ["hashes", "college"] => @settings.hashes = :college
-    ["hashes", "high", "school"] => @settings.hashes = :high_school
-    ["clearance", steps] => @settings.limits.clearance = read_clearance(steps)
-    ["stride", strides, "to", "5"] => @settings.limits.stride = read_stride(strides)
-    ["stride", strides, "to", "5", "for", ..] => {
+    ["stride", strides, "to", "5", "for", ..] =>
       @limit_sections(line, read_stride(strides), words[5..])
-      return  // This doesn't count as setting the band's limit.
+    ["title" | "tempo" | "hashes" | "clearance" | "stride", ..] => {
+      @read_setting(command, words[1..])
+      @refuse_repeat(line, :setting(command))
     }
     ["section", letters, size, _, ..] =>
       @add_section(letters, read_count(size), words[3..].join(" "))
@@ -144,25 +141,23 @@ fn Reader.read_line(edit self, line: Int, words: [Text]) {
     }
     else => fail command.misused()
   }
-
-  if command.is_setting { @record_setting(line, command) }
 }
 
-fn Reader.record_setting(edit self, line: Int, setting: Command) {
-  if @setting_lines.get(setting) is some(earlier) {
-    fail Slip { message: "{setting.name} is already set, on line {earlier}" }
+fn Reader.read_setting(edit self, command: Command, words: [Text]) {
+  match (command, words) {
+    (:title, [_, ..]) => @settings.title = words.join(" ")
+    (:tempo, [tempo]) => @settings.tempo = read_count(tempo)
+    (:hashes, ["college"]) => @settings.hashes = :college
+    (:hashes, ["high", "school"]) => @settings.hashes = :high_school
+    (:clearance, [steps]) => @settings.limits.clearance = read_clearance(steps)
+    (:stride, [strides, "to", "5"]) => @settings.limits.stride = read_stride(strides)
+    else => fail command.misused()
   }
-
-  @setting_lines[setting] = line
 }
 
 fn Reader.name_marcher(edit self, line: Int, label: Str, name: Str) {
   marcher = @marcher(label)
-  if @name_lines.get(marcher) is some(earlier) {
-    fail Slip { message: "{label} already has a name, on line {earlier}" }
-  }
-
-  @name_lines[marcher] = line
+  @refuse_repeat(line, :name(marcher))
   @band.set_name(marcher, name)
 }
 
@@ -172,15 +167,25 @@ fn Reader.limit_sections(edit self, line: Int, limit: ToFive, letters: [Text]) {
   }
 
   for section in @sections(letters) {
-    if @stride_lines.get(section) is some(earlier) {
-      fail Slip {
-        message: "section {@band.sections[section].letters} already has its own stride limit, on line {earlier}",
-      }
-    }
-
-    @stride_lines[section] = line
+    @refuse_repeat(line, :own_stride(section))
     @settings.limits.section_strides[section] = limit
   }
+}
+
+// Notes that this line is about the topic, and fails if an earlier one was too.
+fn Reader.refuse_repeat(edit self, line: Int, topic: Topic) {
+  if @first_lines.get(topic) is some(earlier) {
+    complaint: Text = match topic {
+      :setting(command) => "{command.name} is already set"
+      :name(marcher) => "{@band.marchers[marcher].label} already has a name"
+      :own_stride(section) =>
+        "section {@band.sections[section].letters} already has its own stride limit"
+    }
+
+    fail Slip { message: "{complaint}, on line {earlier}" }
+  }
+
+  @first_lines[topic] = line
 }
 
 fn Command.misused(self) -> Slip { Slip { message: "write this as in: {@usage}" } }
