@@ -36,6 +36,9 @@ type Hundredths = Decimal(2)
 // Something wrong with the line that's being read.
 type Slip { message: Text }
 
+// A path's `to P` or `through P to P`. Its points are still words, which a message may quote.
+data Segment { through: Str?, to: Str }
+
 // Something that a show may only say once.
 type Topic = setting(Command) | name(marcher: Size) | own_stride(section: Size)
 
@@ -234,7 +237,11 @@ fn Reader.cut_sections(self, command: Command, words: [Text]) -> ([Text], Set<Si
 fn read_figure(command: Command, words: [Text]) -> Figure {
   match (command, words) {
     (:circle, [center, "radius", radius]) => [read_circle(center, radius)]
-    (:line | :arc, [_, _, ..]) => read_path(command, words)
+    (:line | :arc, [start, next, ..]) => {
+      from = read_point(start)
+      if command == :arc and next != "through" { fail command.misused() }
+      read_path(command, from, words[1..])
+    }
     else => fail command.misused()
   }
 }
@@ -252,46 +259,43 @@ fn Reader.read_maneuver(self, command: Command, words: [Text]) -> Maneuver {
   }
 }
 
+// A leader's first segment starts wherever they stand, so it isn't drawn yet.
 fn read_lead(words: [Text]) -> Lead {
-  match words {
-    ["to", end, ..] => Lead {
-      through: none,
-      to: read_point(end),
-      rest: read_path(:follow, words[1..]),
-    }
-    ["through", middle, "to", end, ..] => Lead {
-      through: read_point(middle),
-      to: read_point(end),
-      rest: read_path(:follow, words[3..]),
-    }
-    else => fail Command.follow.misused()
-  }
+  (first, rest) = cut_segment(:follow, words)
+  through: Point? = if first.through is some(middle) { read_point(middle) } else { none }
+  to = read_point(first.to)
+  Lead { through, to, rest: read_path(:follow, to, rest) }
 }
 
-// A line or an arc may go on, with any number of `to P` and `through P to P`.
-fn read_path(command: Command, words: [Text]) -> List<Stroke> {
-  var strokes = List<Stroke>(), from = read_point(words[0]), at = 1
-  while at < words.size {
-    match words[at..] {
-      ["to", end, ..] if command != :arc or at > 1 => {
-        to = read_point(end)
-        strokes.push(shapes.line(from, to)
-          else fail Slip { message: "the line to {end} has no length" })
-        (from, at) = (to, at + 2)
-      }
-      ["through", middle, "to", end, ..] => {
-        to = read_point(end)
-        strokes.push(shapes.arc(from, read_point(middle), to) else fail Slip {
+// Draws any number of segments, each from the end of the one before.
+fn read_path(command: Command, start: Point, words: [Text]) -> List<Stroke> {
+  var strokes = List<Stroke>(), from = start, unread = words
+  while not unread.is_empty() {
+    (segment, rest) = cut_segment(command, unread)
+    to = read_point(segment.to)
+    strokes.push(
+      if segment.through is some(middle) {
+        shapes.arc(from, read_point(middle), to) else fail Slip {
           message: "the arc through {middle} needs three points that aren't in a straight line",
-        })
-
-        (from, at) = (to, at + 4)
+        }
+      } else {
+        shapes.line(from, to) else fail Slip { message: "the line to {segment.to} has no length" }
       }
-      else => fail command.misused()
-    }
+    )
+
+    (from, unread) = (to, rest)
   }
 
   strokes
+}
+
+// Returns the segment that the words begin with, and the words after it.
+fn cut_segment(command: Command, words: [Text]) -> (Segment, [Text]) {
+  match words {
+    ["to", to, ..] => (Segment { through: none, to }, words[2..])
+    ["through", through, "to", to, ..] => (Segment { through, to }, words[4..])
+    else => fail command.misused()
+  }
 }
 
 fn read_circle(center: Str, radius: Str) -> Stroke {

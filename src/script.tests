@@ -220,6 +220,15 @@ test "says what's wrong with a drawing" {
   expect mistake_in_drawing("hold 2\nline 0,0 to 4,4").starts_with("4: a hold can't be drawn on")
 }
 
+test "of several mistakes in a path, the same one is always given" {
+  expect mistake_in_drawing("arc a to b") == "3: 'a' isn't a point such as -12.5,20"
+  expect mistake_in_drawing("arc 0,0 to b").starts_with("3: write this as in: arc")
+  expect mistake_in_drawing("line 0,0 to 0,0 to b") == "3: the line to 0,0 has no length"
+  expect mistake_in_drawing("line 0,0 through a to b").starts_with("3: 'b' isn't a point")
+  expect mistake_in_drawing("follow T1 through a to b").starts_with("3: 'a' isn't a point")
+  expect mistake_in_drawing("follow T1 to 0,0 through a to b").starts_with("3: 'b' isn't a point")
+}
+
 test "a damaged show is read or refused, and never panics" (
   position: u16,
   inserted: Text,
