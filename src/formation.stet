@@ -137,7 +137,12 @@ pub fn lay_out(sketch: Sketch, band: Band) -> Formation {
     invariant (members_of(formation.squads) + waiting).all_distinct(each => each)
     invariant if has_no_maneuver(sketch.instructions) { formation.squads.is_empty() }
 
-    formation.add(instruction, call_up(edit waiting, instruction, band), band)
+    spec unseated = members_of(formation.squads) + waiting
+    called = call_up(edit waiting, instruction, band)
+    prove is_permutation(members_of(formation.squads) + called + waiting, unseated)
+    prove (members_of(formation.squads) + called + waiting).all_distinct(each => each)
+    prove (members_of(formation.squads) + waiting).all_distinct(each => each)
+    formation.add(instruction, called, band)
   }
 
   if waiting.first() is some(marcher) {
@@ -152,6 +157,8 @@ pub fn lay_out(sketch: Sketch, band: Band) -> Formation {
 
 // Gives each soloist a pool of their own, and returns everyone else.
 fn Formation.seat_soloists(edit self, band: Band) -> List<Size> {
+  claim result.all_distinct(each => each)
+
   var waiting = List<Size>()
   for marcher in 0..band.marchers.size {
     // Everyone so far has a spot, or is waiting for one.
@@ -171,7 +178,7 @@ fn Formation.seat_soloists(edit self, band: Band) -> List<Size> {
 
 // Takes the people that an instruction is for out of those who are waiting.
 fn call_up(edit waiting: List<Size>, instruction: Instruction, band: Band) -> List<Size> {
-  claim result.size + waiting.size == (old waiting).size
+  claim is_permutation(result + waiting, old waiting)
 
   called = waiting.filter(marcher => instruction.is_for(band.marchers[marcher].section))
   waiting.retain(marcher => not instruction.is_for(band.marchers[marcher].section))
@@ -180,6 +187,11 @@ fn call_up(edit waiting: List<Size>, instruction: Instruction, band: Band) -> Li
 
 // Makes a pool or a squad of an instruction's people, and a cohort of each section among them.
 fn Formation.add(edit self, instruction: Instruction, marchers: [Size], band: Band) {
+  claim if succeeds {
+    members_of(@squads)
+      == members_of(old @squads) + if instruction.is_maneuver() { marchers } else { [] }
+  }
+
   footing: Footing = match instruction.task {
     :shapes(figures) => {
       chain = space(figures, marchers.size, instruction.line)
