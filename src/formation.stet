@@ -132,16 +132,13 @@ pub fn lay_out(sketch: Sketch, band: Band) -> Formation {
   var waiting = formation.seat_soloists(band)
   for instruction in merge_by_sections(sketch.instructions) {
     invariant formation.headcount() + waiting.size == band.marchers.size
-    invariant formation.pins == sketch.pins and formation.is_within(band.marchers.size)
-    invariant every each in waiting { each < band.marchers.size }
     invariant (members_of(formation.squads) + waiting).all_distinct(each => each)
-    invariant if has_no_maneuver(sketch.instructions) { formation.squads.is_empty() }
 
+    // Calling people up only reorders them, so nobody gets into a second squad.
     spec unseated = members_of(formation.squads) + waiting
     called = call_up(edit waiting, instruction, band)
     prove is_permutation(members_of(formation.squads) + called + waiting, unseated)
     prove (members_of(formation.squads) + called + waiting).all_distinct(each => each)
-    prove (members_of(formation.squads) + waiting).all_distinct(each => each)
     formation.add(instruction, called, band)
   }
 

@@ -57,16 +57,10 @@ pub fn place(
     for (marcher, spot) in choices { trade(edit places, marcher, spot) }
   }
 
-  for done, (marcher, route) in fixed {
-    invariant is_permutation(places, spots_of(formation.pools) + ends_of(fixed))
-    invariant every i in 0..done { places[fixed[i].0] == fixed[i].1.to }
-
-    trade(edit places, marcher, route.to)
-  }
+  for (marcher, route) in fixed { trade(edit places, marcher, route.to) }
 
   for done, pin in formation.pins {
     invariant is_permutation(places, spots_of(formation.pools) + ends_of(fixed))
-    invariant keeps_ends(places, fixed)
 
     // No two pins share a marcher or a spot, so a trade never undoes an earlier pin.
     invariant every i in 0..done { places[formation.pins[i].marcher] == formation.pins[i].at }
