@@ -2,7 +2,7 @@
 // whose picture only slides keep their places in it, and otherwise their sections take runs.
 import ./band { Band }
 import ./field { Point }
-import ./formation { Formation, Pool, Pin, ends_of, spots_of }
+import ./formation { Formation, Pin, Pool, ends_of, spots_of }
 import ./route { Route }
 import ./runs { Roster }
 import ./show { Count, Limits }

@@ -32,10 +32,10 @@ data Anchor { marcher: Size, at: Point, beside: List<Point> }
 data Bid { party: Size, size: Size, home: Size, prices: List<Cost> }
 
 // The open spot at which a party's run starts.
-data Turn { party: Size, start: Size }
+data Slot { party: Size, start: Size }
 
 // One order of the runs.
-data Lineup { turns: List<Turn>, cost: Cost }
+data Lineup { slots: List<Slot>, cost: Cost }
 
 // `origins` says where the whole band comes from.
 pub fn Roster.new(pool: Pool, pins: [Pin], band: Band, origins: [Point]) -> Roster {
@@ -78,9 +78,9 @@ pub fn Roster.take_runs(self) -> List<(Size, Point)> {
 
   if @open.is_empty() { return [] }
   var choices = List<(Size, Point)>()
-  for turn in @choose_lineup().turns {
-    party = @parties[turn.party]
-    for i, spot in assign(party.origins, @run(party, turn.start)) {
+  for slot in @choose_lineup().slots {
+    party = @parties[slot.party]
+    for i, spot in assign(party.origins, @run(party, slot.start)) {
       choices.push((party.free[i], spot))
     }
   }
@@ -93,7 +93,7 @@ pub fn Roster.take_runs(self) -> List<(Size, Point)> {
 fn Roster.choose_lineup(self) -> Lineup {
   bids = @bids()
   cheapest = @line_up(bids)
-  if cheapest.turns.any(turn => @is_broken(@parties[turn.party], turn.start))
+  if cheapest.slots.any(slot => @is_broken(@parties[slot.party], slot.start))
       and @line_up_unbroken(bids) is some(unbroken)
       and unbroken.cost.splits <= cheapest.cost.splits {
     return unbroken
@@ -131,13 +131,13 @@ fn Roster.line_up(self, bids: [Bid]) -> Lineup {
   })
 
   best = arrangements.find_min_by(arrangement => arrangement.cost) else panic("no order was tried")
-  var turns = List<Turn>(), start = best
+  var slots = List<Slot>(), start = best
   for i in arrangements[best].order {
-    turns.push(Turn { party: bids[i].party, start })
+    slots.push(Slot { party: bids[i].party, start })
     start += sizes[i]
   }
 
-  Lineup { turns, cost: arrangements[best].cost }
+  Lineup { slots, cost: arrangements[best].cost }
 }
 
 // Finds the cheapest order with a break counted against each run that has one. Returns none if a

@@ -20,9 +20,8 @@ pub type Census { standings: List<Standing>, pub readonly splits: List<Split> }
 // The opening follows a census in which nobody has stood anywhere.
 pub fn Census.of_opening(opening: Formation, places: [Point], band: Band) -> Census {
   unplaced = Standing { members: [], hop: F64(five_yards), groups: 0 }
-  Census { standings: List.filled(band.sections.size, unplaced), splits: [] }.after_move(
-    opening, places,
-  )
+  blank = Census { standings: List.filled(band.sections.size, unplaced), splits: [] }
+  blank.after_move(opening, places)
 }
 
 pub fn Census.after_move(self, formation: Formation, places: [Point]) -> Census {
