@@ -14,13 +14,14 @@ data Standing {
   groups: Int,
 }
 
-// How every section stands in a set, and the splits that are listed for it.
-pub type Census { standings: List<Standing>, pub readonly splits: List<Split> }
+// How every section stands in a set, and the splits that are listed for it. The standings are
+// frozen so that a hold can share them.
+pub type Census { standings: Frozen<List<Standing>>, pub readonly splits: List<Split> }
 
 // The opening follows a census in which nobody has stood anywhere.
 pub fn Census.of_opening(opening: Formation, places: [Point], band: Band) -> Census {
   unplaced = Standing { members: [], hop: F64(five_yards), groups: 0 }
-  blank = Census { standings: List.filled(band.sections.size, unplaced), splits: [] }
+  blank = Census { standings: Frozen.of(List.filled(band.sections.size, unplaced)), splits: [] }
   blank.after_move(opening, places)
 }
 
@@ -37,7 +38,7 @@ pub fn Census.after_move(self, formation: Formation, places: [Point]) -> Census 
     standings[cohort.section] = standing
   }
 
-  Census { standings, splits }
+  Census { standings: Frozen.of(standings), splits }
 }
 
 // Everyone stands as they did, and no split is listed again.
