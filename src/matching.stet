@@ -113,6 +113,7 @@ fn slide_or_take_runs(
 
   roster = Roster(pool, pins, band, origins)
   in_runs = roster.take_runs()
+  if in_runs.is_empty() { return [] }  // Everyone is pinned, as a soloist is.
   moved = sliding.slide(pool.marchers.map(marcher => origins[marcher]), pool.chain.spots)
     else return in_runs
   slid = List.filled_by(moved.size, i => (pool.marchers[i], moved[i]))
